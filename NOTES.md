@@ -1,0 +1,20 @@
+# Notes
+
+## Open questions about the spec
+- **What if the time goes backward?** No map can keep lookups independent of sweeps then: a sweep at
+  10:00 gives away a value that a lookup at 9:59 would have found. So the map remembers the latest
+  time that it was changed or swept at, and takes any earlier time to mean that one. Rule 2 holds in
+  full as long as no call passes a time before that of an earlier sweep.
+- **Does replacing an entry keep its dependents?** We say no, and they lapse. Otherwise whatever was
+  granted to an old session would pass to a new one that has the same key.
+- **Is an entry that's removed or replaced "lapsed"?** We say no. The call that ends it returns its
+  value, and no sweep does. Its dependents do lapse.
+
+## Rules that must always hold
+1. A lookup finds my entry until the moment that it lapses, and never from then on.
+2. What a lookup returns never depends on how often I sweep.
+3. Touching an entry never carries it past its fixed deadline, or past anything it depends on.
+4. Every lapsed entry is handed back exactly once, with the reason, even if I've reused its key.
+   No live entry is ever handed back.
+5. A sweep does no more than the limit that I give it, however much has lapsed.
+6. If I sweep when I'm told to, no lapsed entry is kept waiting.
