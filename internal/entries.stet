@@ -1,0 +1,29 @@
+// Holds the entries, live or lapsed, and decides which of them are live.
+
+import ./timer { Timer }
+
+// Entries are numbered in the order that they're added, and a number is never used again.
+pub type Id = Int where it >= 0
+
+pub data Entry<K: Owned, V: Owned> { key: K, value: V, timer: Timer }
+
+pub type Entries<K: Owned, V: Owned> { by_id: Map<Id, Entry<K, V>>, next_id: Id }
+
+pub fn Entries.new() -> Entries<K, V> { Entries { by_id: Map(), next_id: 0 } }
+
+pub fn Entries.add(edit self, take entry: Entry<K, V>) -> Id {
+  id = @next_id
+  @next_id += 1
+  @by_id[id] = entry
+  id
+}
+
+pub fn Entries.remove(edit self, id: Id) -> Entry<K, V> {
+  @by_id.swap_remove(id) else panic("only an entry that's held is removed")
+}
+
+pub fn Entries.value(self, id: Id) -> edit V? { (try @by_id.get(id)).value }
+
+pub fn Entries.is_live(self, id: Id, now: Moment) -> Bool {
+  @by_id.get(id) is some(entry) and entry.timer.is_running(now)
+}
