@@ -1,4 +1,4 @@
-// A map whose entries lapse at fixed deadlines.
+// A map whose entries lapse at fixed deadlines, and are handed back in bounded sweeps.
 //
 // The map never reads a clock, so each call takes the current time.
 
@@ -7,11 +7,20 @@ pub module
 import ./internal/entries { Entries, Entry, Id }
 import ./internal/timer { Timer }
 
+// Why an entry lapsed.
+pub type Reason = deadline
+
+// An entry that a sweep hands back. `at` is when it lapsed, and not when it was swept.
+pub data Lapsed<K: Owned, V: Owned> { key: K, value: V, reason: Reason, at: Moment }
+
+// What a sweep hands back, earliest first, and when to sweep again (see `next_sweep`).
+pub data Sweep<K: Owned, V: Owned> { lapsed: List<Lapsed<K, V>>, next: Moment? }
+
 pub type ExpiringMap<K: Key + Copy + Owned, V: Owned> {
   entries: Entries<K, V>,
   // The newest entry under each key. A lapsed one stays in `entries` even if its key is reused.
   ids: Map<K, Id>,
-  // The latest time of any change. It keeps a clock that steps back from reviving an entry.
+  // The latest time of a change or sweep. It keeps a clock that steps back from reviving an entry.
   latest: Moment?,
 }
 
@@ -23,7 +32,7 @@ pub fn ExpiringMap.new() -> ExpiringMap<K, V> {
 // removes that one and returns its value.
 pub fn ExpiringMap.put(
   edit self,
-  key: read K,
+  key: K,
   take value: V,
   now: Moment,
   deadline: Moment? = none,
@@ -34,25 +43,46 @@ pub fn ExpiringMap.put(
 }
 
 // Returns the value of a live entry, which you can read or change in place.
-pub fn ExpiringMap.get(self, key: read K, now: Moment) -> edit V? {
+pub fn ExpiringMap.get(self, key: K, now: Moment) -> edit V? {
   try @entries.value(try @live_id(key, now))
 }
 
 // Returns true if the key has a live entry.
-pub fn ExpiringMap.has(self, key: read K, now: Moment) -> Bool { @live_id(key, now) is not none }
+pub fn ExpiringMap.has(self, key: K, now: Moment) -> Bool { @live_id(key, now) is not none }
 
-// Removes a live entry and returns its value. An entry that has lapsed is left alone.
-pub fn ExpiringMap.remove(edit self, key: read K, now: Moment) -> ignorable V? {
+// Removes a live entry and returns its value. An entry that has lapsed is left for a sweep.
+pub fn ExpiringMap.remove(edit self, key: K, now: Moment) -> ignorable V? {
   @latest = @time(now)
   entry = @entries.remove(try @live_id(key, now))
   @ids.swap_remove(key)
   take entry.value
 }
 
+// Removes the entries that have lapsed and hands them back, earliest first, up to `limit` of them.
+pub fn ExpiringMap.sweep(edit self, now: Moment, limit: Size) -> Sweep<K, V> {
+  time = @time(now)
+  @latest = time
+  var lapsed = List<Lapsed<K, V>>()
+  while lapsed.size < limit and @entries.first_end() is some((at, id)) and at <= time {
+    Entry { key, value, .. } = @entries.remove(id)
+    if @ids.get(key) == id { @ids.swap_remove(key) }
+    lapsed.push(Lapsed { key, value, reason: :deadline, at })
+  }
+
+  Sweep { lapsed, next: @next_sweep(now) }
+}
+
+// Returns when a sweep will next have something to hand back. That's `now` if it already has, and
+// none if nothing is set to lapse. A later `put` can bring it forward.
+pub fn ExpiringMap.next_sweep(self, now: Moment) -> Moment? {
+  (at, _) = try @entries.first_end()
+  if at <= @time(now) { now } else { at }
+}
+
 // Returns the time that a call at `now` takes effect at, which never goes backward.
 fn ExpiringMap.time(self, now: Moment) -> Moment { max(now, @latest else now) }
 
-fn ExpiringMap.live_id(self, key: read K, now: Moment) -> Id? {
+fn ExpiringMap.live_id(self, key: K, now: Moment) -> Id? {
   id = try @ids.get(key)
   if @entries.is_live(id, @time(now)) { id } else { none }
 }

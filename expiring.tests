@@ -41,3 +41,47 @@ test "a time before the latest change counts as the time of that change" {
   map.put("b", 2, at(-10))
   expect not map.has("a", at(-15))
 }
+
+fn keys_of(sweep: Sweep<Text, Int>) -> List<Text> { sweep.lapsed.map(lapsed => lapsed.key) }
+
+test "a sweep hands back the earliest entries, up to its limit, and says when to sweep next" {
+  var map = empty()
+  for (key, seconds) in [("c", 30), ("a", 10), ("d", 99), ("b", 20)] {
+    map.put(key, seconds, at(0), deadline: at(seconds))
+  }
+
+  expect map.next_sweep(at(0)) == at(10)
+  expect map.sweep(at(50), 0) == Sweep { lapsed: [], next: at(50) }
+  first = map.sweep(at(50), 2)
+  expect keys_of(first) == ["a", "b"] and first.next == at(50)
+  second = map.sweep(at(50), 2)
+  expect second.lapsed == [Lapsed { key: "c", value: 30, reason: :deadline, at: at(30) }]
+  expect second.next == at(99)
+  last = map.sweep(at(99), 2)
+  expect keys_of(last) == ["d"] and last.next is none
+}
+
+test "a lapsed entry is handed back though its key was reused, and the new entry stays" {
+  var map = empty()
+  map.put("a", 1, at(0), deadline: at(10))
+  map.put("a", 2, at(10), deadline: at(20))
+  map.put("a", 3, at(20))
+  expect map.sweep(at(20), 9).lapsed.map(lapsed => lapsed.value) == [1, 2]
+  expect map.get("a", at(20)) == 3
+}
+
+test "an entry whose deadline has already passed is stored, and handed back" {
+  var map = empty()
+  map.put("late", 1, at(10), deadline: at(5))
+  expect not map.has("late", at(10))
+  expect map.sweep(at(10), 9).lapsed
+    == [Lapsed { key: "late", value: 1, reason: :deadline, at: at(5) }]
+}
+
+unique type Ticket { number: Int }
+
+test "a value doesn't have to be one that can be copied" {
+  var map = ExpiringMap<Int, Ticket>.new()
+  expect map.put(1, Ticket { number: 7 }, at(0), deadline: at(10)) is none
+  expect map.sweep(at(10), 9).lapsed.map(lapsed => lapsed.value.number) == [7]
+}
