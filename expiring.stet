@@ -1,4 +1,5 @@
-// A map whose entries lapse at fixed deadlines, and are handed back in bounded sweeps.
+// A map whose entries lapse at fixed deadlines or after idleness, and are handed back in bounded
+// sweeps.
 //
 // The map never reads a clock, so each call takes the current time.
 
@@ -7,8 +8,8 @@ pub module
 import ./internal/entries { Entries, Entry, Id }
 import ./internal/timer { Timer }
 
-// Why an entry lapsed.
-pub type Reason = deadline
+// Why an entry lapsed. If both came at the same moment, it's the deadline.
+pub type Reason = deadline | idle
 
 // An entry that a sweep hands back. `at` is when it lapsed, and not when it was swept.
 pub data Lapsed<K: Owned, V: Owned> { key: K, value: V, reason: Reason, at: Moment }
@@ -28,27 +29,40 @@ pub fn ExpiringMap.new() -> ExpiringMap<K, V> {
   ExpiringMap { entries: Entries.new(), ids: Map(), latest: none }
 }
 
-// Stores a value, which lapses at its deadline if it has one. If the key has a live entry, this
-// removes that one and returns its value.
+// Stores a value, which lapses at its `deadline`, or once it has gone untouched for `idle`,
+// whichever comes first. With neither, it stays until it's removed.
+//
+// If the key has a live entry, this removes that one and returns its value.
 pub fn ExpiringMap.put(
   edit self,
   key: K,
   take value: V,
   now: Moment,
   deadline: Moment? = none,
+  idle: Duration? = none,
 ) -> ignorable V? {
   replaced = @remove(key, now)
-  @ids[key] = @entries.add(Entry { key, value, timer: Timer { deadline } })
+  timer = Timer { deadline, idle, touched: @time(now) }
+  @ids[key] = @entries.add(Entry { key, value, timer })
   replaced
 }
 
-// Returns the value of a live entry, which you can read or change in place.
+// Returns the value of a live entry, which you can read or change in place. That isn't a touch.
 pub fn ExpiringMap.get(self, key: K, now: Moment) -> edit V? {
   try @entries.value(try @live_id(key, now))
 }
 
 // Returns true if the key has a live entry.
 pub fn ExpiringMap.has(self, key: K, now: Moment) -> Bool { @live_id(key, now) is not none }
+
+// Starts a live entry's idle allowance again, and returns true. Returns false if there's no such
+// entry, since one that has lapsed can't be revived.
+pub fn ExpiringMap.touch(edit self, key: K, now: Moment) -> Bool {
+  @latest = @time(now)
+  id = @live_id(key, now) else return false
+  @entries.touch(id, @time(now))
+  true
+}
 
 // Removes a live entry and returns its value. An entry that has lapsed is left for a sweep.
 pub fn ExpiringMap.remove(edit self, key: K, now: Moment) -> ignorable V? {
@@ -64,9 +78,10 @@ pub fn ExpiringMap.sweep(edit self, now: Moment, limit: Size) -> Sweep<K, V> {
   @latest = time
   var lapsed = List<Lapsed<K, V>>()
   while lapsed.size < limit and @entries.first_end() is some((at, id)) and at <= time {
-    Entry { key, value, .. } = @entries.remove(id)
+    Entry { key, value, timer } = @entries.remove(id)
     if @ids.get(key) == id { @ids.swap_remove(key) }
-    lapsed.push(Lapsed { key, value, reason: :deadline, at })
+    reason: Reason = if timer.deadline == at { :deadline } else { :idle }
+    lapsed.push(Lapsed { key, value, reason, at })
   }
 
   Sweep { lapsed, next: @next_sweep(now) }

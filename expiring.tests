@@ -85,3 +85,40 @@ test "a value doesn't have to be one that can be copied" {
   expect map.put(1, Ticket { number: 7 }, at(0), deadline: at(10)) is none
   expect map.sweep(at(10), 9).lapsed.map(lapsed => lapsed.value.number) == [7]
 }
+
+test "a touch starts the idle allowance again, and a lookup doesn't" {
+  var map = empty()
+  map.put("session", 1, at(0), idle: 10s)
+  expect map.touch("session", at(9)) and map.next_sweep(at(9)) == at(19)
+  expect map.get("session", at(18)) == 1 and map.get("session", at(19)) is none
+  expect not map.touch("session", at(19)) and not map.has("session", at(19))
+  expect map.sweep(at(25), 9).lapsed
+    == [Lapsed { key: "session", value: 1, reason: :idle, at: at(19) }]
+}
+
+test "touching never carries an entry past its deadline" {
+  var map = empty()
+  map.put(
+    "session",
+    1,
+    at(0),
+    deadline: at(20),
+    idle: each(2s, 10s, Duration.from_ms(Int.max_value())),
+  )
+  for second in 0..20 { expect map.touch("session", at(second)) }
+  expect not map.touch("session", at(20))
+  expect map.sweep(at(99), 9).lapsed
+    == [Lapsed { key: "session", value: 1, reason: :deadline, at: at(20) }]
+}
+
+test "a touch with a stale time doesn't shorten an entry's life" {
+  var map = empty()
+  map.put("session", 1, at(10), idle: 10s)
+  expect map.touch("session", at(3)) and map.has("session", at(19))
+}
+
+test "an idle allowance of zero or less lapses at once" {
+  var map = empty()
+  map.put("a", 1, at(10), idle: each(0s, -5s))
+  expect not map.touch("a", at(10)) and keys_of(map.sweep(at(10), 9)) == ["a"]
+}

@@ -27,6 +27,13 @@ pub fn Entries.add(edit self, take entry: Entry<K, V>) -> Id {
   id
 }
 
+pub fn Entries.touch(edit self, id: Id, now: Moment) {
+  edit entry = @by_id.get(id) else panic("only an entry that's held is touched")
+  if entry.timer.end() is some(end) { _ = @by_end.remove((end, id)) }
+  entry.timer.touched = now
+  if entry.timer.end() is some(end) { _ = @by_end.put((end, id), ()) }
+}
+
 pub fn Entries.remove(edit self, id: Id) -> Entry<K, V> {
   entry = @by_id.swap_remove(id) else panic("only an entry that's held is removed")
   if entry.timer.end() is some(end) { _ = @by_end.remove((end, id)) }
