@@ -1,24 +1,35 @@
-// A map whose entries lapse at fixed deadlines or after idleness, and are handed back in bounded
-// sweeps.
+// A map whose entries lapse at fixed deadlines, after idleness or along with the entries they
+// depend on, and are handed back in bounded sweeps.
 //
 // The map never reads a clock, so each call takes the current time.
 
 pub module
 
+import ./internal/dependents { Dependents }
 import ./internal/entries { Entries, Entry, Id }
 import ./internal/timer { Timer }
 
-// Why an entry lapsed. If both came at the same moment, it's the deadline.
-pub type Reason = deadline | idle
+// Why an entry lapsed. `dependency` has the key of an entry that it depended on, which lapsed or
+// was removed or replaced. Of reasons that came at the same moment, the first one listed here is
+// given.
+pub type Reason<K: Owned> = deadline | idle | dependency(K)
+
+// Why `put_dependent` refused an entry, with the key in `depends_on` that's at fault.
+pub type BadDependency<K: Owned> =
+  // That key has no live entry.
+  | absent(K)
+  // That key's entry is the one being replaced, or depends on it, so this call would end it.
+  | circular(K)
 
 // An entry that a sweep hands back. `at` is when it lapsed, and not when it was swept.
-pub data Lapsed<K: Owned, V: Owned> { key: K, value: V, reason: Reason, at: Moment }
+pub data Lapsed<K: Owned, V: Owned> { key: K, value: V, reason: Reason<K>, at: Moment }
 
 // What a sweep hands back, earliest first, and when to sweep again (see `next_sweep`).
 pub data Sweep<K: Owned, V: Owned> { lapsed: List<Lapsed<K, V>>, next: Moment? }
 
 pub type ExpiringMap<K: Key + Copy + Owned, V: Owned> {
   entries: Entries<K, V>,
+  dependents: Dependents<K>,
   // The newest entry under each key. A lapsed one stays in `entries` even if its key is reused.
   ids: Map<K, Id>,
   // The latest time of a change or sweep. It keeps a clock that steps back from reviving an entry.
@@ -26,13 +37,14 @@ pub type ExpiringMap<K: Key + Copy + Owned, V: Owned> {
 }
 
 pub fn ExpiringMap.new() -> ExpiringMap<K, V> {
-  ExpiringMap { entries: Entries.new(), ids: Map(), latest: none }
+  ExpiringMap { entries: Entries.new(), dependents: Dependents.new(), ids: Map(), latest: none }
 }
 
 // Stores a value, which lapses at its `deadline`, or once it has gone untouched for `idle`,
 // whichever comes first. With neither, it stays until it's removed.
 //
-// If the key has a live entry, this removes that one and returns its value.
+// If the key has a live entry, this removes that one and returns its value. What depended on the
+// old entry lapses, so to change just the value, use `get`.
 pub fn ExpiringMap.put(
   edit self,
   key: K,
@@ -41,10 +53,24 @@ pub fn ExpiringMap.put(
   deadline: Moment? = none,
   idle: Duration? = none,
 ) -> ignorable V? {
-  replaced = @remove(key, now)
   timer = Timer { deadline, idle, touched: @time(now) }
-  @ids[key] = @entries.add(Entry { key, value, timer })
-  replaced
+  @store(Entry { key, value, timer, parents: [] }, now)
+}
+
+// Like `put`, for a value that also lapses as soon as any of the entries in `depends_on` ends. If
+// this fails, the map is left as it was, and the value is dropped.
+pub fn ExpiringMap.put_dependent(
+  edit self,
+  key: K,
+  take value: V,
+  now: Moment,
+  depends_on: [K],
+  deadline: Moment? = none,
+  idle: Duration? = none,
+) -> ignorable V? fails BadDependency<K> {
+  parents = @parents_for(key, depends_on, now)
+  timer = Timer { deadline, idle, touched: @time(now) }
+  @store(Entry { key, value, timer, parents }, now)
 }
 
 // Returns the value of a live entry, which you can read or change in place. That isn't a touch.
@@ -56,7 +82,7 @@ pub fn ExpiringMap.get(self, key: K, now: Moment) -> edit V? {
 pub fn ExpiringMap.has(self, key: K, now: Moment) -> Bool { @live_id(key, now) is not none }
 
 // Starts a live entry's idle allowance again, and returns true. Returns false if there's no such
-// entry, since one that has lapsed can't be revived.
+// entry, since one that has lapsed can't be revived. The entries that it depends on aren't touched.
 pub fn ExpiringMap.touch(edit self, key: K, now: Moment) -> Bool {
   @latest = @time(now)
   id = @live_id(key, now) else return false
@@ -64,34 +90,26 @@ pub fn ExpiringMap.touch(edit self, key: K, now: Moment) -> Bool {
   true
 }
 
-// Removes a live entry and returns its value. An entry that has lapsed is left for a sweep.
+// Removes a live entry and returns its value, and whatever depends on it lapses. An entry that has
+// lapsed is left for a sweep.
 pub fn ExpiringMap.remove(edit self, key: K, now: Moment) -> ignorable V? {
   @latest = @time(now)
-  entry = @entries.remove(try @live_id(key, now))
-  @ids.swap_remove(key)
+  entry = @take_out(try @live_id(key, now), @time(now))
   take entry.value
 }
 
 // Removes the entries that have lapsed and hands them back, earliest first, up to `limit` of them.
 pub fn ExpiringMap.sweep(edit self, now: Moment, limit: Size) -> Sweep<K, V> {
-  time = @time(now)
-  @latest = time
+  @latest = @time(now)
   var lapsed = List<Lapsed<K, V>>()
-  while lapsed.size < limit and @entries.first_end() is some((at, id)) and at <= time {
-    Entry { key, value, timer } = @entries.remove(id)
-    if @ids.get(key) == id { @ids.swap_remove(key) }
-    reason: Reason = if timer.deadline == at { :deadline } else { :idle }
-    lapsed.push(Lapsed { key, value, reason, at })
-  }
-
+  while lapsed.size < limit and @is_due(now) { lapsed.push(@take_first()) }
   Sweep { lapsed, next: @next_sweep(now) }
 }
 
 // Returns when a sweep will next have something to hand back. That's `now` if it already has, and
-// none if nothing is set to lapse. A later `put` can bring it forward.
+// none if nothing is set to lapse. A later `put` or `remove` can bring it forward.
 pub fn ExpiringMap.next_sweep(self, now: Moment) -> Moment? {
-  (at, _) = try @entries.first_end()
-  if at <= @time(now) { now } else { at }
+  if @is_due(now) { now } else { @first_lapse() }
 }
 
 // Returns the time that a call at `now` takes effect at, which never goes backward.
@@ -100,4 +118,66 @@ fn ExpiringMap.time(self, now: Moment) -> Moment { max(now, @latest else now) }
 fn ExpiringMap.live_id(self, key: K, now: Moment) -> Id? {
   id = try @ids.get(key)
   if @entries.is_live(id, @time(now)) { id } else { none }
+}
+
+// Adds an entry in place of any live one under its key, and returns the value that it replaced.
+fn ExpiringMap.store(edit self, take entry: Entry<K, V>, now: Moment) -> V? {
+  replaced = @remove(entry.key, now)
+  id = @entries.next_id
+  @ids[entry.key] = id
+  for parent in entry.parents { @dependents.link(parent, id) }
+  @entries.add(entry)
+  replaced
+}
+
+// Returns the entries that a new one under `key` would depend on.
+fn ExpiringMap.parents_for(self, key: K, depends_on: [K], now: Moment) -> List<Id>
+    fails BadDependency<K> {
+  var parents = List<Id>()
+  for parent_key in depends_on {
+    parent = @live_id(parent_key, now) else fail :absent(parent_key)
+    if @ids.get(key) is some(replaced) and @ends_with(parent, replaced) {
+      fail :circular(parent_key)
+    }
+
+    parents.push(parent)
+  }
+
+  parents
+}
+
+// Returns true if removing `other` would end the entry `id`.
+fn ExpiringMap.ends_with(self, id: Id, other: Id) -> Bool {
+  id == other or (@dependents.has_children(other) and @entries.lineage(id).has(other))
+}
+
+// Returns the earliest time at which an entry that's held lapses.
+fn ExpiringMap.first_lapse(self) -> Moment? {
+  orphaned_at = @dependents.first_orphaned_at()
+  (end, _) = @entries.first_end() else return orphaned_at
+  min(end, orphaned_at else end)
+}
+
+fn ExpiringMap.is_due(self, now: Moment) -> Bool { @first_lapse() is some(at) and at <= @time(now) }
+
+// Takes out an entry that lapses first. Going in order of time means that each entry is reached by
+// its earliest reason, however late the sweep is. On a tie, timers go before orphans.
+fn ExpiringMap.take_first(edit self) -> Lapsed<K, V> {
+  if @entries.first_end() is some((at, id)) and at == @first_lapse() {
+    Entry { key, value, timer, .. } = @take_out(id, at)
+    return Lapsed { key, value, reason: if timer.deadline == at { :deadline } else { :idle }, at }
+  }
+
+  orphan = @dependents.first_orphan() else panic("something is due")
+  Entry { key, value, .. } = @take_out(orphan.id, orphan.at)
+  Lapsed { key, value, reason: :dependency(orphan.parent_key), at: orphan.at }
+}
+
+// Takes an entry that ended at `at` out of the map and all of its indexes.
+fn ExpiringMap.take_out(edit self, id: Id, at: Moment) -> Entry<K, V> {
+  entry = @entries.remove(id)
+  if @ids.get(entry.key) == id { @ids.swap_remove(entry.key) }
+  for parent in entry.parents { @dependents.unlink(parent, id) }
+  @dependents.orphan_children(id, entry.key, at)
+  entry
 }

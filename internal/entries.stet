@@ -6,25 +6,27 @@ import ./timer { Timer }
 // Entries are numbered in the order that they're added, and a number is never used again.
 pub type Id = Int where it >= 0
 
-pub data Entry<K: Owned, V: Owned> { key: K, value: V, timer: Timer }
+// An entry's parents are the entries that it depends on. They're older than it, so there are no
+// cycles.
+pub data Entry<K: Owned, V: Owned> { key: K, value: V, timer: Timer, parents: List<Id> }
 
 pub type Entries<K: Owned, V: Owned> {
   by_id: Map<Id, Entry<K, V>>,
   // The entries whose timers have an end, in the order of those ends.
   by_end: SortedMap<(Moment, Id), ()>,
-  next_id: Id,
+  pub readonly next_id: Id,
 }
 
 pub fn Entries.new() -> Entries<K, V> {
   Entries { by_id: Map(), by_end: SortedMap.new(), next_id: 0 }
 }
 
-pub fn Entries.add(edit self, take entry: Entry<K, V>) -> Id {
+// Adds an entry, whose id is `next_id`.
+pub fn Entries.add(edit self, take entry: Entry<K, V>) {
   id = @next_id
   @next_id += 1
   if entry.timer.end() is some(end) { _ = @by_end.put((end, id), ()) }
   @by_id[id] = entry
-  id
 }
 
 pub fn Entries.touch(edit self, id: Id, now: Moment) {
@@ -45,6 +47,25 @@ pub fn Entries.first_end(self) -> (Moment, Id)? { @by_end.first()?.key }
 
 pub fn Entries.value(self, id: Id) -> edit V? { (try @by_id.get(id)).value }
 
+// An entry is live while its own timer and those of all its ancestors are running. That's worked
+// out on each lookup, so a touch or a removal has nothing to pass on to an entry's descendants.
 pub fn Entries.is_live(self, id: Id, now: Moment) -> Bool {
+  @lineage(id).all(member => @is_running(member, now))
+}
+
+// Returns an entry's id and those of its ancestors. Each is visited once, however many paths lead
+// to it, and without recursion, however long the paths are.
+pub fn Entries.lineage(self, id: Id) -> Set<Id> {
+  var found = Set<Id>(), visited = 0
+  found.add(id)
+  while visited < found.size {
+    if @by_id.get(found.key_at(visited)) is some(entry) { found.extend(entry.parents) }
+    visited += 1
+  }
+
+  found
+}
+
+fn Entries.is_running(self, id: Id, now: Moment) -> Bool {
   @by_id.get(id) is some(entry) and entry.timer.is_running(now)
 }
