@@ -81,6 +81,9 @@ pub fn ExpiringMap.get(self, key: K, now: Moment) -> edit V? {
 // Returns true if the key has a live entry.
 pub fn ExpiringMap.has(self, key: K, now: Moment) -> Bool { @live_id(key, now) is not none }
 
+// Returns the keys of the live entries, in the order that they were put.
+pub fn ExpiringMap.keys(self, now: Moment) -> List<K> { @entries.live_keys(@time(now)) }
+
 // Starts a live entry's idle allowance again, and returns true. Returns false if there's no such
 // entry, since one that has lapsed can't be revived. The entries that it depends on aren't touched.
 pub fn ExpiringMap.touch(edit self, key: K, now: Moment) -> Bool {

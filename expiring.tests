@@ -213,3 +213,11 @@ test "a large family is handed back a limited number at a time" {
   last = map.sweep(at(10), 10)
   expect last.lapsed.size == 1 and last.next is none
 }
+
+test "keys lists the live entries in the order that they were put, whatever has been swept" {
+  var map = family()
+  for key in ["c", "a", "b", "c"] { map.put(key, 0, at(0)) }
+  expect map.keys(at(9)) == ["session", "upload", "part", "a", "b", "c"]
+  _ = map.sweep(at(10), each(0..4))
+  expect map.keys(at(10)) == ["a", "b", "c"]
+}

@@ -10,7 +10,7 @@ pub type Id = Int where it >= 0
 // cycles.
 pub data Entry<K: Owned, V: Owned> { key: K, value: V, timer: Timer, parents: List<Id> }
 
-pub type Entries<K: Owned, V: Owned> {
+pub type Entries<K: Copy + Owned, V: Owned> {
   by_id: Map<Id, Entry<K, V>>,
   // The entries whose timers have an end, in the order of those ends.
   by_end: SortedMap<(Moment, Id), ()>,
@@ -51,6 +51,21 @@ pub fn Entries.value(self, id: Id) -> edit V? { (try @by_id.get(id)).value }
 // out on each lookup, so a touch or a removal has nothing to pass on to an entry's descendants.
 pub fn Entries.is_live(self, id: Id, now: Moment) -> Bool {
   @lineage(id).all(member => @is_running(member, now))
+}
+
+// Returns the keys of the live entries, oldest first. Parents come before their children in that
+// order, so one pass settles every entry.
+pub fn Entries.live_keys(self, now: Moment) -> List<K> {
+  var live = Set<Id>(), keys = List<K>()
+  for id in @by_id.keys().sorted() {
+    entry = @by_id[id]
+    if entry.timer.is_running(now) and entry.parents.all(parent => live.has(parent)) {
+      live.add(id)
+      keys.push(entry.key)
+    }
+  }
+
+  keys
 }
 
 // Returns an entry's id and those of its ancestors. Each is visited once, however many paths lead
