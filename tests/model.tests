@@ -1,0 +1,186 @@
+// Compares the package with a slow model that's written from the spec. The model never forgets an
+// entry and has no indexes, so its lookups can't depend on sweeps.
+
+import expiring { BadDependency, ExpiringMap }
+import random
+
+// There are few keys and short times, so that keys are reused and times tie.
+type Name = a | b | c | d | e | f
+type Seconds = Int where -1 <= it <= 8
+type Limit = Int where 0 <= it <= 4
+
+data Put { key: Name, lasts: Seconds?, idle: Seconds?, depends_on: List<Name> }
+
+type Step = put(Put) | touch(Name) | remove(Name) | wait(Seconds) | sweep(Limit)
+
+// An entry's value is its position in `Model.records`.
+data Record {
+  key: Name,
+  deadline: Moment?,
+  idle: Duration?,
+  touched: Moment,
+  depends_on: List<Int>,
+  removed_at: Moment? = none,
+  is_handed_back: Bool = false,
+}
+
+type Model { records: List<Record> = [], clock: Moment = Moment.epoch() }
+
+fn Model.end(self, value: Int) -> Moment? {
+  record = @records[value]
+  var ends = record.depends_on.filter_map(other => @end(other))
+  if record.deadline is some(deadline) { ends.push(deadline) }
+  if record.idle is some(idle) { ends.push(record.touched + idle) }
+  if record.removed_at is some(removed_at) { ends.push(removed_at) }
+  ends.min()
+}
+
+fn Model.values(self) -> List<Int> { List.filled_by(@records.size, value => value) }
+
+fn Model.live(self, now: Moment) -> List<Int> {
+  @values().filter(value => not (@end(value) is some(end) and end <= max(now, @clock)))
+}
+
+fn Model.get(self, key: Name, now: Moment) -> Int? {
+  @live(now).first_where(value => @records[value].key == key)
+}
+
+// Returns when each entry that's still to be handed back lapses.
+fn Model.waiting(self) -> List<Moment> {
+  @values().filter_map(value => {
+    record = @records[value]
+    if record.is_handed_back or record.removed_at is not none { none } else { @end(value) }
+  })
+}
+
+fn Model.next_sweep(self, now: Moment) -> Moment? {
+  first = try @waiting().min()
+  if first <= max(now, @clock) { now } else { first }
+}
+
+fn Model.rests_on(self, value: Int, other: Int) -> Bool {
+  value == other or @records[value].depends_on.any(parent => @rests_on(parent, other))
+}
+
+fn Model.refusal(self, put: Put, now: Moment) -> BadDependency<Name>? {
+  for key in put.depends_on {
+    parent = @get(key, now) else return :absent(key)
+    if @get(put.key, now) is some(replaced) and @rests_on(parent, replaced) {
+      return :circular(key)
+    }
+  }
+
+  none
+}
+
+fn Model.remove(edit self, key: Name, now: Moment) -> Int? {
+  @clock = max(now, @clock)
+  value = try @get(key, now)
+  @records[value].removed_at = @clock
+  value
+}
+
+fn Model.touch(edit self, key: Name, now: Moment) -> Bool {
+  @clock = max(now, @clock)
+  value = @get(key, now) else return false
+  @records[value].touched = @clock
+  true
+}
+
+fn check_put(edit map: ExpiringMap<Name, Int>, edit model: Model, put: Put, now: Moment) {
+  value = model.records.size
+  deadline = put.lasts.map(seconds => now + seconds * 1s)
+  idle = put.idle.map(seconds => seconds * 1s)
+  refusal = model.refusal(put, now)
+  replaced = if put.depends_on.is_empty() {
+    map.put(put.key, value, now, deadline, idle)
+  } else {
+    map.put_dependent(put.key, value, now, put.depends_on, deadline, idle) catch e {
+      expect refusal == e
+      return
+    }
+  }
+
+  expect refusal is none
+  depends_on = Set.of(put.depends_on.filter_map(key => model.get(key, now))).into_list()
+  expect replaced == model.remove(put.key, now)
+  model.records.push(Record { key: put.key, deadline, idle, touched: model.clock, depends_on })
+}
+
+// Entries that lapse at the same moment may come in any order, so this judges the map's answer
+// instead of predicting it.
+fn check_sweep(edit map: ExpiringMap<Name, Int>, edit model: Model, limit: Size, now: Moment) {
+  model.clock = max(now, model.clock)
+  due = model.waiting().filter(end => end <= model.clock).sorted()
+  sweep = map.sweep(now, limit)
+  expect sweep.lapsed.map(lapsed => lapsed.at) == due.first_items(limit)
+  for lapsed in sweep.lapsed {
+    record = model.records[lapsed.value]
+    expect not record.is_handed_back and record.removed_at is none
+    expect lapsed.key == record.key and lapsed.at == model.end(lapsed.value)
+    if record.deadline == lapsed.at {
+      expect lapsed.reason is :deadline
+    } else if record.idle is some(idle) and record.touched + idle == lapsed.at {
+      expect lapsed.reason is :idle
+    } else {
+      expect record.depends_on.any(parent => {
+        model.end(parent) == lapsed.at and lapsed.reason == :dependency(model.records[parent].key)
+      })
+    }
+
+    model.records[lapsed.value].is_handed_back = true
+  }
+
+  expect sweep.next == model.next_sweep(now)
+}
+
+fn check_steps(steps: [Step]) {
+  var map = ExpiringMap<Name, Int>.new(), model = Model {}, now = Moment.epoch()
+  _ = map.sweep(now, 0)  // This starts the map's clock where the model's starts.
+  for step in steps {
+    match step {
+      :put(put) => check_put(edit map, edit model, put, now)
+      :touch(key) => expect map.touch(key, now) == model.touch(key, now)
+      :remove(key) => expect map.remove(key, now) == model.remove(key, now)
+      :wait(seconds) => now += seconds * 1s
+      :sweep(limit) => check_sweep(edit map, edit model, limit, now)
+    }
+
+    for time in [now, now + 3s] {
+      live = model.live(time)
+      expect map.keys(time) == live.map(value => model.records[value].key)
+      expect map.next_sweep(time) == model.next_sweep(time)
+      for key in Name.all {
+        expected = live.first_where(value => model.records[value].key == key)
+        expect map.get(key, time) == expected and map.has(key, time) == (expected is not none)
+      }
+    }
+  }
+
+  check_sweep(edit map, edit model, model.records.size, now + 24h)
+  expect model.waiting().is_empty()
+}
+
+test "the map agrees with the model" (steps: List<Step>) { check_steps(steps) }
+
+fn random_step(edit rng: random.Rng) -> Step {
+  key = Name.all[rng.below(Name.all.size)]
+  match rng.below(12) {
+    0..=5 => :put(Put {
+      key,
+      lasts: if rng.below(2) == 0 { rng.below(10) - 1 } else { none },
+      idle: if rng.below(2) == 0 { rng.below(10) - 1 } else { none },
+      depends_on: List.filled_by(rng.below(3), _ => Name.all[rng.below(Name.all.size)]),
+    })
+    6 | 7 => :touch(key)
+    8 => :remove(key)
+    9 | 10 => :wait(rng.below(4) - 1)
+    else => :sweep(rng.below(5))
+  }
+}
+
+// Generated steps seldom name a live dependency, so these are weighted to build families.
+test "the map agrees with the model over long, busy runs" {
+  var rng = random.new(u64(each(0..200)))
+  check_steps(List.filled_by(120, _ => random_step(edit rng)))
+}
