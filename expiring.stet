@@ -120,7 +120,9 @@ fn ExpiringMap.time(self, now: Moment) -> Moment { max(now, @latest else now) }
 
 fn ExpiringMap.live_id(self, key: K, now: Moment) -> Id? {
   id = try @ids.get(key)
-  if @entries.is_live(id, @time(now)) { id } else { none }
+
+  // While no sweep is due, every entry is live, and its ancestors needn't be visited.
+  if not @is_due(now) or @entries.is_live(id, @time(now)) { id } else { none }
 }
 
 // Adds an entry in place of any live one under its key, and returns the value that it replaced.

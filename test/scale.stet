@@ -1,0 +1,88 @@
+// Runs large maps of awkward shapes, checks what comes back, and prints how long each part took.
+// Work that grew with the square of the size, or with the number of paths, would never finish.
+
+import expiring { ExpiringMap }
+
+const count = 1_000_000
+const sweep_limit = 100
+
+fn at(seconds: Int) -> Moment { Moment.from_seconds(seconds) }
+
+fn timed<E>(label: Str, work: fn() fails E) fails E {
+  start = Clock.monotonic()
+  work()
+  Console.print("{label}: {(Clock.monotonic() - start).ms()} ms")
+}
+
+// Sweeps until nothing is due, and checks that each key below `size` came back once.
+fn drain(edit map: ExpiringMap<Int, Int>, now: Moment, size: Size) {
+  var seen = List.filled(size, false), slowest = 0s
+  while map.next_sweep(now) == now {
+    start = Clock.monotonic()
+    sweep = map.sweep(now, sweep_limit)
+    slowest = max(slowest, Clock.monotonic() - start)
+    if sweep.lapsed.size > sweep_limit { panic("a sweep went over its limit") }
+    for lapsed in sweep.lapsed {
+      if seen[lapsed.key] { panic("{lapsed.key} was handed back twice") }
+      seen[lapsed.key] = true
+    }
+  }
+
+  if seen.has(false) { panic("an entry was never handed back") }
+  Console.print("  slowest sweep of {sweep_limit}: {slowest}")
+}
+
+fn expect_live(map: ExpiringMap<Int, Int>, key: Int, now: Moment, expected: Bool) {
+  if map.has(key, now) != expected { panic("the lookup of {key} at {now} is wrong") }
+}
+
+fn independent_entries() {
+  var map = ExpiringMap<Int, Int>.new()
+  timed(
+    "independent, put",
+    () => for key in 0..count {
+      map.put(key, key, at(0), idle: (10 + key * 7919 % 1000) * 1s)
+    },
+  )
+  timed("independent, look up", () => for key in 0..count { expect_live(map, key, at(1), true) })
+  timed("independent, touch", () => for key in 0..count { _ = map.touch(key, at(5)) })
+  timed("independent, sweep", () => drain(edit map, at(2000), count))
+}
+
+// Builds a map whose entries all rest on entry 0, and then lets that one lapse.
+fn family(label: Str, parents_of: fn(Int) -> List<Int>) {
+  var map = ExpiringMap<Int, Int>.new()
+  map.put(0, 0, at(0), idle: 10s)
+  timed(
+    "{label}, put",
+    () => for key in 1..count { map.put_dependent(key, key, at(0), parents_of(key)) },
+  )
+  timed("{label}, touch the root", () => for _ in 0..count { _ = map.touch(0, at(5)) })
+  timed("{label}, look up", () => for key in 0..count { expect_live(map, key, at(14), true) })
+  expect_live(map, count - 1, at(15), false)
+  timed("{label}, sweep", () => drain(edit map, at(15), count))
+}
+
+// With a sweep due, each lookup has to visit the entry's ancestors.
+fn overdue_lookups() {
+  var map = ExpiringMap<Int, Int>.new()
+  map.put(0, 0, at(0), deadline: at(1))
+  map.put(1, 1, at(0))
+  for key in 2..count { map.put_dependent(key, key, at(0), [1]) }
+  timed(
+    "overdue, look up with no parent",
+    () => for _ in 2..count { expect_live(map, 1, at(1), true) },
+  )
+  timed(
+    "overdue, look up with one parent",
+    () => for key in 2..count { expect_live(map, key, at(1), true) },
+  )
+}
+
+fn main() {
+  overdue_lookups()
+  independent_entries()
+  family("one parent", _ => [0])
+  family("chain", key => [key - 1])
+  family("ladder", key => [key - 1, max(key - 2, 0)])
+}
