@@ -131,6 +131,8 @@ fn ExpiringMap.store(edit self, take entry: Entry<K, V>, now: Moment) -> V? {
   id = @entries.next_id
   @ids[entry.key] = id
   for parent in entry.parents { @dependents.link(parent, id) }
+
+  // allow(slow-guard): the loop above has the same length.
   @entries.add(entry)
   replaced
 }

@@ -11,18 +11,52 @@ pub type Id = Int where it >= 0
 pub data Entry<K: Owned, V: Owned> { key: K, value: V, timer: Timer, parents: List<Id> }
 
 pub type Entries<K: Copy + Owned, V: Owned> {
-  by_id: Map<Id, Entry<K, V>>,
+  pub readonly by_id: Map<Id, Entry<K, V>>,
   // The entries whose timers have an end, in the order of those ends.
   by_end: SortedMap<(Moment, Id), ()>,
   pub readonly next_id: Id,
 }
+  claim every id, entry in @by_id {
+    id < @next_id and every parent in entry.parents { parent < id }
+  }
+  claim @by_end.is_valid()
+  claim every id, entry in @by_id {
+    if entry.timer.end() is some(end) { @by_end.has((end, id)) }
+  }
+  claim every item in @by_end.entries() {
+    @by_id.get(item.key.1) is some(entry) and entry.timer.end() == item.key.0
+  }
+
+// What it means to be live: the entry is held, it has reached neither of its own limits, and all
+// that it depends on is live.
+pub spec fn Entries.lives(self, id: Id, time: Moment) -> Bool {
+  decreases id
+
+  @by_id.get(id) is some(entry)
+    and entry.timer.allows(time)
+    and every parent in entry.parents { parent < id and @lives(parent, time) }
+}
+
+// Whether every entry but `id` is just as it was in `before`.
+pub spec fn Entries.differs_only_at(self, before: Entries<K, V>, id: Id) -> Bool {
+  every other: Id {
+    other == id or identical(@by_id.get(other), before.by_id.get(other))
+  }
+}
 
 pub fn Entries.new() -> Entries<K, V> {
+  claim result.by_id.is_empty()
+
   Entries { by_id: Map(), by_end: SortedMap.new(), next_id: 0 }
 }
 
 // Adds an entry, whose id is `next_id`.
 pub fn Entries.add(edit self, take entry: Entry<K, V>) {
+  require every parent in entry.parents { parent < @next_id }
+  claim not (old @by_id).has(old @next_id) and @next_id == old @next_id + 1
+  claim identical(@by_id.get(old @next_id), some(old entry))
+  claim @differs_only_at(old self, old @next_id)
+
   id = @next_id
   @next_id += 1
   if entry.timer.end() is some(end) { _ = @by_end.put((end, id), ()) }
@@ -30,6 +64,14 @@ pub fn Entries.add(edit self, take entry: Entry<K, V>) {
 }
 
 pub fn Entries.touch(edit self, id: Id, now: Moment) {
+  spec before = old @by_id[id]
+  claim @by_id.get(id) is some(after)
+    and after.key == before.key
+    and identical(after.value, before.value)
+    and after.parents == before.parents
+    and after.timer == Timer { ..before.timer, touched: now }
+  claim @differs_only_at(old self, id) and @next_id == old @next_id
+
   edit entry = @by_id.get(id) else panic("only an entry that's held is touched")
   if entry.timer.end() is some(end) { _ = @by_end.remove((end, id)) }
   entry.timer.touched = now
@@ -37,20 +79,37 @@ pub fn Entries.touch(edit self, id: Id, now: Moment) {
 }
 
 pub fn Entries.remove(edit self, id: Id) -> Entry<K, V> {
+  claim identical(some(result), (old @by_id).get(id)) and not @by_id.has(id)
+  claim @differs_only_at(old self, id) and @next_id == old @next_id
+
   entry = @by_id.swap_remove(id) else panic("only an entry that's held is removed")
   if entry.timer.end() is some(end) { _ = @by_end.remove((end, id)) }
   entry
 }
 
 // Returns when the first timer ends, and whose it is.
-pub fn Entries.first_end(self) -> (Moment, Id)? { @by_end.first()?.key }
+pub fn Entries.first_end(self) -> (Moment, Id)? {
+  claim if result is some((end, id)) { @by_id.get(id) is some(entry) and entry.timer.end() == end }
+  claim every _, entry in @by_id {
+    if entry.timer.end() is some(end) { result is some((first, _)) and first <= end }
+  }
+
+  @by_end.first()?.key
+}
 
 pub fn Entries.value(self, id: Id) -> edit V? { (try @by_id.get(id)).value }
 
 // An entry is live while its own timer and those of all its ancestors are running. That's worked
 // out on each lookup, so a touch or a removal has nothing to pass on to an entry's descendants.
 pub fn Entries.is_live(self, id: Id, now: Moment) -> Bool {
-  @lineage(id).all(member => @is_running(member, now))
+  claim result == @lives(id, now)
+
+  lineage = @lineage(id)
+  prove if lineage.all(member => @is_running(member, now)) { @lives(id, now) } by {
+    closed_set_lives(self, lineage, id, now)
+  }
+
+  lineage.all(member => @is_running(member, now))
 }
 
 // Returns the keys of the live entries, oldest first. Parents come before their children in that
@@ -71,9 +130,29 @@ pub fn Entries.live_keys(self, now: Moment) -> List<K> {
 // Returns an entry's id and those of its ancestors. Each is visited once, however many paths lead
 // to it, and without recursion, however long the paths are.
 pub fn Entries.lineage(self, id: Id) -> Set<Id> {
+  claim result.has(id) and @is_closed(result)
+  claim every time: Moment {
+    if @lives(id, time) {
+      every member in result { @lives(member, time) }
+    }
+  }
+
   var found = Set<Id>(), visited = 0
   found.add(id)
   while visited < found.size {
+    invariant 0 <= visited <= found.size and found.has(id)
+    invariant every i in 0..visited {
+      if @by_id.get(found.key_at(i)) is some(entry) {
+        every parent in entry.parents { found.has(parent) }
+      }
+    }
+
+    invariant every time: Moment {
+      if @lives(id, time) {
+        every member in found { @lives(member, time) }
+      }
+    }
+
     if @by_id.get(found.key_at(visited)) is some(entry) { found.extend(entry.parents) }
     visited += 1
   }
@@ -83,4 +162,32 @@ pub fn Entries.lineage(self, id: Id) -> Set<Id> {
 
 fn Entries.is_running(self, id: Id, now: Moment) -> Bool {
   @by_id.get(id) is some(entry) and entry.timer.is_running(now)
+}
+
+// Whether a set has the parents of each of its members.
+pub spec fn Entries.is_closed(self, ids: Set<Id>) -> Bool {
+  every id in ids {
+    if @by_id.get(id) is some(entry) {
+      every parent in entry.parents { ids.has(parent) }
+    }
+  }
+}
+
+proof fn closed_set_lives<K: Copy + Owned, V: Owned>(
+  entries: Entries<K, V>,
+  ids: Set<Id>,
+  id: Id,
+  time: Moment,
+) {
+  require entries.is_closed(ids) and ids.has(id)
+  require every member in ids {
+    entries.by_id.get(member) is some(entry) and entry.timer.allows(time)
+  }
+
+  claim entries.lives(id, time)
+  decreases id
+
+  prove every parent in entries.by_id[id].parents { entries.lives(parent, time) } by {
+    closed_set_lives(entries, ids, parent, time)
+  }
 }
