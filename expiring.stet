@@ -5,6 +5,8 @@
 
 pub module
 
+part proofs/expiring
+
 import ./internal/dependents { Dependents }
 import ./internal/entries { Entries, Entry, Id }
 import ./internal/timer { Timer }
@@ -34,6 +36,31 @@ pub type ExpiringMap<K: Key + Copy + Owned, V: Owned> {
   ids: Map<K, Id>,
   // The latest time of a change or sweep. It keeps a clock that steps back from reviving an entry.
   latest: Moment?,
+}
+  claim every key, id in @ids { @entries.by_id.get(id) is some(entry) and entry.key == key }
+  // The links are exactly those that the entries name.
+  claim every parent: Id, child: Id {
+    @dependents.links(parent, child)
+      == (@entries.by_id.get(child) is some(entry) and entry.parents.has(parent))
+  }
+  // A parent is either held or has departed, and it didn't depart in the future.
+  claim every parent: Id, child: Id {
+    if @dependents.links(parent, child) {
+      @entries.by_id.has(parent) or @dependents.departure(parent) is not none
+    }
+  }
+  claim every parent: Id {
+    if @dependents.departure(parent) is some(at) {
+      parent < @entries.next_id
+        and not @entries.by_id.has(parent)
+        and @latest is some(latest)
+        and at <= latest
+    }
+  }
+
+// The entry that a lookup should find: the newest under its key, if that's live.
+spec fn ExpiringMap.found(self, key: K, now: Moment) -> Id? {
+  if @ids.get(key) is some(id) and @entries.lives(id, @time(now)) { some(id) } else { none }
 }
 
 pub fn ExpiringMap.new() -> ExpiringMap<K, V> {
@@ -79,7 +106,11 @@ pub fn ExpiringMap.get(self, key: K, now: Moment) -> edit V? {
 }
 
 // Returns true if the key has a live entry.
-pub fn ExpiringMap.has(self, key: K, now: Moment) -> Bool { @live_id(key, now) is not none }
+pub fn ExpiringMap.has(self, key: K, now: Moment) -> Bool {
+  claim result == (@found(key, now) is not none)
+
+  @live_id(key, now) is not none
+}
 
 // Returns the keys of the live entries, in the order that they were put.
 pub fn ExpiringMap.keys(self, now: Moment) -> List<K> { @entries.live_keys(@time(now)) }
@@ -96,6 +127,17 @@ pub fn ExpiringMap.touch(edit self, key: K, now: Moment) -> Bool {
 // Removes a live entry and returns its value, and whatever depends on it lapses. An entry that has
 // lapsed is left for a sweep.
 pub fn ExpiringMap.remove(edit self, key: K, now: Moment) -> ignorable V? {
+  claim identical(result, (old self).get(key, now))
+  claim @latest == (old self).time(now) and @entries.next_id == old @entries.next_id
+  claim match (old self).found(key, now) {
+    some(id) => not @entries.by_id.has(id)
+      and @entries.differs_only_at(old @entries, id)
+      and not @ids.has(key)
+    none => identical(@entries, old @entries) and identical(@ids, old @ids)
+  }
+
+  claim every other: K { other == key or @ids.get(other) == (old @ids).get(other) }
+
   @latest = @time(now)
   entry = @take_out(try @live_id(key, now), @time(now))
   take entry.value
@@ -119,20 +161,26 @@ pub fn ExpiringMap.next_sweep(self, now: Moment) -> Moment? {
 fn ExpiringMap.time(self, now: Moment) -> Moment { max(now, @latest else now) }
 
 fn ExpiringMap.live_id(self, key: K, now: Moment) -> Id? {
+  claim result == @found(key, now)
+
   id = try @ids.get(key)
 
   // While no sweep is due, every entry is live, and its ancestors needn't be visited.
+  proof lives_until_due(self, id, now)
   if not @is_due(now) or @entries.is_live(id, @time(now)) { id } else { none }
 }
 
 // Adds an entry in place of any live one under its key, and returns the value that it replaced.
 fn ExpiringMap.store(edit self, take entry: Entry<K, V>, now: Moment) -> V? {
+  proved require every parent in entry.parents {
+    @entries.by_id.has(parent) and @ids.get(entry.key) != parent
+  }
+
   replaced = @remove(entry.key, now)
   id = @entries.next_id
   @ids[entry.key] = id
-  for parent in entry.parents { @dependents.link(parent, id) }
+  @dependents.link(entry.parents, id)
 
-  // allow(slow-guard): the loop above has the same length.
   @entries.add(entry)
   replaced
 }
@@ -140,6 +188,10 @@ fn ExpiringMap.store(edit self, take entry: Entry<K, V>, now: Moment) -> V? {
 // Returns the entries that a new one under `key` would depend on.
 fn ExpiringMap.parents_for(self, key: K, depends_on: [K], now: Moment) -> List<Id>
     fails BadDependency<K> {
+  claim if succeeds {
+    every parent in result { @entries.by_id.has(parent) and @ids.get(key) != parent }
+  }
+
   var parents = List<Id>()
   for parent_key in depends_on {
     parent = @live_id(parent_key, now) else fail :absent(parent_key)
@@ -170,6 +222,9 @@ fn ExpiringMap.is_due(self, now: Moment) -> Bool { @first_lapse() is some(at) an
 // Takes out an entry that lapses first. Going in order of time means that each entry is reached by
 // its earliest reason, however late the sweep is. On a tie, timers go before orphans.
 fn ExpiringMap.take_first(edit self) -> Lapsed<K, V> {
+  proved require @latest is some(latest) and @is_due(latest)
+  claim @latest == old @latest
+
   if @entries.first_end() is some((at, id)) and at == @first_lapse() {
     Entry { key, value, timer, .. } = @take_out(id, at)
     return Lapsed { key, value, reason: if timer.deadline == at { :deadline } else { :idle }, at }
@@ -182,9 +237,18 @@ fn ExpiringMap.take_first(edit self) -> Lapsed<K, V> {
 
 // Takes an entry that ended at `at` out of the map and all of its indexes.
 fn ExpiringMap.take_out(edit self, id: Id, at: Moment) -> Entry<K, V> {
+  proved require @entries.by_id.has(id) and @latest is some(latest) and at <= latest
+  claim identical(some(result), (old @entries).by_id.get(id)) and not @entries.by_id.has(id)
+  claim @entries.differs_only_at(old @entries, id) and @entries.next_id == old @entries.next_id
+  claim every key: K {
+    @ids.get(key) == if (old @ids).get(key) == id { none } else { (old @ids).get(key) }
+  }
+
+  claim @latest == old @latest
+
   entry = @entries.remove(id)
   if @ids.get(entry.key) == id { @ids.swap_remove(entry.key) }
-  for parent in entry.parents { @dependents.unlink(parent, id) }
+  @dependents.unlink(entry.parents, id)
   @dependents.orphan_children(id, entry.key, at)
   entry
 }

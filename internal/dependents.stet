@@ -5,8 +5,8 @@
 import sorted { SortedMap }
 import ./entries { Id }
 
-// An entry that lapsed at `at`, because its parent, the entry under `parent_key`, ended then.
-pub data Orphan<K: Owned> { id: Id, at: Moment, parent_key: K }
+// An entry that lapsed at `at`, because its parent ended then.
+pub data Orphan<K: Owned> { id: Id, at: Moment, parent: Id, parent_key: K }
 
 type Group { children: Set<Id>, orphaned_at: Moment? }
 
@@ -16,14 +16,93 @@ pub type Dependents<K: Copy + Owned> {
   // The key of each parent that has left and still has children, in the order that they ended.
   departed: SortedMap<(Moment, Id), K>,
 }
+  claim every _, group in @groups { not group.children.is_empty() }
+  claim @departed.is_valid()
+  claim every parent, group in @groups {
+    if group.orphaned_at is some(at) { @departed.has((at, parent)) }
+  }
+  claim every item in @departed.entries() {
+    @groups.get(item.key.1) is some(group) and group.orphaned_at == item.key.0
+  }
 
-pub fn Dependents.new() -> Dependents<K> { Dependents { groups: Map(), departed: SortedMap.new() } }
+pub spec fn Dependents.links(self, parent: Id, child: Id) -> Bool {
+  @groups.get(parent) is some(group) and group.children.has(child)
+}
 
-pub fn Dependents.link(edit self, parent: Id, child: Id) {
+// When a parent ended, if it has left the map and still has children.
+pub spec fn Dependents.departure(self, parent: Id) -> Moment? {
+  if @groups.get(parent) is some(group) { group.orphaned_at } else { none }
+}
+
+pub fn Dependents.new() -> Dependents<K> {
+  claim every parent: Id, child: Id {
+    not result.links(parent, child) and result.departure(parent) is none
+  }
+
+  Dependents { groups: Map(), departed: SortedMap.new() }
+}
+
+// Records that `child` depends on each of `parents`.
+pub fn Dependents.link(edit self, parents: [Id], child: Id) {
+  claim every p: Id, c: Id {
+    @links(p, c) == ((old self).links(p, c) or (c == child and parents.has(p)))
+  }
+
+  claim every p: Id { @departure(p) == (old self).departure(p) }
+
+  for done, parent in parents {
+    invariant every p: Id, c: Id {
+      @links(p, c) == ((old self).links(p, c) or (c == child and parents[..done].has(p)))
+    }
+
+    invariant every p: Id { @departure(p) == (old self).departure(p) }
+
+    @link_one(parent, child)
+  }
+}
+
+fn Dependents.link_one(edit self, parent: Id, child: Id) {
+  claim every p: Id, c: Id {
+    @links(p, c) == ((old self).links(p, c) or (c == child and p == parent))
+  }
+
+  claim every p: Id { @departure(p) == (old self).departure(p) }
+
   @groups.get_or_insert(parent, Group { children: Set(), orphaned_at: none }).children.add(child)
 }
 
-pub fn Dependents.unlink(edit self, parent: Id, child: Id) {
+// Undoes `link`, and forgets a parent that has no children left.
+pub fn Dependents.unlink(edit self, parents: [Id], child: Id) {
+  claim every p: Id, c: Id {
+    @links(p, c) == ((old self).links(p, c) and not (c == child and parents.has(p)))
+  }
+
+  claim every p: Id {
+    @departure(p) == if @has_children(p) { (old self).departure(p) } else { none }
+  }
+
+  for done, parent in parents {
+    invariant every p: Id, c: Id {
+      @links(p, c) == ((old self).links(p, c) and not (c == child and parents[..done].has(p)))
+    }
+
+    invariant every p: Id {
+      @departure(p) == if @has_children(p) { (old self).departure(p) } else { none }
+    }
+
+    @unlink_one(parent, child)
+  }
+}
+
+fn Dependents.unlink_one(edit self, parent: Id, child: Id) {
+  claim every p: Id, c: Id {
+    @links(p, c) == ((old self).links(p, c) and not (c == child and p == parent))
+  }
+
+  claim every p: Id {
+    @departure(p) == if @has_children(p) { (old self).departure(p) } else { none }
+  }
+
   edit group = @groups.get(parent) else return
   group.children.swap_remove(child)
   if not group.children.is_empty() { return }
@@ -35,18 +114,39 @@ pub fn Dependents.has_children(self, parent: Id) -> Bool { @groups.has(parent) }
 
 // Records that a parent ended at `at` and has left the map.
 pub fn Dependents.orphan_children(edit self, parent: Id, key: K, at: Moment) {
+  proved require @departure(parent) is none
+  claim every p: Id, c: Id { @links(p, c) == (old self).links(p, c) }
+  claim every p: Id {
+    @departure(p)
+      == if p == parent and @has_children(p) { some(at) } else { (old self).departure(p) }
+  }
+
   edit group = @groups.get(parent) else return
   group.orphaned_at = at
   _ = @departed.put((at, parent), key)
 }
 
 // Returns when the earliest orphans lapsed.
-pub fn Dependents.first_orphaned_at(self) -> Moment? { (try @departed.first()).key.0 }
+pub fn Dependents.first_orphaned_at(self) -> Moment? {
+  claim every parent: Id {
+    if @departure(parent) is some(at) { result is some(first) and first <= at }
+  }
+
+  (try @departed.first()).key.0
+}
 
 // Returns one of the earliest orphans. It stays here until it's unlinked.
 pub fn Dependents.first_orphan(self) -> Orphan<K>? {
+  claim if result is some(orphan) {
+    @links(orphan.parent, orphan.id)
+      and @departure(orphan.parent) == orphan.at
+      and @first_orphaned_at() == orphan.at
+  } else {
+    @first_orphaned_at() is none
+  }
+
   first = try @departed.first()
   (at, parent) = first.key
   children = @groups[parent].children
-  Orphan { id: children.key_at(children.size - 1), at, parent_key: first.value }
+  Orphan { id: children.key_at(children.size - 1), at, parent, parent_key: first.value }
 }

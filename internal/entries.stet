@@ -52,7 +52,7 @@ pub fn Entries.new() -> Entries<K, V> {
 
 // Adds an entry, whose id is `next_id`.
 pub fn Entries.add(edit self, take entry: Entry<K, V>) {
-  require every parent in entry.parents { parent < @next_id }
+  proved require every parent in entry.parents { parent < @next_id }
   claim not (old @by_id).has(old @next_id) and @next_id == old @next_id + 1
   claim identical(@by_id.get(old @next_id), some(old entry))
   claim @differs_only_at(old self, old @next_id)

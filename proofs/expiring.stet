@@ -1,0 +1,34 @@
+// Lemmas about the map as a whole.
+
+part of expiring
+
+// A lookup returns the value of the entry that it should find, and otherwise none.
+pub proof fn get_is_exact<K: Key + Copy + Owned, V: Owned>(
+  map: ExpiringMap<K, V>,
+  key: K,
+  now: Moment,
+) {
+  claim match map.found(key, now) {
+    some(id) => identical(map.get(key, now), some(map.entries.by_id[id].value))
+    none => map.get(key, now) is none
+  }
+}
+
+// While no sweep is due, every entry is live.
+proof fn lives_until_due<K: Key + Copy + Owned, V: Owned>(
+  map: ExpiringMap<K, V>,
+  id: Id,
+  now: Moment,
+) {
+  require map.entries.by_id.has(id)
+  claim map.is_due(now) or map.entries.lives(id, map.time(now))
+  decreases id
+
+  if map.is_due(now) { return }
+  prove every parent in map.entries.by_id[id].parents {
+    map.entries.lives(parent, map.time(now))
+  } by {
+    prove map.dependents.links(parent, id)
+    lives_until_due(map, parent, now)
+  }
+}
