@@ -36,7 +36,15 @@ pub type ExpiringMap<K: Key + Copy + Owned, V: Owned> {
   ids: Map<K, Id>,
   // The latest time of a change or sweep. It keeps a clock that steps back from reviving an entry.
   latest: Moment?,
+  // Every entry that a sweep has ever handed back. Only proofs see this, so it takes no memory.
+  handed_back: ProofOnly<List<Id>> = proof_only([]),
 }
+  // No entry is handed back twice.
+  claim every id in @handed_back { id < @entries.next_id and not @entries.by_id.has(id) }
+  claim every j in 0..@handed_back.size {
+    every i in 0..j { @handed_back[i] != @handed_back[j] }
+  }
+  // Each key leads to an entry that has that key.
   claim every key, id in @ids { @entries.by_id.get(id) is some(entry) and entry.key == key }
   // The links are exactly those that the entries name.
   claim every parent: Id, child: Id {
@@ -61,6 +69,37 @@ pub type ExpiringMap<K: Key + Copy + Owned, V: Owned> {
 // The entry that a lookup should find: the newest under its key, if that's live.
 spec fn ExpiringMap.found(self, key: K, now: Moment) -> Id? {
   if @ids.get(key) is some(id) and @entries.lives(id, @time(now)) { some(id) } else { none }
+}
+
+// Whether `lapsed` is a true report of the entry `id`, which isn't live at `now`.
+spec fn ExpiringMap.is_reported_by(self, id: Id, lapsed: Lapsed<K, V>, now: Moment) -> Bool {
+  @entries.by_id.get(id) is some(entry)
+    and not @entries.lives(id, now)
+    and lapsed.key == entry.key
+    and identical(lapsed.value, entry.value)
+    and lapsed.at <= now
+    and match lapsed.reason {
+      :deadline => entry.timer.deadline == lapsed.at
+      :idle => entry.timer.idle is some(idle) and entry.timer.touched + idle == lapsed.at
+      :dependency(_) => any parent in entry.parents { not @entries.lives(parent, now) }
+    }
+}
+
+// Whether this is `before` without the entries that have been handed back since, and no lookup from
+// `now` on could tell the difference.
+spec fn ExpiringMap.is_swept_from(self, before: ExpiringMap<K, V>, now: Moment) -> Bool {
+  before.handed_back.is_prefix_of(@handed_back)
+    and @entries.next_id == before.entries.next_id
+    and (every id: Id {
+      @handed_back.has(id) or identical(@entries.by_id.get(id), before.entries.by_id.get(id))
+    })
+    and (every key: K {
+      @ids.get(key)
+        == if before.ids.get(key) is some(id) and @entries.by_id.has(id) { some(id) } else { none }
+    })
+    and every id: Id, later: Moment {
+      if later >= now { @entries.lives(id, later) == before.entries.lives(id, later) }
+    }
 }
 
 pub fn ExpiringMap.new() -> ExpiringMap<K, V> {
@@ -128,6 +167,7 @@ pub fn ExpiringMap.touch(edit self, key: K, now: Moment) -> Bool {
 // lapsed is left for a sweep.
 pub fn ExpiringMap.remove(edit self, key: K, now: Moment) -> ignorable V? {
   claim identical(result, (old self).get(key, now))
+  claim @handed_back == old @handed_back
   claim @latest == (old self).time(now) and @entries.next_id == old @entries.next_id
   claim match (old self).found(key, now) {
     some(id) => not @entries.by_id.has(id)
@@ -145,15 +185,51 @@ pub fn ExpiringMap.remove(edit self, key: K, now: Moment) -> ignorable V? {
 
 // Removes the entries that have lapsed and hands them back, earliest first, up to `limit` of them.
 pub fn ExpiringMap.sweep(edit self, now: Moment, limit: Size) -> Sweep<K, V> {
+  spec time = old @time(now)
+  spec earlier = old @handed_back.size
+  claim @is_swept_from(old self, time) and @latest == time
+  claim @handed_back.size == earlier + result.lapsed.size
+  claim every i, lapsed in result.lapsed {
+    (old self).is_reported_by(@handed_back[earlier + i], lapsed, time)
+  }
+
+  // It stops at its limit, or else when all that's left is live.
+  claim result.lapsed.size <= limit and result.next == @next_sweep(now)
+  claim result.lapsed.size == limit or every id, _ in @entries.by_id { @entries.lives(id, time) }
+
   @latest = @time(now)
   var lapsed = List<Lapsed<K, V>>()
-  while lapsed.size < limit and @is_due(now) { lapsed.push(@take_first()) }
+  while lapsed.size < limit and @is_due(now) {
+    invariant @is_swept_from(old self, time) and @latest == time
+    invariant @handed_back.size == earlier + lapsed.size and lapsed.size <= limit
+    invariant every i, report in lapsed {
+      (old self).is_reported_by(@handed_back[earlier + i], report, time)
+    }
+
+    decreases limit - lapsed.size
+
+    lapsed.push(@take_first(@time(now)))
+  }
+
+  prove every id, _ in @entries.by_id { @is_due(now) or @entries.lives(id, time) } by {
+    lives_until_due(self, id, now)
+  }
+
   Sweep { lapsed, next: @next_sweep(now) }
 }
 
 // Returns when a sweep will next have something to hand back. That's `now` if it already has, and
 // none if nothing is set to lapse. A later `put` or `remove` can bring it forward.
 pub fn ExpiringMap.next_sweep(self, now: Moment) -> Moment? {
+  // Nothing that's held lapses before the time that this gives.
+  claim every id: Id, time: Moment {
+    if @entries.by_id.has(id) and time >= now and not (result is some(next) and next <= time) {
+      @entries.lives(id, @time(time))
+    }
+  } by {
+    lives_until_due(self, id, time)
+  }
+
   if @is_due(now) { now } else { @first_lapse() }
 }
 
@@ -219,20 +295,43 @@ fn ExpiringMap.first_lapse(self) -> Moment? {
 
 fn ExpiringMap.is_due(self, now: Moment) -> Bool { @first_lapse() is some(at) and at <= @time(now) }
 
-// Takes out an entry that lapses first. Going in order of time means that each entry is reached by
-// its earliest reason, however late the sweep is. On a tie, timers go before orphans.
-fn ExpiringMap.take_first(edit self) -> Lapsed<K, V> {
-  proved require @latest is some(latest) and @is_due(latest)
-  claim @latest == old @latest
+// Takes out an entry that lapses first.
+fn ExpiringMap.take_first(edit self, now: Moment) -> Lapsed<K, V> {
+  proved require @latest == now and @is_due(now)
+  claim @latest == now and @handed_back.size == old @handed_back.size + 1
+  claim @is_swept_from(old self, now)
+  claim (old self).is_reported_by(@handed_back[old @handed_back.size], result, now)
+
+  (id, at, reason) = @first_to_lapse(now)
+  Entry { key, value, .. } = @take_out(id, at)
+  @handed_back = proof_only(@handed_back + [id])
+  prove every other: Id, later: Moment {
+    if later >= now {
+      @entries.lives(other, later) == (old @entries).lives(other, later)
+    }
+  } by {
+    entries.dropping_lapsed_changes_nothing(old @entries, @entries, id, other, later)
+  }
+
+  Lapsed { key, value, reason, at }
+}
+
+// Picks an entry that lapses first, and says when and why. Going in order of time means that each
+// entry is reached by its earliest reason, however late the sweep is. On a tie, timers go first.
+fn ExpiringMap.first_to_lapse(self, now: Moment) -> (Id, Moment, Reason<K>) {
+  proved require @latest == now and @is_due(now)
+  claim @entries.by_id.get(result.0) is some(entry) and result.1 <= now and match result.2 {
+    :deadline => entry.timer.deadline == result.1
+    :idle => entry.timer.idle is some(idle) and entry.timer.touched + idle == result.1
+    :dependency(_) => any parent in entry.parents { not @entries.by_id.has(parent) }
+  }
 
   if @entries.first_end() is some((at, id)) and at == @first_lapse() {
-    Entry { key, value, timer, .. } = @take_out(id, at)
-    return Lapsed { key, value, reason: if timer.deadline == at { :deadline } else { :idle }, at }
+    return (id, at, if @entries.by_id[id].timer.deadline == at { :deadline } else { :idle })
   }
 
   orphan = @dependents.first_orphan() else panic("something is due")
-  Entry { key, value, .. } = @take_out(orphan.id, orphan.at)
-  Lapsed { key, value, reason: :dependency(orphan.parent_key), at: orphan.at }
+  (orphan.id, orphan.at, :dependency(orphan.parent_key))
 }
 
 // Takes an entry that ended at `at` out of the map and all of its indexes.
@@ -244,7 +343,7 @@ fn ExpiringMap.take_out(edit self, id: Id, at: Moment) -> Entry<K, V> {
     @ids.get(key) == if (old @ids).get(key) == id { none } else { (old @ids).get(key) }
   }
 
-  claim @latest == old @latest
+  claim @latest == old @latest and @handed_back == old @handed_back
 
   entry = @entries.remove(id)
   if @ids.get(entry.key) == id { @ids.swap_remove(entry.key) }

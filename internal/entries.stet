@@ -191,3 +191,25 @@ proof fn closed_set_lives<K: Copy + Owned, V: Owned>(
     closed_set_lives(entries, ids, parent, time)
   }
 }
+
+// Taking out an entry that has lapsed makes no difference to which are live.
+pub proof fn dropping_lapsed_changes_nothing<K: Copy + Owned, V: Owned>(
+  before: Entries<K, V>,
+  after: Entries<K, V>,
+  dropped: Id,
+  id: Id,
+  time: Moment,
+) {
+  require after.differs_only_at(before, dropped) and not after.by_id.has(dropped)
+  require not before.lives(dropped, time)
+  claim after.lives(id, time) == before.lives(id, time)
+  decreases id
+
+  if before.by_id.get(id) is some(entry) {
+    prove every parent in entry.parents {
+      after.lives(parent, time) == before.lives(parent, time)
+    } by {
+      dropping_lapsed_changes_nothing(before, after, dropped, parent, time)
+    }
+  }
+}
