@@ -71,6 +71,10 @@ spec fn ExpiringMap.found(self, key: K, now: Moment) -> Id? {
   if @ids.get(key) is some(id) and @entries.lives(id, @time(now)) { some(id) } else { none }
 }
 
+spec fn ExpiringMap.finds_each(self, keys: [K], ids: [Id], now: Moment) -> Bool {
+  ids.size == keys.size and every i, key in keys { @found(key, now) == ids[i] }
+}
+
 // Whether `lapsed` is a true report of the entry `id`, which isn't live at `now`.
 spec fn ExpiringMap.is_reported_by(self, id: Id, lapsed: Lapsed<K, V>, now: Moment) -> Bool {
   @entries.by_id.get(id) is some(entry)
@@ -102,7 +106,37 @@ spec fn ExpiringMap.is_swept_from(self, before: ExpiringMap<K, V>, now: Moment) 
     }
 }
 
+// Whether this is `before` at the time `now`, without the live entry under `key` if it had one. All
+// of its other entries are kept as they were, lapsed or not.
+spec fn ExpiringMap.keeps_the_rest_of(
+  self,
+  before: ExpiringMap<K, V>,
+  key: K,
+  now: Moment,
+) -> Bool {
+  @latest == before.time(now)
+    and @handed_back == before.handed_back
+    and (every other: K { other == key or @ids.get(other) == before.ids.get(other) })
+    and every id: Id {
+      if before.found(key, now) == id {
+        not @entries.by_id.has(id)
+      } else {
+        id == before.entries.next_id
+          or identical(@entries.by_id.get(id), before.entries.by_id.get(id))
+      }
+    }
+}
+
+// Whether this is `before` with a new entry in place of any live one under `key`.
+spec fn ExpiringMap.has_stored(self, before: ExpiringMap<K, V>, key: K, now: Moment) -> Bool {
+  @keeps_the_rest_of(before, key, now)
+    and @ids.get(key) == before.entries.next_id
+    and @entries.next_id == before.entries.next_id + 1
+}
+
 pub fn ExpiringMap.new() -> ExpiringMap<K, V> {
+  claim result.entries.by_id.is_empty() and result.handed_back.is_empty()
+
   ExpiringMap { entries: Entries.new(), dependents: Dependents.new(), ids: Map(), latest: none }
 }
 
@@ -119,6 +153,12 @@ pub fn ExpiringMap.put(
   deadline: Moment? = none,
   idle: Duration? = none,
 ) -> ignorable V? {
+  claim identical(result, (old self).get(key, now)) and @has_stored(old self, key, now)
+  claim @entries.by_id.get(old @entries.next_id) is some(entry)
+    and identical(entry.value, old value)
+    and entry.timer == Timer { deadline, idle, touched: old @time(now) }
+    and entry.parents.is_empty()
+
   timer = Timer { deadline, idle, touched: @time(now) }
   @store(Entry { key, value, timer, parents: [] }, now)
 }
@@ -134,6 +174,24 @@ pub fn ExpiringMap.put_dependent(
   deadline: Moment? = none,
   idle: Duration? = none,
 ) -> ignorable V? fails BadDependency<K> {
+  claim if succeeds {
+    identical(result, (old self).get(key, now)) and @has_stored(old self, key, now)
+  } else {
+    identical(self, old self)
+  }
+
+  claim if succeeds {
+    @entries.by_id.get(old @entries.next_id) is some(entry)
+      and identical(entry.value, old value)
+      and entry.timer == Timer { deadline, idle, touched: old @time(now) }
+      and (old self).finds_each(depends_on, entry.parents, now)
+  }
+
+  // Only a replacement can be refused for another reason than an absent dependency.
+  claim if not (old @ids).has(key) {
+    fails == any parent_key in depends_on { (old self).found(parent_key, now) is none }
+  }
+
   parents = @parents_for(key, depends_on, now)
   timer = Timer { deadline, idle, touched: @time(now) }
   @store(Entry { key, value, timer, parents }, now)
@@ -157,6 +215,14 @@ pub fn ExpiringMap.keys(self, now: Moment) -> List<K> { @entries.live_keys(@time
 // Starts a live entry's idle allowance again, and returns true. Returns false if there's no such
 // entry, since one that has lapsed can't be revived. The entries that it depends on aren't touched.
 pub fn ExpiringMap.touch(edit self, key: K, now: Moment) -> Bool {
+  claim result == ((old self).found(key, now) is not none)
+  claim match (old self).found(key, now) {
+    some(id) => @entries.has_touched(old @entries, id, old @time(now))
+    none => identical(@entries, old @entries)
+  }
+
+  claim identical(@ids, old @ids) and @latest == old @time(now) and @handed_back == old @handed_back
+
   @latest = @time(now)
   id = @live_id(key, now) else return false
   @entries.touch(id, @time(now))
@@ -166,17 +232,9 @@ pub fn ExpiringMap.touch(edit self, key: K, now: Moment) -> Bool {
 // Removes a live entry and returns its value, and whatever depends on it lapses. An entry that has
 // lapsed is left for a sweep.
 pub fn ExpiringMap.remove(edit self, key: K, now: Moment) -> ignorable V? {
-  claim identical(result, (old self).get(key, now))
-  claim @handed_back == old @handed_back
-  claim @latest == (old self).time(now) and @entries.next_id == old @entries.next_id
-  claim match (old self).found(key, now) {
-    some(id) => not @entries.by_id.has(id)
-      and @entries.differs_only_at(old @entries, id)
-      and not @ids.has(key)
-    none => identical(@entries, old @entries) and identical(@ids, old @ids)
-  }
-
-  claim every other: K { other == key or @ids.get(other) == (old @ids).get(other) }
+  claim identical(result, (old self).get(key, now)) and @keeps_the_rest_of(old self, key, now)
+  claim @ids.get(key) == if result is none { (old @ids).get(key) } else { none }
+  claim @entries.next_id == old @entries.next_id
 
   @latest = @time(now)
   entry = @take_out(try @live_id(key, now), @time(now))
@@ -252,6 +310,10 @@ fn ExpiringMap.store(edit self, take entry: Entry<K, V>, now: Moment) -> V? {
     @entries.by_id.has(parent) and @ids.get(entry.key) != parent
   }
 
+  claim identical(result, (old self).get(old entry.key, now))
+    and @has_stored(old self, old entry.key, now)
+  claim identical(@entries.by_id.get(old @entries.next_id), some(old entry))
+
   replaced = @remove(entry.key, now)
   id = @entries.next_id
   @ids[entry.key] = id
@@ -264,12 +326,19 @@ fn ExpiringMap.store(edit self, take entry: Entry<K, V>, now: Moment) -> V? {
 // Returns the entries that a new one under `key` would depend on.
 fn ExpiringMap.parents_for(self, key: K, depends_on: [K], now: Moment) -> List<Id>
     fails BadDependency<K> {
+  claim if succeeds { @finds_each(depends_on, result, now) }
+  claim if fails {
+    @ids.has(key) or any parent_key in depends_on { @found(parent_key, now) is none }
+  }
+
   claim if succeeds {
     every parent in result { @entries.by_id.has(parent) and @ids.get(key) != parent }
   }
 
   var parents = List<Id>()
-  for parent_key in depends_on {
+  for done, parent_key in depends_on {
+    invariant @finds_each(depends_on[..done], parents, now)
+
     parent = @live_id(parent_key, now) else fail :absent(parent_key)
     if @ids.get(key) is some(replaced) and @ends_with(parent, replaced) {
       fail :circular(parent_key)

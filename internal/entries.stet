@@ -44,6 +44,18 @@ pub spec fn Entries.differs_only_at(self, before: Entries<K, V>, id: Id) -> Bool
   }
 }
 
+// Whether the only change from `before` is that the entry `id` was last touched at `now`.
+pub spec fn Entries.has_touched(self, before: Entries<K, V>, id: Id, now: Moment) -> Bool {
+  @differs_only_at(before, id)
+    and @next_id == before.next_id
+    and before.by_id.get(id) is some(earlier)
+    and @by_id.get(id) is some(entry)
+    and entry.key == earlier.key
+    and identical(entry.value, earlier.value)
+    and entry.parents == earlier.parents
+    and entry.timer == Timer { ..earlier.timer, touched: now }
+}
+
 pub fn Entries.new() -> Entries<K, V> {
   claim result.by_id.is_empty()
 
@@ -64,13 +76,7 @@ pub fn Entries.add(edit self, take entry: Entry<K, V>) {
 }
 
 pub fn Entries.touch(edit self, id: Id, now: Moment) {
-  spec before = old @by_id[id]
-  claim @by_id.get(id) is some(after)
-    and after.key == before.key
-    and identical(after.value, before.value)
-    and after.parents == before.parents
-    and after.timer == Timer { ..before.timer, touched: now }
-  claim @differs_only_at(old self, id) and @next_id == old @next_id
+  claim @has_touched(old self, id, now)
 
   edit entry = @by_id.get(id) else panic("only an entry that's held is touched")
   if entry.timer.end() is some(end) { _ = @by_end.remove((end, id)) }
