@@ -75,6 +75,12 @@ spec fn ExpiringMap.finds_each(self, keys: [K], ids: [Id], now: Moment) -> Bool 
   ids.size == keys.size and every i, key in keys { @found(key, now) == ids[i] }
 }
 
+// Whether a new entry under `key` can't depend on `parent_key`.
+spec fn ExpiringMap.refuses(self, key: K, parent_key: K, now: Moment) -> Bool {
+  parent = @found(parent_key, now) else return true
+  @found(key, now) is some(replaced) and @entries.rests_on(parent, replaced)
+}
+
 // Whether `lapsed` is a true report of the entry `id`, which isn't live at `now`.
 spec fn ExpiringMap.is_reported_by(self, id: Id, lapsed: Lapsed<K, V>, now: Moment) -> Bool {
   @entries.by_id.get(id) is some(entry)
@@ -187,10 +193,7 @@ pub fn ExpiringMap.put_dependent(
       and (old self).finds_each(depends_on, entry.parents, now)
   }
 
-  // Only a replacement can be refused for another reason than an absent dependency.
-  claim if not (old @ids).has(key) {
-    fails == any parent_key in depends_on { (old self).found(parent_key, now) is none }
-  }
+  claim fails == any parent_key in depends_on { (old self).refuses(key, parent_key, now) }
 
   parents = @parents_for(key, depends_on, now)
   timer = Timer { deadline, idle, touched: @time(now) }
@@ -327,10 +330,7 @@ fn ExpiringMap.store(edit self, take entry: Entry<K, V>, now: Moment) -> V? {
 fn ExpiringMap.parents_for(self, key: K, depends_on: [K], now: Moment) -> List<Id>
     fails BadDependency<K> {
   claim if succeeds { @finds_each(depends_on, result, now) }
-  claim if fails {
-    @ids.has(key) or any parent_key in depends_on { @found(parent_key, now) is none }
-  }
-
+  claim fails == any parent_key in depends_on { @refuses(key, parent_key, now) }
   claim if succeeds {
     every parent in result { @entries.by_id.has(parent) and @ids.get(key) != parent }
   }
@@ -338,8 +338,15 @@ fn ExpiringMap.parents_for(self, key: K, depends_on: [K], now: Moment) -> List<I
   var parents = List<Id>()
   for done, parent_key in depends_on {
     invariant @finds_each(depends_on[..done], parents, now)
+    invariant every earlier in depends_on[..done] { not @refuses(key, earlier, now) }
 
     parent = @live_id(parent_key, now) else fail :absent(parent_key)
+    prove every other: Id {
+      if @entries.rests_on(parent, other) { @entries.lives(other, @time(now)) }
+    } by {
+      entries.ancestors_live(@entries, parent, other, @time(now))
+    }
+
     if @ids.get(key) is some(replaced) and @ends_with(parent, replaced) {
       fail :circular(parent_key)
     }
@@ -352,6 +359,9 @@ fn ExpiringMap.parents_for(self, key: K, depends_on: [K], now: Moment) -> List<I
 
 // Returns true if removing `other` would end the entry `id`.
 fn ExpiringMap.ends_with(self, id: Id, other: Id) -> Bool {
+  claim result == @entries.rests_on(id, other)
+
+  proof ancestors_have_children(self, id, other)
   id == other or (@dependents.has_children(other) and @entries.lineage(id).has(other))
 }
 

@@ -1,5 +1,7 @@
 // Holds the entries, live or lapsed, and decides which of them are live.
 
+part proofs/entries
+
 import sorted { SortedMap }
 import ./timer { Timer }
 
@@ -35,6 +37,15 @@ pub spec fn Entries.lives(self, id: Id, time: Moment) -> Bool {
   @by_id.get(id) is some(entry)
     and entry.timer.allows(time)
     and every parent in entry.parents { parent < id and @lives(parent, time) }
+}
+
+// Whether the entry `id` is `other`, or depends on it, directly or not.
+pub spec fn Entries.rests_on(self, id: Id, other: Id) -> Bool {
+  decreases id
+
+  id == other
+    or (@by_id.get(id) is some(entry)
+      and any parent in entry.parents { parent < id and @rests_on(parent, other) })
 }
 
 // Whether every entry but `id` is just as it was in `before`.
@@ -115,6 +126,12 @@ pub fn Entries.is_live(self, id: Id, now: Moment) -> Bool {
     closed_set_lives(self, lineage, id, now)
   }
 
+  prove every member in lineage {
+    if @lives(id, now) { @lives(member, now) }
+  } by {
+    ancestors_live(self, id, member, now)
+  }
+
   lineage.all(member => @is_running(member, now))
 }
 
@@ -137,11 +154,7 @@ pub fn Entries.live_keys(self, now: Moment) -> List<K> {
 // to it, and without recursion, however long the paths are.
 pub fn Entries.lineage(self, id: Id) -> Set<Id> {
   claim result.has(id) and @is_closed(result)
-  claim every time: Moment {
-    if @lives(id, time) {
-      every member in result { @lives(member, time) }
-    }
-  }
+  claim every other: Id { result.has(other) == @rests_on(id, other) }
 
   var found = Set<Id>(), visited = 0
   found.add(id)
@@ -153,9 +166,9 @@ pub fn Entries.lineage(self, id: Id) -> Set<Id> {
       }
     }
 
-    invariant every time: Moment {
-      if @lives(id, time) {
-        every member in found { @lives(member, time) }
+    invariant every member in found {
+      every other: Id {
+        if @rests_on(member, other) { @rests_on(id, other) }
       }
     }
 
@@ -163,59 +176,15 @@ pub fn Entries.lineage(self, id: Id) -> Set<Id> {
     visited += 1
   }
 
+  prove every other: Id {
+    if @rests_on(id, other) { found.has(other) }
+  } by {
+    closed_set_has_ancestors(self, found, id, other)
+  }
+
   found
 }
 
 fn Entries.is_running(self, id: Id, now: Moment) -> Bool {
   @by_id.get(id) is some(entry) and entry.timer.is_running(now)
-}
-
-// Whether a set has the parents of each of its members.
-pub spec fn Entries.is_closed(self, ids: Set<Id>) -> Bool {
-  every id in ids {
-    if @by_id.get(id) is some(entry) {
-      every parent in entry.parents { ids.has(parent) }
-    }
-  }
-}
-
-proof fn closed_set_lives<K: Copy + Owned, V: Owned>(
-  entries: Entries<K, V>,
-  ids: Set<Id>,
-  id: Id,
-  time: Moment,
-) {
-  require entries.is_closed(ids) and ids.has(id)
-  require every member in ids {
-    entries.by_id.get(member) is some(entry) and entry.timer.allows(time)
-  }
-
-  claim entries.lives(id, time)
-  decreases id
-
-  prove every parent in entries.by_id[id].parents { entries.lives(parent, time) } by {
-    closed_set_lives(entries, ids, parent, time)
-  }
-}
-
-// Taking out an entry that has lapsed makes no difference to which are live.
-pub proof fn dropping_lapsed_changes_nothing<K: Copy + Owned, V: Owned>(
-  before: Entries<K, V>,
-  after: Entries<K, V>,
-  dropped: Id,
-  id: Id,
-  time: Moment,
-) {
-  require after.differs_only_at(before, dropped) and not after.by_id.has(dropped)
-  require not before.lives(dropped, time)
-  claim after.lives(id, time) == before.lives(id, time)
-  decreases id
-
-  if before.by_id.get(id) is some(entry) {
-    prove every parent in entry.parents {
-      after.lives(parent, time) == before.lives(parent, time)
-    } by {
-      dropping_lapsed_changes_nothing(before, after, dropped, parent, time)
-    }
-  }
 }

@@ -32,3 +32,21 @@ proof fn lives_until_due<K: Key + Copy + Owned, V: Owned>(
     lives_until_due(map, parent, now)
   }
 }
+
+proof fn ancestors_have_children<K: Key + Copy + Owned, V: Owned>(
+  map: ExpiringMap<K, V>,
+  id: Id,
+  other: Id,
+) {
+  claim if map.entries.rests_on(id, other) { id == other or map.dependents.has_children(other) }
+  decreases id
+
+  if map.entries.by_id.get(id) is some(entry) {
+    prove every parent in entry.parents {
+      if map.entries.rests_on(parent, other) { map.dependents.has_children(other) }
+    } by {
+      prove map.dependents.links(parent, id)
+      ancestors_have_children(map, parent, other)
+    }
+  }
+}
