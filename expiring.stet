@@ -30,12 +30,12 @@ pub data Lapsed<K: Owned, V: Owned> { key: K, value: V, reason: Reason<K>, at: M
 pub data Sweep<K: Owned, V: Owned> { lapsed: List<Lapsed<K, V>>, next: Moment? }
 
 pub type ExpiringMap<K: Key + Copy + Owned, V: Owned> {
-  entries: Entries<K, V>,
+  internal readonly entries: Entries<K, V>,
   dependents: Dependents<K>,
   // The newest entry under each key. A lapsed one stays in `entries` even if its key is reused.
-  ids: Map<K, Id>,
+  internal readonly ids: Map<K, Id>,
   // The latest time of a change or sweep. It keeps a clock that steps back from reviving an entry.
-  latest: Moment?,
+  internal readonly latest: Moment?,
   // Every entry that a sweep has ever handed back. Only proofs see this, so it takes no memory.
   handed_back: ProofOnly<List<Id>> = proof_only([]),
 }
@@ -67,7 +67,7 @@ pub type ExpiringMap<K: Key + Copy + Owned, V: Owned> {
   }
 
 // The entry that a lookup should find: the newest under its key, if that's live.
-spec fn ExpiringMap.found(self, key: K, now: Moment) -> Id? {
+internal spec fn ExpiringMap.found(self, key: K, now: Moment) -> Id? {
   if @ids.get(key) is some(id) and @entries.lives(id, @time(now)) { some(id) } else { none }
 }
 
@@ -295,7 +295,7 @@ pub fn ExpiringMap.next_sweep(self, now: Moment) -> Moment? {
 }
 
 // Returns the time that a call at `now` takes effect at, which never goes backward.
-fn ExpiringMap.time(self, now: Moment) -> Moment { max(now, @latest else now) }
+internal fn ExpiringMap.time(self, now: Moment) -> Moment { max(now, @latest else now) }
 
 fn ExpiringMap.live_id(self, key: K, now: Moment) -> Id? {
   claim result == @found(key, now)

@@ -89,3 +89,33 @@ pub proof fn ancestors_live<K: Copy + Owned, V: Owned>(
     ancestors_live(entries, parent, other, time)
   }
 }
+
+// Whether, of the entries in `before`, only those that were live at `now` have had their timers
+// changed. Any may have been taken out.
+pub spec fn Entries.follows(self, before: Entries<K, V>, now: Moment) -> Bool {
+  every id, entry in @by_id {
+    id >= before.next_id
+      or (before.by_id.get(id) is some(earlier)
+        and entry.parents == earlier.parents
+        and (entry.timer == earlier.timer or before.lives(id, now)))
+  }
+}
+
+pub proof fn stays_lapsed<K: Copy + Owned, V: Owned>(
+  before: Entries<K, V>,
+  after: Entries<K, V>,
+  id: Id,
+  now: Moment,
+  later: Moment,
+) {
+  require after.follows(before, now) and id < before.next_id and now <= later
+  claim if after.lives(id, later) { before.lives(id, now) }
+  decreases id
+
+  entry = after.by_id.get(id) else return
+  prove every parent in entry.parents {
+    if after.lives(parent, later) { before.lives(parent, now) }
+  } by {
+    stays_lapsed(before, after, parent, now, later)
+  }
+}

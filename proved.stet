@@ -1,0 +1,153 @@
+// Laws about whole histories of calls. This file is only here for its proofs, and the package's
+// users can't import it.
+
+import ./expiring { ExpiringMap }
+import ./internal/entries { Id }
+
+type Subject = ExpiringMap<Text, Int>
+
+pub data Put { key: Text, value: Int, deadline: Moment?, idle: Duration? }
+
+pub type Call = put(Put) | put_dependent(Put, List<Text>) | touch(Text) | remove(Text) | sweep(Size)
+
+// The times of a history needn't be in order.
+pub data Step { call: Call, now: Moment }
+
+spec fn Call.puts(self, key: Text) -> Bool {
+  (self is :put(put) and put.key == key) or (self is :put_dependent(put, _) and put.key == key)
+}
+
+// Touching never carries an entry past its deadline, and nor does anything but a new put.
+pub fn never_outlives_its_deadline(
+  edit map: Subject,
+  put: Put,
+  depends_on: [Text],
+  now: Moment,
+  steps: [Step],
+) {
+  claim if succeeds
+      and put.deadline is some(deadline)
+      and every step in steps { not step.call.puts(put.key) } {
+    every later: Moment {
+      if later >= deadline { not map.has(put.key, later) }
+    }
+  }
+
+  if depends_on.is_empty() {
+    map.put(put.key, put.value, now, put.deadline, put.idle)
+  } else {
+    map.put_dependent(put.key, put.value, now, depends_on, put.deadline, put.idle)
+  }
+
+  make_calls(edit map, steps)
+}
+
+// An entry is never found once something that it depends on isn't.
+pub fn never_outlives_a_dependency(
+  edit map: Subject,
+  put: Put,
+  depends_on: [Text],
+  now: Moment,
+  steps: [Step],
+) {
+  claim every parent in depends_on {
+    if succeeds
+        and every step in steps { not step.call.puts(put.key) and not step.call.puts(parent) } {
+      every later: Moment {
+        if map.has(put.key, later) { map.has(parent, later) }
+      }
+    }
+  }
+
+  map.put_dependent(put.key, put.value, now, depends_on, put.deadline, put.idle)
+  make_calls(edit map, steps)
+}
+
+// What has lapsed never comes back, even if what it depended on is put again.
+pub fn never_comes_back(edit map: Subject, key: Text, now: Moment, steps: [Step]) {
+  claim if not (old map).has(key, now) and every step in steps { not step.call.puts(key) } {
+    every later: Moment { not map.has(key, later) }
+  }
+
+  _ = map.touch(key, now)
+  spec lapsed = map
+  make_calls(edit map, steps)
+  proof revives_nothing(map, lapsed)
+}
+
+// Whether `after` kept the limits of each entry in `before`, and revived none.
+spec fn is_later_state(after: Subject, before: Subject) -> Bool {
+  after.entries.next_id >= before.entries.next_id
+    and before.latest is some(then)
+    and after.latest is some(now)
+    and now >= then
+    and every id, entry in after.entries.by_id {
+      id >= before.entries.next_id
+        or (before.entries.by_id.get(id) is some(earlier)
+          and entry.parents == earlier.parents
+          and entry.timer.deadline == earlier.timer.deadline
+          and (entry.timer == earlier.timer or before.entries.lives(id, then)))
+    }
+}
+
+// Whether a key leads to the same entry as before, or to none if that one has been taken out.
+spec fn keeps_key(after: Subject, before: Subject, key: Text) -> Bool {
+  after.ids.get(key)
+    == if before.ids.get(key) is some(id) and after.entries.by_id.has(id) { some(id) } else { none }
+}
+
+fn make_calls(edit map: Subject, steps: [Step]) {
+  proved require map.latest is not none
+  claim is_later_state(map, old map)
+  claim every key: Text {
+    keeps_key(map, old map, key) or any step in steps { step.call.puts(key) }
+  }
+
+  for done, step in steps {
+    invariant is_later_state(map, old map)
+    invariant every key: Text {
+      keeps_key(map, old map, key) or any earlier in steps[..done] { earlier.call.puts(key) }
+    }
+
+    proof revives_nothing(map, old map)
+    make_call(edit map, step.call, step.now)
+  }
+}
+
+proof fn revives_nothing(after: Subject, before: Subject) {
+  require is_later_state(after, before)
+  claim every id: Id, time: Moment {
+    if id < before.entries.next_id and after.entries.lives(id, after.time(time)) {
+      before.latest is some(then) and before.entries.lives(id, then)
+    }
+  } by {
+    if id < before.entries.next_id and before.latest is some(then) {
+      entries.stays_lapsed(before.entries, after.entries, id, then, after.time(time))
+    }
+  }
+}
+
+fn make_call(edit map: Subject, call: Call, now: Moment) {
+  claim map.entries.follows((old map).entries, (old map).time(now))
+    and map.entries.next_id >= old map.entries.next_id
+  claim map.latest == old map.latest or map.latest == (old map).time(now)
+  claim every id, entry in map.entries.by_id {
+    if (old map).entries.by_id.get(id) is some(earlier) {
+      entry.timer.deadline == earlier.timer.deadline
+    }
+  }
+
+  claim every key: Text { keeps_key(map, old map, key) or call.puts(key) }
+
+  match call {
+    :put(put) => map.put(put.key, put.value, now, put.deadline, put.idle)
+    :put_dependent(put, depends_on) => _ = map.put_dependent(
+      put.key, put.value, now, depends_on, put.deadline, put.idle,
+    ) catch _ {
+      none
+    }
+    :touch(key) => _ = map.touch(key, now)
+    :remove(key) => map.remove(key, now)
+    :sweep(limit) => _ = map.sweep(now, limit)
+  }
+}
