@@ -76,7 +76,7 @@ spec fn ExpiringMap.finds_each(self, keys: [K], ids: [Id], now: Moment) -> Bool 
 }
 
 // Whether a new entry under `key` can't depend on `parent_key`.
-spec fn ExpiringMap.refuses(self, key: K, parent_key: K, now: Moment) -> Bool {
+internal spec fn ExpiringMap.refuses(self, key: K, parent_key: K, now: Moment) -> Bool {
   parent = @found(parent_key, now) else return true
   @found(key, now) is some(replaced) and @entries.rests_on(parent, replaced)
 }
@@ -389,7 +389,9 @@ fn ExpiringMap.take_first(edit self, now: Moment) -> Lapsed<K, V> {
       @entries.lives(other, later) == (old @entries).lives(other, later)
     }
   } by {
-    entries.dropping_lapsed_changes_nothing(old @entries, @entries, id, other, later)
+    if later >= now {
+      entries.dropping_lapsed_changes_nothing(old @entries, @entries, other, later)
+    }
   }
 
   Lapsed { key, value, reason, at }

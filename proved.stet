@@ -151,3 +151,151 @@ fn make_call(edit map: Subject, call: Call, now: Moment) {
     :sweep(limit) => _ = map.sweep(now, limit)
   }
 }
+
+// A call, and how long after the one before it comes. So here the time never goes backward.
+pub data TimedCall { wait: Duration, call: Call } where wait >= 0s
+
+// Sweeping makes no difference. Two maps get the same calls, but only one gets the sweeps, and
+// every call and lookup has the same result in both.
+pub fn sweeps_change_no_result(start: Moment, calls: [TimedCall], lookup: Text) -> Bool {
+  claim result
+
+  var swept = Subject.new(), full = Subject.new(), now = start
+  for timed in calls {
+    invariant agree(swept, full, now)
+
+    proof still_agree(swept, full, now, now + timed.wait)
+    now += timed.wait
+    if not call_both(edit swept, edit full, timed.call, now) { return false }
+    proof look_alike(swept, full, now)
+    if swept.get(lookup, now) != full.get(lookup, now) { return false }
+  }
+
+  true
+}
+
+// Whether `swept` is `full` without some of its lapsed entries.
+spec fn agree(swept: Subject, full: Subject, now: Moment) -> Bool {
+  swept.time(now) == now
+    and full.time(now) == now
+    and swept.entries.next_id == full.entries.next_id
+    and swept.entries.lacks_only_lapsed(full.entries, now)
+    and every key: Text { keeps_key(swept, full, key) }
+}
+
+proof fn still_agree(swept: Subject, full: Subject, now: Moment, later: Moment) {
+  require agree(swept, full, now) and now <= later
+  claim agree(swept, full, later)
+
+  prove every id, _ in full.entries.by_id {
+    if full.entries.lives(id, later) { full.entries.lives(id, now) }
+  } by {
+    entries.stays_lapsed(full.entries, full.entries, id, now, later)
+  }
+}
+
+proof fn look_alike(swept: Subject, full: Subject, now: Moment) {
+  require agree(swept, full, now)
+  claim every id: Id { swept.entries.lives(id, now) == full.entries.lives(id, now) }
+  claim every key: Text { swept.found(key, now) == full.found(key, now) }
+  claim every key: Text, parent: Text {
+    swept.refuses(key, parent, now) == full.refuses(key, parent, now)
+  }
+
+  prove every id: Id {
+    swept.entries.lives(id, now) == full.entries.lives(id, now) and every other: Id {
+      if full.entries.lives(id, now) {
+        swept.entries.rests_on(id, other) == full.entries.rests_on(id, other)
+      }
+    }
+  } by {
+    entries.dropping_lapsed_changes_nothing(full.entries, swept.entries, id, now)
+  }
+}
+
+// Returns true if the call has the same result in both maps.
+fn call_both(edit swept: Subject, edit full: Subject, call: Call, now: Moment) -> Bool {
+  proved require agree(swept, full, now)
+  claim result and agree(swept, full, now)
+
+  proof look_alike(swept, full, now)
+  match call {
+    :put(put) => put_both(edit swept, edit full, put, now)
+    :put_dependent(put, depends_on) =>
+      put_dependent_both(edit swept, edit full, put, depends_on, now)
+    :touch(key) => touch_both(edit swept, edit full, key, now)
+    :remove(key) => remove_both(edit swept, edit full, key, now)
+    :sweep(limit) => {
+      _ = swept.sweep(now, limit)
+      true
+    }
+  }
+}
+
+proof fn none_revived(before: Subject, after: Subject, now: Moment) {
+  require after.entries.follows(before.entries, now)
+  claim every id, _ in before.entries.by_id {
+    if after.entries.lives(id, now) { before.entries.lives(id, now) }
+  } by {
+    entries.stays_lapsed(before.entries, after.entries, id, now, now)
+  }
+}
+
+fn put_both(edit swept: Subject, edit full: Subject, put: Put, now: Moment) -> Bool {
+  proved require agree(swept, full, now)
+  claim result and agree(swept, full, now)
+
+  proof look_alike(swept, full, now)
+  is_same = swept.put(put.key, put.value, now, put.deadline, put.idle)
+    == full.put(put.key, put.value, now, put.deadline, put.idle)
+  proof none_revived(old full, full, now)
+  is_same
+}
+
+fn put_dependent_both(
+  edit swept: Subject,
+  edit full: Subject,
+  put: Put,
+  depends_on: [Text],
+  now: Moment,
+) -> Bool {
+  proved require agree(swept, full, now)
+  claim result and agree(swept, full, now)
+
+  proof look_alike(swept, full, now)
+  is_same = try_put(edit swept, put, depends_on, now) == try_put(edit full, put, depends_on, now)
+  proof none_revived(old full, full, now)
+  is_same
+}
+
+fn touch_both(edit swept: Subject, edit full: Subject, key: Text, now: Moment) -> Bool {
+  proved require agree(swept, full, now)
+  claim result and agree(swept, full, now)
+
+  proof look_alike(swept, full, now)
+  is_same = swept.touch(key, now) == full.touch(key, now)
+  proof none_revived(old full, full, now)
+  is_same
+}
+
+fn remove_both(edit swept: Subject, edit full: Subject, key: Text, now: Moment) -> Bool {
+  proved require agree(swept, full, now)
+  claim result and agree(swept, full, now)
+
+  proof look_alike(swept, full, now)
+  is_same = swept.remove(key, now) == full.remove(key, now)
+  proof none_revived(old full, full, now)
+  is_same
+}
+
+type Outcome = stored(Int?) | refused
+
+fn try_put(edit map: Subject, put: Put, depends_on: [Text], now: Moment) -> Outcome {
+  replaced = map.put_dependent(
+    put.key, put.value, now, depends_on, put.deadline, put.idle,
+  ) catch _ {
+    return :refused
+  }
+
+  :stored(replaced)
+}

@@ -30,25 +30,39 @@ proof fn closed_set_lives<K: Copy + Owned, V: Owned>(
   }
 }
 
-// Taking out an entry that has lapsed makes no difference to which are live.
+// Whether these are the entries of `full`, but for some that aren't live at `now`.
+pub spec fn Entries.lacks_only_lapsed(self, full: Entries<K, V>, now: Moment) -> Bool {
+  every id: Id {
+    identical(@by_id.get(id), full.by_id.get(id))
+      or (not @by_id.has(id) and not full.lives(id, now))
+  }
+}
+
+// Taking out entries that have lapsed makes no difference to which are live, or to what those rest
+// on.
 pub proof fn dropping_lapsed_changes_nothing<K: Copy + Owned, V: Owned>(
-  before: Entries<K, V>,
-  after: Entries<K, V>,
-  dropped: Id,
+  full: Entries<K, V>,
+  swept: Entries<K, V>,
   id: Id,
   time: Moment,
 ) {
-  require after.differs_only_at(before, dropped) and not after.by_id.has(dropped)
-  require not before.lives(dropped, time)
-  claim after.lives(id, time) == before.lives(id, time)
+  require swept.lacks_only_lapsed(full, time)
+  claim swept.lives(id, time) == full.lives(id, time)
+  claim every other: Id {
+    if full.lives(id, time) { swept.rests_on(id, other) == full.rests_on(id, other) }
+  }
+
   decreases id
 
-  if before.by_id.get(id) is some(entry) {
-    prove every parent in entry.parents {
-      after.lives(parent, time) == before.lives(parent, time)
-    } by {
-      dropping_lapsed_changes_nothing(before, after, dropped, parent, time)
+  entry = full.by_id.get(id) else return
+  prove every parent in entry.parents {
+    swept.lives(parent, time) == full.lives(parent, time) and every other: Id {
+      if full.lives(parent, time) {
+        swept.rests_on(parent, other) == full.rests_on(parent, other)
+      }
     }
+  } by {
+    dropping_lapsed_changes_nothing(full, swept, parent, time)
   }
 }
 
