@@ -7,6 +7,8 @@ pub module
 
 part proofs/expiring
 
+must only panic explicitly
+
 import ./internal/dependents { Dependents }
 import ./internal/entries { Entries, Entry, Id }
 import ./internal/timer { Timer }
@@ -22,6 +24,16 @@ pub type BadDependency<K: Owned> =
   | absent(K)
   // That key's entry is the one being replaced, or depends on it, so this call would end it.
   | circular(K)
+
+// A key may be a secret, such as a session's token, so the message leaves it out.
+BadDependency<K> is Shown {
+  fn text(self) -> Text {
+    match self {
+      :absent(_) => "an entry can't depend on a key that has no live entry"
+      :circular(_) => "an entry can't depend on the one that it replaces, directly or not"
+    }
+  }
+}
 
 // An entry that a sweep hands back. `at` is when it lapsed, and not when it was swept.
 pub data Lapsed<K: Owned, V: Owned> { key: K, value: V, reason: Reason<K>, at: Moment }

@@ -221,3 +221,15 @@ test "keys lists the live entries in the order that they were put, whatever has 
   _ = map.sweep(at(10), each(0..4))
   expect map.keys(at(10)) == ["a", "b", "c"]
 }
+
+test "a refusal's message doesn't give away the key" {
+  var map = empty()
+  message = {
+    map.put_dependent("upload", 1, at(0), ["secret token"])
+    "stored"
+  } catch e {
+    "{e}"
+  }
+
+  expect message == "an entry can't depend on a key that has no live entry"
+}

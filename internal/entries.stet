@@ -6,7 +6,7 @@ import sorted { SortedMap }
 import ./timer { Timer }
 
 // Entries are numbered in the order that they're added, and a number is never used again.
-pub type Id = Int where it >= 0
+pub type Id = Size
 
 // An entry's parents are the entries that it depends on. They're older than it, so there are no
 // cycles.
@@ -87,6 +87,7 @@ pub fn Entries.add(edit self, take entry: Entry<K, V>) {
 }
 
 pub fn Entries.touch(edit self, id: Id, now: Moment) {
+  proved require @by_id.has(id)
   claim @has_touched(old self, id, now)
 
   edit entry = @by_id.get(id) else panic("only an entry that's held is touched")
@@ -96,6 +97,7 @@ pub fn Entries.touch(edit self, id: Id, now: Moment) {
 }
 
 pub fn Entries.remove(edit self, id: Id) -> Entry<K, V> {
+  proved require @by_id.has(id)
   claim identical(some(result), (old @by_id).get(id)) and not @by_id.has(id)
   claim @differs_only_at(old self, id) and @next_id == old @next_id
 
