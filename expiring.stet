@@ -274,10 +274,6 @@ pub fn ExpiringMap.sweep(edit self, now: Moment, limit: Size) -> Sweep<K, V> {
   var lapsed = List<Lapsed<K, V>>()
   while lapsed.size < limit and @is_due(now) {
     invariant @is_swept_from(old self, time) and @latest == time
-    invariant @handed_back.size == earlier + lapsed.size and lapsed.size <= limit
-    invariant every i, report in lapsed {
-      (old self).is_reported_by(@handed_back[earlier + i], report, time)
-    }
 
     decreases limit - lapsed.size
 
@@ -348,10 +344,7 @@ fn ExpiringMap.parents_for(self, key: K, depends_on: [K], now: Moment) -> List<I
   }
 
   var parents = List<Id>()
-  for done, parent_key in depends_on {
-    invariant @finds_each(depends_on[..done], parents, now)
-    invariant every earlier in depends_on[..done] { not @refuses(key, earlier, now) }
-
+  for parent_key in depends_on {
     parent = @live_id(parent_key, now) else fail :absent(parent_key)
     prove every other: Id {
       if @entries.rests_on(parent, other) { @entries.lives(other, @time(now)) }

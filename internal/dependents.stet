@@ -50,15 +50,7 @@ pub fn Dependents.link(edit self, parents: [Id], child: Id) {
 
   claim every p: Id { @departure(p) == (old self).departure(p) }
 
-  for done, parent in parents {
-    invariant every p: Id, c: Id {
-      @links(p, c) == ((old self).links(p, c) or (c == child and parents[..done].has(p)))
-    }
-
-    invariant every p: Id { @departure(p) == (old self).departure(p) }
-
-    @link_one(parent, child)
-  }
+  for parent in parents { @link_one(parent, child) }
 }
 
 fn Dependents.link_one(edit self, parent: Id, child: Id) {

@@ -161,7 +161,6 @@ pub fn Entries.lineage(self, id: Id) -> Set<Id> {
   var found = Set<Id>(), visited = 0
   found.add(id)
   while visited < found.size {
-    invariant 0 <= visited <= found.size and found.has(id)
     invariant every i in 0..visited {
       if @by_id.get(found.key_at(i)) is some(entry) {
         every parent in entry.parents { found.has(parent) }

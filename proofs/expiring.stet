@@ -28,7 +28,6 @@ proof fn lives_until_due<K: Key + Copy + Owned, V: Owned>(
   prove every parent in map.entries.by_id[id].parents {
     map.entries.lives(parent, map.time(now))
   } by {
-    prove map.dependents.links(parent, id)
     lives_until_due(map, parent, now)
   }
 }
@@ -45,7 +44,6 @@ proof fn ancestors_have_children<K: Key + Copy + Owned, V: Owned>(
     prove every parent in entry.parents {
       if map.entries.rests_on(parent, other) { map.dependents.has_children(other) }
     } by {
-      prove map.dependents.links(parent, id)
       ancestors_have_children(map, parent, other)
     }
   }
