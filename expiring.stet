@@ -78,80 +78,6 @@ pub type ExpiringMap<K: Key + Copy + Owned, V: Owned> {
     }
   }
 
-// The entry that a lookup should find: the newest under its key, if that's live.
-internal spec fn ExpiringMap.found(self, key: K, now: Moment) -> Id? {
-  if @ids.get(key) is some(id) and @entries.lives(id, @time(now)) { some(id) } else { none }
-}
-
-spec fn ExpiringMap.finds_each(self, keys: [K], ids: [Id], now: Moment) -> Bool {
-  ids.size == keys.size and every i, key in keys { @found(key, now) == ids[i] }
-}
-
-// Whether a new entry under `key` can't depend on `parent_key`.
-internal spec fn ExpiringMap.refuses(self, key: K, parent_key: K, now: Moment) -> Bool {
-  parent = @found(parent_key, now) else return true
-  @found(key, now) is some(replaced) and @entries.rests_on(parent, replaced)
-}
-
-// Whether `lapsed` is a true report of the entry `id`, which isn't live at `now`.
-spec fn ExpiringMap.is_reported_by(self, id: Id, lapsed: Lapsed<K, V>, now: Moment) -> Bool {
-  @entries.by_id.get(id) is some(entry)
-    and not @entries.lives(id, now)
-    and lapsed.key == entry.key
-    and identical(lapsed.value, entry.value)
-    and lapsed.at <= now
-    and match lapsed.reason {
-      :deadline => entry.timer.deadline == lapsed.at
-      :idle => entry.timer.idle is some(idle) and entry.timer.touched + idle == lapsed.at
-      :dependency(_) => any parent in entry.parents { not @entries.lives(parent, now) }
-    }
-}
-
-// Whether this is `before` without the entries that have been handed back since, and no lookup from
-// `now` on could tell the difference.
-spec fn ExpiringMap.is_swept_from(self, before: ExpiringMap<K, V>, now: Moment) -> Bool {
-  before.handed_back.is_prefix_of(@handed_back)
-    and @entries.next_id == before.entries.next_id
-    and (every id: Id {
-      @handed_back.has(id) or identical(@entries.by_id.get(id), before.entries.by_id.get(id))
-    })
-    and (every key: K {
-      @ids.get(key)
-        == if before.ids.get(key) is some(id) and @entries.by_id.has(id) { some(id) } else { none }
-    })
-    and every id: Id, later: Moment {
-      if later >= now { @entries.lives(id, later) == before.entries.lives(id, later) }
-    }
-}
-
-// Whether this is `before` at the time `now`, without the live entry under `key` if it had one. All
-// of its other entries are kept as they were, lapsed or not.
-spec fn ExpiringMap.keeps_the_rest_of(
-  self,
-  before: ExpiringMap<K, V>,
-  key: K,
-  now: Moment,
-) -> Bool {
-  @latest == before.time(now)
-    and @handed_back == before.handed_back
-    and (every other: K { other == key or @ids.get(other) == before.ids.get(other) })
-    and every id: Id {
-      if before.found(key, now) == id {
-        not @entries.by_id.has(id)
-      } else {
-        id == before.entries.next_id
-          or identical(@entries.by_id.get(id), before.entries.by_id.get(id))
-      }
-    }
-}
-
-// Whether this is `before` with a new entry in place of any live one under `key`.
-spec fn ExpiringMap.has_stored(self, before: ExpiringMap<K, V>, key: K, now: Moment) -> Bool {
-  @keeps_the_rest_of(before, key, now)
-    and @ids.get(key) == before.entries.next_id
-    and @entries.next_id == before.entries.next_id + 1
-}
-
 pub fn ExpiringMap.new() -> ExpiringMap<K, V> {
   claim result.entries.by_id.is_empty() and result.handed_back.is_empty()
 
@@ -303,7 +229,11 @@ pub fn ExpiringMap.next_sweep(self, now: Moment) -> Moment? {
 }
 
 // Returns the time that a call at `now` takes effect at, which never goes backward.
-internal fn ExpiringMap.time(self, now: Moment) -> Moment { max(now, @latest else now) }
+internal fn ExpiringMap.time(self, now: Moment) -> Moment {
+  claim if @latest is some(latest) and latest > now { result == latest } else { result == now }
+
+  max(now, @latest else now)
+}
 
 fn ExpiringMap.live_id(self, key: K, now: Moment) -> Id? {
   claim result == @found(key, now)
@@ -329,7 +259,6 @@ fn ExpiringMap.store(edit self, take entry: Entry<K, V>, now: Moment) -> V? {
   id = @entries.next_id
   @ids[entry.key] = id
   @dependents.link(entry.parents, id)
-
   @entries.add(entry)
   replaced
 }
@@ -436,4 +365,80 @@ fn ExpiringMap.take_out(edit self, id: Id, at: Moment) -> Entry<K, V> {
   @dependents.unlink(entry.parents, id)
   @dependents.orphan_children(id, entry.key, at)
   entry
+}
+
+// The claims above are written in terms of these definitions, which are never compiled.
+
+// The entry that a lookup should find: the newest under its key, if that's live.
+internal spec fn ExpiringMap.found(self, key: K, now: Moment) -> Id? {
+  if @ids.get(key) is some(id) and @entries.lives(id, @time(now)) { some(id) } else { none }
+}
+
+spec fn ExpiringMap.finds_each(self, keys: [K], ids: [Id], now: Moment) -> Bool {
+  ids.size == keys.size and every i, key in keys { @found(key, now) == ids[i] }
+}
+
+// Whether a new entry under `key` can't depend on `parent_key`.
+internal spec fn ExpiringMap.refuses(self, key: K, parent_key: K, now: Moment) -> Bool {
+  parent = @found(parent_key, now) else return true
+  @found(key, now) is some(replaced) and @entries.rests_on(parent, replaced)
+}
+
+// Whether `lapsed` is a true report of the entry `id`, which isn't live at `now`.
+spec fn ExpiringMap.is_reported_by(self, id: Id, lapsed: Lapsed<K, V>, now: Moment) -> Bool {
+  @entries.by_id.get(id) is some(entry)
+    and not @entries.lives(id, now)
+    and lapsed.key == entry.key
+    and identical(lapsed.value, entry.value)
+    and lapsed.at <= now
+    and match lapsed.reason {
+      :deadline => entry.timer.deadline == lapsed.at
+      :idle => entry.timer.idle is some(idle) and entry.timer.touched + idle == lapsed.at
+      :dependency(_) => any parent in entry.parents { not @entries.lives(parent, now) }
+    }
+}
+
+// Whether this is `before` without the entries that have been handed back since, and no lookup from
+// `now` on could tell the difference.
+spec fn ExpiringMap.is_swept_from(self, before: ExpiringMap<K, V>, now: Moment) -> Bool {
+  before.handed_back.is_prefix_of(@handed_back)
+    and @entries.next_id == before.entries.next_id
+    and (every id: Id {
+      @handed_back.has(id) or identical(@entries.by_id.get(id), before.entries.by_id.get(id))
+    })
+    and (every key: K {
+      @ids.get(key)
+        == if before.ids.get(key) is some(id) and @entries.by_id.has(id) { some(id) } else { none }
+    })
+    and every id: Id, later: Moment {
+      if later >= now { @entries.lives(id, later) == before.entries.lives(id, later) }
+    }
+}
+
+// Whether this is `before` at the time `now`, without the live entry under `key` if it had one. All
+// of its other entries are kept as they were, lapsed or not.
+spec fn ExpiringMap.keeps_the_rest_of(
+  self,
+  before: ExpiringMap<K, V>,
+  key: K,
+  now: Moment,
+) -> Bool {
+  @latest == before.time(now)
+    and @handed_back == before.handed_back
+    and (every other: K { other == key or @ids.get(other) == before.ids.get(other) })
+    and every id: Id {
+      if before.found(key, now) == id {
+        not @entries.by_id.has(id)
+      } else {
+        id == before.entries.next_id
+          or identical(@entries.by_id.get(id), before.entries.by_id.get(id))
+      }
+    }
+}
+
+// Whether this is `before` with a new entry in place of any live one under `key`.
+spec fn ExpiringMap.has_stored(self, before: ExpiringMap<K, V>, key: K, now: Moment) -> Bool {
+  @keeps_the_rest_of(before, key, now)
+    and @ids.get(key) == before.entries.next_id
+    and @entries.next_id == before.entries.next_id + 1
 }
