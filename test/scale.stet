@@ -79,7 +79,18 @@ fn overdue_lookups() {
   )
 }
 
+fn many_parents() {
+  var map = ExpiringMap<Int, Int>.new()
+  for key in 0..count { map.put(key, key, at(0), deadline: at(10 + key)) }
+  parents = map.keys(at(0))
+  timed("many parents, put", () => { map.put_dependent(count, count, at(0), parents) })
+  expect_live(map, count, at(9), true)
+  timed("many parents, look up once", () => expect_live(map, count, at(10), false))
+  timed("many parents, sweep", () => drain(edit map, at(10 + count), count + 1))
+}
+
 fn main() {
+  many_parents()
   overdue_lookups()
   independent_entries()
   family("one parent", _ => [0])
