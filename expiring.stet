@@ -18,6 +18,17 @@ import ./internal/timer { Timer }
 // given.
 pub type Reason<K: Owned> = deadline | idle | dependency(K)
 
+// A key may be a secret, such as a session's token, so messages leave it out.
+pub Reason<K> is Shown {
+  fn text(self) -> Text {
+    match self {
+      :deadline => "reached its deadline"
+      :idle => "was idle for too long"
+      :dependency(_) => "lost a dependency"
+    }
+  }
+}
+
 // Why `put_dependent` refused an entry, with the key in `depends_on` that's at fault.
 pub type BadDependency<K: Owned> =
   // That key has no live entry.
@@ -25,8 +36,7 @@ pub type BadDependency<K: Owned> =
   // That key's entry is the one being replaced, or depends on it, so this call would end it.
   | circular(K)
 
-// A key may be a secret, such as a session's token, so the message leaves it out.
-BadDependency<K> is Shown {
+pub BadDependency<K> is Shown {
   fn text(self) -> Text {
     match self {
       :absent(_) => "an entry can't depend on a key that has no live entry"

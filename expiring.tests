@@ -233,3 +233,9 @@ test "a refusal's message doesn't give away the key" {
 
   expect message == "an entry can't depend on a key that has no live entry"
 }
+
+test "a reason can be printed" {
+  reasons: List<Reason<Text>> = [:deadline, :idle, :dependency("secret token")]
+  expect reasons.map(reason => "{reason}")
+    == ["reached its deadline", "was idle for too long", "lost a dependency"]
+}
