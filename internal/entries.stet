@@ -155,6 +155,7 @@ pub fn Entries.live_keys(self, now: Moment) -> List<K> {
 // Returns an entry's id and those of its ancestors. Each is visited once, however many paths lead
 // to it, and without recursion, however long the paths are.
 pub fn Entries.lineage(self, id: Id) -> Set<Id> {
+  claim terminates
   claim result.has(id) and @is_closed(result)
   claim every other: Id { result.has(other) == @rests_on(id, other) }
 
@@ -173,6 +174,11 @@ pub fn Entries.lineage(self, id: Id) -> Set<Id> {
       }
     }
 
+    invariant every member in found { member <= id }
+    decreases id + 1 - visited
+
+    // No ancestor's id is above this one's, so there can't be more of them than that.
+    proof pigeonhole_in_range(found.keys(), member => member, 0, id + 1)
     if @by_id.get(found.key_at(visited)) is some(entry) { found.extend(entry.parents) }
     visited += 1
   }
