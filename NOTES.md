@@ -18,3 +18,15 @@
    No live entry is ever handed back.
 5. A sweep does no more than the limit that I give it, however much has lapsed.
 6. If I sweep when I'm told to, no lapsed entry is kept waiting.
+
+## Other rules
+- Touching an entry doesn't touch what it depends on. It does keep alive what depends on it.
+- A deadline that has passed, or an idle allowance of zero or less, is accepted. The entry lapses at
+  once, and a sweep hands it back.
+- The reason is whatever came first, however late the sweep is. On a tie the deadline comes first,
+  then idleness, then a dependency. If several dependencies end together, any one may be named.
+- Entries that lapse at the same moment are handed back in no particular order.
+- A key may be listed more than once in `depends_on`, and the list may be empty.
+- A refused `put_dependent` drops its value, and its message leaves out the key, which may be secret.
+- A lookup only reads, so it doesn't move the map's time. If the caller's clock steps back before
+  anything else is called, an entry that a lookup took for lapsed can be found again.
