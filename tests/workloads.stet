@@ -1,0 +1,68 @@
+// Calls whose work shouldn't depend on the size of the map. test/work.py counts that work.
+
+import expiring { ExpiringMap }
+
+type Subject = ExpiringMap<Int, Int>
+
+// How the entries depend on each other. In all but the first, they all rest on entry 0.
+pub type Shape = independent | one_parent | chain | ladder
+
+pub type Job =
+  | sweep_when_all_have_lapsed
+  | sweep_when_few_have_lapsed
+  | sweep_when_none_has_lapsed
+  | sweep_after_a_removal
+  | look_up
+  | touch
+  | put
+
+const start = Moment.epoch()
+const rounds = 50
+const sweep_limit = 5
+
+// Builds a map of `size` entries, and then does the job if `is_run`. So the job's own work is the
+// difference between two calls.
+pub fn run(job: Job, shape: Shape, size: Size, is_run: Bool) {
+  var map = filled(shape, size)
+  if not is_run { return }
+  if job is :sweep_after_a_removal { map.remove(0, start) }
+  for round in 0..rounds {
+    match job {
+      :sweep_when_all_have_lapsed => expect_swept(edit map, start + 24h, sweep_limit)
+      :sweep_when_few_have_lapsed => {
+        map.put(size, 0, start, deadline: start)
+        expect_swept(edit map, start, 1)
+      }
+      :sweep_when_none_has_lapsed => expect_swept(edit map, start, 0)
+      :sweep_after_a_removal =>
+        expect_swept(edit map, start, if shape is :independent { 0 } else { sweep_limit })
+      :look_up => if not map.has(size - 1, start) { panic("the last entry is live") }
+      :touch => if not map.touch(0, start + round * 1s) { panic("the first entry is live") }
+      :put => map.put_dependent(size + round, 0, start, [size - 1], idle: 1h)
+    }
+  }
+}
+
+fn filled(shape: Shape, size: Size) -> Subject {
+  var map = Subject.new()
+  map.put(0, 0, start, idle: 1h)
+  for key in 1..size {
+    parents: List<Int> = match shape {
+      :independent => []
+      :one_parent => [0]
+      :chain => [key - 1]
+      :ladder => [key - 1, max(key - 2, 0)]
+    }
+
+    map.put_dependent(key, key, start, parents, deadline: start + 2h + key * 1ms)
+  }
+
+  map
+}
+
+fn expect_swept(edit map: Subject, now: Moment, expected: Size) {
+  size = map.sweep(now, sweep_limit).lapsed.size
+  if size != expected {
+    panic("a sweep handed back {size} entries, and not {expected}")
+  }
+}
