@@ -44,9 +44,11 @@ demo/main.stet is a longer example, with a loop that sweeps. Build it with `stet
 - The map's time never goes backward. A time before that of the latest put, touch, removal or sweep counts as that time, so pass the real time and not one in the future.
 
 ## Costs
-A put, a touch or a removal takes O(log n), however many entries depend on the one it's given. A sweep takes O(log n) for each entry that it hands back. Storing or taking out an entry adds a step for each key in its own `depends_on`. `keys` sorts all that's held.
+A lookup takes constant time. A put, a touch or a removal takes O(log n), however many entries depend on the one it's given. A sweep takes O(log n) for each entry that it hands back. Storing or taking out an entry adds a step for each key in its own `depends_on`. `keys` sorts all that's held.
 
-Finding a key takes constant time while no sweep is due. While one is due, each call that finds a key also visits all that the entry depends on, directly or not, so keep up with sweeps if your chains are thousands of entries long.
+In two cases a call also walks over all that some entries depend on, directly or not. A walk visits each entry and each dependency once, however many of the keys lead to it.
+- While a sweep is due, a call walks from the key that it's given, and `put_dependent` also walks from the keys in `depends_on`. So keep up with sweeps if your chains are thousands of entries long.
+- If `put_dependent` replaces an entry that has dependents, it walks from the keys in `depends_on`, to rule out a circle.
 
 With a million Int keys, we measured about 0.03 µs for a lookup (0.2 µs with one dependency and a sweep due), 0.6 µs for a put, 1 µs for a touch, and 0.6 µs for each entry swept.
 

@@ -282,31 +282,33 @@ fn ExpiringMap.parents_for(self, key: K, depends_on: [K], now: Moment) -> List<I
     every parent in result { @entries.by_id.has(parent) and @ids.get(key) != parent }
   }
 
-  var parents = List<Id>()
-  for parent_key in depends_on {
-    parent = @live_id(parent_key, now) else fail :absent(parent_key)
-    prove every other: Id {
-      if @entries.rests_on(parent, other) { @entries.lives(other, @time(now)) }
-    } by {
-      entries.ancestors_live(@entries, parent, other, @time(now))
+  // While no sweep is due, every entry is live, and only an entry with children can be an ancestor.
+  // Otherwise the parents share one walk, since they may have most of their ancestors in common.
+  replaced = @ids.get(key)
+  must_walk = @is_due(now) or (replaced is some(id) and @dependents.has_children(id))
+  var parents = List<Id>(), lineage = Set<Id>()
+  for done, parent_key in depends_on {
+    invariant every earlier in depends_on[..done] { not @refuses(key, earlier, now) }
+    invariant @entries.is_live_lineage(lineage, @time(now))
+    invariant if replaced is some(id) { not lineage.has(id) }
+
+    parent = @ids.get(parent_key) else fail :absent(parent_key)
+    proof lives_until_due(self, parent, now)
+    if must_walk and not @entries.add_if_live(parent, @time(now), edit lineage) {
+      fail :absent(parent_key)
     }
 
-    if @ids.get(key) is some(replaced) and @ends_with(parent, replaced) {
-      fail :circular(parent_key)
+    if replaced is some(id) {
+      proof entries.ancestors_live(@entries, parent, id, @time(now))
+      proof ancestors_have_children(self, parent, id)
+      if parent == id or lineage.has(id) { fail :circular(parent_key) }
     }
 
+    prove not @refuses(key, parent_key, now)
     parents.push(parent)
   }
 
   parents
-}
-
-// Returns true if removing `other` would end the entry `id`.
-fn ExpiringMap.ends_with(self, id: Id, other: Id) -> Bool {
-  claim result == @entries.rests_on(id, other)
-
-  proof ancestors_have_children(self, id, other)
-  id == other or (@dependents.has_children(other) and @entries.lineage(id).has(other))
 }
 
 // Returns the earliest time at which an entry that's held lapses.

@@ -123,18 +123,8 @@ pub fn Entries.value(self, id: Id) -> edit V? { (try @by_id.get(id)).value }
 pub fn Entries.is_live(self, id: Id, now: Moment) -> Bool {
   claim result == @lives(id, now)
 
-  lineage = @lineage(id)
-  prove if lineage.all(member => @is_running(member, now)) { @lives(id, now) } by {
-    closed_set_lives(self, lineage, id, now)
-  }
-
-  prove every member in lineage {
-    if @lives(id, now) { @lives(member, now) }
-  } by {
-    ancestors_live(self, id, member, now)
-  }
-
-  lineage.all(member => @is_running(member, now))
+  var live = Set<Id>()
+  @add_if_live(id, now, edit live)
 }
 
 // Returns the keys of the live entries, oldest first. Parents come before their children in that
@@ -152,46 +142,59 @@ pub fn Entries.live_keys(self, now: Moment) -> List<K> {
   keys
 }
 
-// Returns an entry's id and those of its ancestors. Each is visited once, however many paths lead
-// to it, and without recursion, however long the paths are.
-pub fn Entries.lineage(self, id: Id) -> Set<Id> {
+// Returns true if an entry is live, and then has added it and its ancestors to `live`. Each is
+// visited once, however many paths lead to it, and without recursion, however long the paths are.
+// Those already in `live` aren't visited again, so one set can serve a whole list of entries. After
+// a false, the set is of no more use.
+pub fn Entries.add_if_live(self, id: Id, now: Moment, edit live: Set<Id>) -> Bool {
+  proved require @is_live_lineage(live, now)
   claim terminates
-  claim result.has(id) and @is_closed(result)
-  claim every other: Id { result.has(other) == @rests_on(id, other) }
+  claim result == @lives(id, now)
+  claim if result {
+    @is_live_lineage(live, now) and every other: Id {
+      live.has(other) == ((old live).has(other) or @rests_on(id, other))
+    }
+  }
 
-  var found = Set<Id>(), visited = 0
-  found.add(id)
-  while visited < found.size {
+  var visited = live.size
+  live.add(id)
+  while visited < live.size {
     invariant every i in 0..visited {
-      if @by_id.get(found.key_at(i)) is some(entry) {
-        every parent in entry.parents { found.has(parent) }
-      }
+      @by_id.get(live.key_at(i)) is some(entry)
+        and entry.timer.allows(now)
+        and every parent in entry.parents { live.has(parent) }
     }
 
-    invariant every member in found {
-      every other: Id {
+    invariant live.has(id) and every member in old live { live.has(member) }
+    invariant every member in live {
+      (old live).has(member) or every other: Id {
         if @rests_on(member, other) { @rests_on(id, other) }
       }
     }
 
-    invariant every member in found { member <= id }
-    decreases id + 1 - visited
+    invariant every member in live { member <= max(id, @next_id) }
+    decreases max(id, @next_id) + 1 - visited
 
-    // No ancestor's id is above this one's, so there can't be more of them than that.
-    proof pigeonhole_in_range(found.keys(), member => member, 0, id + 1)
-    if @by_id.get(found.key_at(visited)) is some(entry) { found.extend(entry.parents) }
+    // No member's id is above that, so there can't be more of them.
+    proof pigeonhole_in_range(live.keys(), member => member, 0, max(id, @next_id) + 1)
+    member = live.key_at(visited)
+    proof ancestors_live(self, id, member, now)
+    entry = @by_id.get(member) else return false
+    if not entry.timer.is_running(now) { return false }
+    live.extend(entry.parents)
     visited += 1
   }
 
-  prove every other: Id {
-    if @rests_on(id, other) { found.has(other) }
-  } by {
-    closed_set_has_ancestors(self, found, id, other)
+  prove @lives(id, now) by { closed_set_lives(self, live, id, now) }
+  prove every member in live { @lives(member, now) } by {
+    closed_set_lives(self, live, member, now)
   }
 
-  found
-}
+  prove every other: Id {
+    if @rests_on(id, other) { live.has(other) }
+  } by {
+    closed_set_has_ancestors(self, live, id, other)
+  }
 
-fn Entries.is_running(self, id: Id, now: Moment) -> Bool {
-  @by_id.get(id) is some(entry) and entry.timer.is_running(now)
+  true
 }

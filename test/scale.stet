@@ -89,7 +89,22 @@ fn many_parents() {
   timed("many parents, sweep", () => drain(edit map, at(10 + count), count + 1))
 }
 
+// Replacing an entry that has a dependent has to rule out a circle through each key that's listed.
+fn listed_chain() {
+  var map = ExpiringMap<Int, Int>.new()
+  map.put(0, 0, at(0))
+  for key in 1..count { map.put_dependent(key, key, at(0), [key - 1]) }
+  chain = map.keys(at(0))
+  map.put(count, 0, at(0))
+  map.put_dependent(count + 1, 0, at(0), [count])
+  timed("listed chain, replace", () => { map.put_dependent(count, 1, at(0), chain) })
+  expect_live(map, count + 1, at(0), false)
+  timed("listed chain, put with a sweep due", () => { map.put_dependent(-1, 0, at(0), chain) })
+  expect_live(map, -1, at(0), true)
+}
+
 fn main() {
+  listed_chain()
   many_parents()
   overdue_lookups()
   independent_entries()

@@ -15,10 +15,15 @@ pub type Job =
   | look_up
   | touch
   | put
+  | replace_listing_every_key
+  | list_every_key_with_a_sweep_due
 
 const start = Moment.epoch()
 const rounds = 50
 const sweep_limit = 5
+
+// A job that lists every key is repeated until it has listed this many, whatever the map's size.
+const listed_keys = 64_000
 
 // Builds a map of `size` entries, and then does the job if `is_run`. So the job's own work is the
 // difference between two calls.
@@ -26,7 +31,8 @@ pub fn run(job: Job, shape: Shape, size: Size, is_run: Bool) {
   var map = filled(shape, size)
   if not is_run { return }
   if job is :sweep_after_a_removal { map.remove(0, start) }
-  for round in 0..rounds {
+  lists_every_key = job is :replace_listing_every_key | :list_every_key_with_a_sweep_due
+  for round in 0..(if lists_every_key { listed_keys / size } else { rounds }) {
     match job {
       :sweep_when_all_have_lapsed => expect_swept(edit map, start + 24h, sweep_limit)
       :sweep_when_few_have_lapsed => {
@@ -39,6 +45,16 @@ pub fn run(job: Job, shape: Shape, size: Size, is_run: Bool) {
       :look_up => if not map.has(size - 1, start) { panic("the last entry is live") }
       :touch => if not map.touch(0, start + round * 1s) { panic("the first entry is live") }
       :put => map.put_dependent(size + round, 0, start, [size - 1], idle: 1h)
+      :replace_listing_every_key => {
+        map.put(size, 0, start)
+        map.put_dependent(size + 1, 0, start, [size])
+        map.put_dependent(size, 0, start, List.filled_by(size, key => key))
+        expect_swept(edit map, start, 1)
+      }
+      :list_every_key_with_a_sweep_due => {
+        map.put(size + 1, 0, start, deadline: start)
+        map.put_dependent(size, 0, start, List.filled_by(size, key => key))
+      }
     }
   }
 }

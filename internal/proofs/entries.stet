@@ -11,6 +11,11 @@ pub spec fn Entries.is_closed(self, ids: Set<Id>) -> Bool {
   }
 }
 
+// Whether a set has only live entries, and has their ancestors too.
+pub spec fn Entries.is_live_lineage(self, ids: Set<Id>, time: Moment) -> Bool {
+  @is_closed(ids) and every id in ids { @lives(id, time) }
+}
+
 proof fn closed_set_lives<K: Copy + Owned, V: Owned>(
   entries: Entries<K, V>,
   ids: Set<Id>,
