@@ -8,7 +8,13 @@ type Subject = ExpiringMap<Text, Int>
 
 pub data Put { key: Text, value: Int, deadline: Moment?, idle: Duration? }
 
-pub type Call = put(Put) | put_dependent(Put, List<Text>) | touch(Text) | remove(Text) | sweep(Size)
+pub type Call =
+  | put(Put)
+  | put_dependent(Put, List<Text>)
+  | set_value(Text, Int)
+  | touch(Text)
+  | remove(Text)
+  | sweep(Size)
 
 // The times of a history needn't be in order.
 pub data Step { call: Call, now: Moment }
@@ -147,10 +153,17 @@ fn make_call(edit map: Subject, call: Call, now: Moment) {
     ) catch _ {
       none
     }
+    :set_value(key, value) => _ = set_value(edit map, key, value, now)
     :touch(key) => _ = map.touch(key, now)
     :remove(key) => map.remove(key, now)
     :sweep(limit) => _ = map.sweep(now, limit)
   }
+}
+
+// Edits a live entry's value through `get`, and returns what it was.
+fn set_value(edit map: Subject, key: Text, value: Int, now: Moment) -> Int? {
+  edit held = map.get(key, now) else return none
+  replace(edit held, value)
 }
 
 // A call, and how long after the one before it comes. So here the time never goes backward.
@@ -224,6 +237,7 @@ fn call_both(edit swept: Subject, edit full: Subject, call: Call, now: Moment) -
     :put(put) => put_both(edit swept, edit full, put, now)
     :put_dependent(put, depends_on) =>
       put_dependent_both(edit swept, edit full, put, depends_on, now)
+    :set_value(key, value) => set_value_both(edit swept, edit full, key, value, now)
     :touch(key) => touch_both(edit swept, edit full, key, now)
     :remove(key) => remove_both(edit swept, edit full, key, now)
     :sweep(limit) => {
@@ -265,6 +279,22 @@ fn put_dependent_both(
 
   proof look_alike(swept, full, now)
   is_same = try_put(edit swept, put, depends_on, now) == try_put(edit full, put, depends_on, now)
+  proof none_revived(old full, full, now)
+  is_same
+}
+
+fn set_value_both(
+  edit swept: Subject,
+  edit full: Subject,
+  key: Text,
+  value: Int,
+  now: Moment,
+) -> Bool {
+  proved require agree(swept, full, now)
+  claim result and agree(swept, full, now)
+
+  proof look_alike(swept, full, now)
+  is_same = set_value(edit swept, key, value, now) == set_value(edit full, key, value, now)
   proof none_revived(old full, full, now)
   is_same
 }

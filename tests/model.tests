@@ -11,23 +11,28 @@ type Limit = Int where 0 <= it <= 4
 
 data Put { key: Name, lasts: Seconds?, idle: Seconds?, depends_on: List<Name> }
 
-type Step = put(Put) | touch(Name) | remove(Name) | wait(Seconds) | sweep(Limit)
+type Step = put(Put) | edit_value(Name) | touch(Name) | remove(Name) | wait(Seconds) | sweep(Limit)
 
-// An entry's value is its position in `Model.records`.
+// `record` is the entry's position in `Model.records`.
+data Value { record: Int, edits: Int }
+
+type Subject = ExpiringMap<Name, Value>
+
 data Record {
   key: Name,
   deadline: Moment?,
   idle: Duration?,
   touched: Moment,
   depends_on: List<Int>,
+  edits: Int = 0,
   removed_at: Moment? = none,
   is_handed_back: Bool = false,
 }
 
 type Model { records: List<Record> = [], clock: Moment = Moment.epoch() }
 
-fn Model.end(self, value: Int) -> Moment? {
-  record = @records[value]
+fn Model.end(self, position: Int) -> Moment? {
+  record = @records[position]
   var ends = record.depends_on.filter_map(other => @end(other))
   if record.deadline is some(deadline) { ends.push(deadline) }
   if record.idle is some(idle) { ends.push(record.touched + idle) }
@@ -35,21 +40,25 @@ fn Model.end(self, value: Int) -> Moment? {
   ends.min()
 }
 
-fn Model.values(self) -> List<Int> { List.filled_by(@records.size, value => value) }
+fn Model.positions(self) -> List<Int> { List.filled_by(@records.size, position => position) }
 
 fn Model.live(self, now: Moment) -> List<Int> {
-  @values().filter(value => not (@end(value) is some(end) and end <= max(now, @clock)))
+  @positions().filter(position => not (@end(position) is some(end) and end <= max(now, @clock)))
 }
 
 fn Model.get(self, key: Name, now: Moment) -> Int? {
-  @live(now).first_where(value => @records[value].key == key)
+  @live(now).first_where(position => @records[position].key == key)
+}
+
+fn Model.value(self, position: Int?) -> Value? {
+  position.map(record => Value { record, edits: @records[record].edits })
 }
 
 // Returns when each entry that's still to be handed back lapses.
 fn Model.waiting(self) -> List<Moment> {
-  @values().filter_map(value => {
-    record = @records[value]
-    if record.is_handed_back or record.removed_at is not none { none } else { @end(value) }
+  @positions().filter_map(position => {
+    record = @records[position]
+    if record.is_handed_back or record.removed_at is not none { none } else { @end(position) }
   })
 }
 
@@ -58,8 +67,8 @@ fn Model.next_sweep(self, now: Moment) -> Moment? {
   if first <= max(now, @clock) { now } else { first }
 }
 
-fn Model.rests_on(self, value: Int, other: Int) -> Bool {
-  value == other or @records[value].depends_on.any(parent => @rests_on(parent, other))
+fn Model.rests_on(self, position: Int, other: Int) -> Bool {
+  position == other or @records[position].depends_on.any(parent => @rests_on(parent, other))
 }
 
 fn Model.refusal(self, put: Put, now: Moment) -> BadDependency<Name>? {
@@ -75,20 +84,20 @@ fn Model.refusal(self, put: Put, now: Moment) -> BadDependency<Name>? {
 
 fn Model.remove(edit self, key: Name, now: Moment) -> Int? {
   @clock = max(now, @clock)
-  value = try @get(key, now)
-  @records[value].removed_at = @clock
-  value
+  position = try @get(key, now)
+  @records[position].removed_at = @clock
+  position
 }
 
 fn Model.touch(edit self, key: Name, now: Moment) -> Bool {
   @clock = max(now, @clock)
-  value = @get(key, now) else return false
-  @records[value].touched = @clock
+  position = @get(key, now) else return false
+  @records[position].touched = @clock
   true
 }
 
-fn check_put(edit map: ExpiringMap<Name, Int>, edit model: Model, put: Put, now: Moment) {
-  value = model.records.size
+fn check_put(edit map: Subject, edit model: Model, put: Put, now: Moment) {
+  value = Value { record: model.records.size, edits: 0 }
   deadline = put.lasts.map(seconds => now + seconds * 1s)
   idle = put.idle.map(seconds => seconds * 1s)
   refusal = model.refusal(put, now)
@@ -103,21 +112,23 @@ fn check_put(edit map: ExpiringMap<Name, Int>, edit model: Model, put: Put, now:
 
   expect refusal is none
   depends_on = Set.of(put.depends_on.filter_map(key => model.get(key, now))).into_list()
-  expect replaced == model.remove(put.key, now)
+  removed = model.remove(put.key, now)
+  expect replaced == model.value(removed)
   model.records.push(Record { key: put.key, deadline, idle, touched: model.clock, depends_on })
 }
 
 // Entries that lapse at the same moment may come in any order, so this judges the map's answer
 // instead of predicting it.
-fn check_sweep(edit map: ExpiringMap<Name, Int>, edit model: Model, limit: Size, now: Moment) {
+fn check_sweep(edit map: Subject, edit model: Model, limit: Size, now: Moment) {
   model.clock = max(now, model.clock)
   due = model.waiting().filter(end => end <= model.clock).sorted()
   sweep = map.sweep(now, limit)
   expect sweep.lapsed.map(lapsed => lapsed.at) == due.first_items(limit)
   for lapsed in sweep.lapsed {
-    record = model.records[lapsed.value]
+    record = model.records[lapsed.value.record]
     expect not record.is_handed_back and record.removed_at is none
-    expect lapsed.key == record.key and lapsed.at == model.end(lapsed.value)
+    expect lapsed.value.edits == record.edits
+    expect lapsed.key == record.key and lapsed.at == model.end(lapsed.value.record)
     if record.deadline == lapsed.at {
       expect lapsed.reason is :deadline
     } else if record.idle is some(idle) and record.touched + idle == lapsed.at {
@@ -128,31 +139,39 @@ fn check_sweep(edit map: ExpiringMap<Name, Int>, edit model: Model, limit: Size,
       })
     }
 
-    model.records[lapsed.value].is_handed_back = true
+    model.records[lapsed.value.record].is_handed_back = true
   }
 
   expect sweep.next == model.next_sweep(now)
 }
 
 fn check_steps(steps: [Step]) {
-  var map = ExpiringMap<Name, Int>.new(), model = Model {}, now = Moment.epoch()
+  var map = Subject.new(), model = Model {}, now = Moment.epoch()
   _ = map.sweep(now, 0)  // This starts the map's clock where the model's starts.
   for step in steps {
     match step {
       :put(put) => check_put(edit map, edit model, put, now)
+      :edit_value(key) => {
+        if edit map.get(key, now) is some(value) { value.edits += 1 }
+        if model.get(key, now) is some(position) { model.records[position].edits += 1 }
+      }
       :touch(key) => expect map.touch(key, now) == model.touch(key, now)
-      :remove(key) => expect map.remove(key, now) == model.remove(key, now)
+      :remove(key) => {
+        removed = model.remove(key, now)
+        expect map.remove(key, now) == model.value(removed)
+      }
       :wait(seconds) => now += seconds * 1s
       :sweep(limit) => check_sweep(edit map, edit model, limit, now)
     }
 
     for time in [now, now + 3s] {
       live = model.live(time)
-      expect map.keys(time) == live.map(value => model.records[value].key)
+      expect map.keys(time) == live.map(position => model.records[position].key)
       expect map.next_sweep(time) == model.next_sweep(time)
       for key in Name.all {
-        expected = live.first_where(value => model.records[value].key == key)
-        expect map.get(key, time) == expected and map.has(key, time) == (expected is not none)
+        expected = live.first_where(position => model.records[position].key == key)
+        expect map.get(key, time) == model.value(expected)
+        expect map.has(key, time) == (expected is not none)
       }
     }
   }
@@ -165,7 +184,7 @@ test "the map agrees with the model" (steps: List<Step>) { check_steps(steps) }
 
 fn random_step(edit rng: random.Rng) -> Step {
   key = Name.all[rng.below(Name.all.size)]
-  match rng.below(12) {
+  match rng.below(13) {
     0..=5 => :put(Put {
       key,
       lasts: if rng.below(2) == 0 { rng.below(10) - 1 } else { none },
@@ -175,6 +194,7 @@ fn random_step(edit rng: random.Rng) -> Step {
     6 | 7 => :touch(key)
     8 => :remove(key)
     9 | 10 => :wait(rng.below(4) - 1)
+    11 => :edit_value(key)
     else => :sweep(rng.below(5))
   }
 }
