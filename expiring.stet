@@ -235,6 +235,13 @@ pub fn ExpiringMap.next_sweep(self, now: Moment) -> Moment? {
     lives_until_due(self, id, time)
   }
 
+  // Something has lapsed by then, so a sweep at that time isn't wasted.
+  claim if result is some(next) {
+    next >= now and any id, _ in @entries.by_id { not @entries.lives(id, @time(next)) }
+  } by {
+    if result is some(next) { has_lapsed_when_due(self, next) }
+  }
+
   if @is_due(now) { now } else { @first_lapse() }
 }
 

@@ -81,6 +81,14 @@ pub fn never_comes_back(edit map: Subject, key: Text, now: Moment, steps: [Step]
   proof revives_nothing(map, lapsed)
 }
 
+// A sweep at the time that the map asks for hands something back, so a loop of sweeps can't spin.
+pub fn a_sweep_on_time_is_never_empty(edit map: Subject, now: Moment, limit: Size) -> Bool {
+  claim if limit > 0 { result }
+
+  next = map.next_sweep(now) else return true
+  not map.sweep(next, limit).lapsed.is_empty()
+}
+
 // Whether `after` kept the limits of each entry in `before`, and revived none.
 spec fn is_later_state(after: Subject, before: Subject) -> Bool {
   after.entries.next_id >= before.entries.next_id
