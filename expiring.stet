@@ -142,6 +142,7 @@ pub fn ExpiringMap.put_dependent(
   }
 
   claim fails == any parent_key in depends_on { (old self).refuses(key, parent_key, now) }
+  claim if fails problem { (old self).refusal(key, depends_on, now) == problem }
 
   parents = @parents_for(key, depends_on, now)
   timer = Timer { deadline, idle, touched: @time(now) }
@@ -285,6 +286,7 @@ fn ExpiringMap.parents_for(self, key: K, depends_on: [K], now: Moment) -> List<I
     fails BadDependency<K> {
   claim if succeeds { @finds_each(depends_on, result, now) }
   claim fails == any parent_key in depends_on { @refuses(key, parent_key, now) }
+  claim if fails problem { @refusal(key, depends_on, now) == problem }
   claim if succeeds {
     every parent in result { @entries.by_id.has(parent) and @ids.get(key) != parent }
   }
@@ -401,6 +403,17 @@ spec fn ExpiringMap.finds_each(self, keys: [K], ids: [Id], now: Moment) -> Bool 
 internal spec fn ExpiringMap.refuses(self, key: K, parent_key: K, now: Moment) -> Bool {
   parent = @found(parent_key, now) else return true
   @found(key, now) is some(replaced) and @entries.rests_on(parent, replaced)
+}
+
+// A refusal names the first key in `depends_on` that's at fault.
+internal spec fn ExpiringMap.refusal(
+  self,
+  key: K,
+  depends_on: [K],
+  now: Moment,
+) -> BadDependency<K>? {
+  at_fault = depends_on[try depends_on.find_where(parent_key => @refuses(key, parent_key, now))]
+  if @found(at_fault, now) is none { :absent(at_fault) } else { :circular(at_fault) }
 }
 
 // Whether `lapsed` is a true report of the entry `id`, which isn't live at `now`.

@@ -1,7 +1,7 @@
 // Laws about whole histories of calls. This file is only here for its proofs, and the package's
 // users can't import it.
 
-import ./expiring { ExpiringMap }
+import ./expiring { BadDependency, ExpiringMap }
 import ./internal/entries { Id }
 
 type Subject = ExpiringMap<Text, Int>
@@ -327,13 +327,13 @@ fn remove_both(edit swept: Subject, edit full: Subject, key: Text, now: Moment) 
   is_same
 }
 
-type Outcome = stored(Int?) | refused
+type Outcome = stored(Int?) | refused(BadDependency<Text>)
 
 fn try_put(edit map: Subject, put: Put, depends_on: [Text], now: Moment) -> Outcome {
   replaced = map.put_dependent(
     put.key, put.value, now, depends_on, put.deadline, put.idle,
-  ) catch _ {
-    return :refused
+  ) catch problem {
+    return :refused(problem)
   }
 
   :stored(replaced)
