@@ -68,6 +68,10 @@ pub type ExpiringMap<K: Key + Copy + Owned, V: Owned> {
   }
   // Each key leads to an entry that has that key.
   claim every key, id in @ids { @entries.by_id.get(id) is some(entry) and entry.key == key }
+  // An entry that its key doesn't lead to has lapsed, so no live entry is out of reach.
+  claim every id, entry in @entries.by_id {
+    @ids.get(entry.key) == id or (@latest is some(latest) and not @entries.lives(id, latest))
+  }
   // The links are exactly those that the entries name.
   claim every parent: Id, child: Id {
     @dependents.links(parent, child)
@@ -175,9 +179,11 @@ pub fn ExpiringMap.touch(edit self, key: K, now: Moment) -> Bool {
 
   claim identical(@ids, old @ids) and @latest == old @time(now) and @handed_back == old @handed_back
 
-  @latest = @time(now)
+  @advance(now)
   id = @live_id(key, now) else return false
+  spec time = @time(now)
   @entries.touch(id, @time(now))
+  proof entries.all_stay_lapsed(old @entries, @entries, time, time)
   true
 }
 
@@ -188,7 +194,7 @@ pub fn ExpiringMap.remove(edit self, key: K, now: Moment) -> ignorable V? {
   claim @ids.get(key) == if result is none { (old @ids).get(key) } else { none }
   claim @entries.next_id == old @entries.next_id
 
-  @latest = @time(now)
+  @advance(now)
   entry = @take_out(try @live_id(key, now), @time(now))
   take entry.value
 }
@@ -207,7 +213,7 @@ pub fn ExpiringMap.sweep(edit self, now: Moment, limit: Size) -> Sweep<K, V> {
   claim result.lapsed.size <= limit and result.next == @next_sweep(now)
   claim result.lapsed.size == limit or every id, _ in @entries.by_id { @entries.lives(id, time) }
 
-  @latest = @time(now)
+  @advance(now)
   var lapsed = List<Lapsed<K, V>>()
   while lapsed.size < limit and @is_due(now) {
     invariant @is_swept_from(old self, time) and @latest == time
@@ -253,6 +259,13 @@ internal fn ExpiringMap.time(self, now: Moment) -> Moment {
   max(now, @latest else now)
 }
 
+fn ExpiringMap.advance(edit self, now: Moment) {
+  claim identical(self, ExpiringMap { ..old self, latest: old @time(now) })
+
+  proof entries.all_stay_lapsed(@entries, @entries, @latest else now, @time(now))
+  @latest = @time(now)
+}
+
 fn ExpiringMap.live_id(self, key: K, now: Moment) -> Id? {
   claim result == @found(key, now)
 
@@ -274,10 +287,13 @@ fn ExpiringMap.store(edit self, take entry: Entry<K, V>, now: Moment) -> V? {
   claim identical(@entries.by_id.get(old @entries.next_id), some(old entry))
 
   replaced = @remove(entry.key, now)
+  spec time = @time(now)
+  spec before = @entries
   id = @entries.next_id
   @ids[entry.key] = id
   @dependents.link(entry.parents, id)
   @entries.add(entry)
+  proof entries.all_stay_lapsed(before, @entries, time, time)
   replaced
 }
 
@@ -385,6 +401,7 @@ fn ExpiringMap.take_out(edit self, id: Id, at: Moment) -> Entry<K, V> {
   if @ids.get(entry.key) == id { @ids.swap_remove(entry.key) }
   @dependents.unlink(entry.parents, id)
   @dependents.orphan_children(id, entry.key, at)
+  proof entries.all_stay_lapsed(old @entries, @entries, @latest else at, @latest else at)
   entry
 }
 

@@ -48,7 +48,8 @@ pub fn never_outlives_its_deadline(
   make_calls(edit map, steps)
 }
 
-// An entry is never found once something that it depends on isn't.
+// While an entry is found, so is each of the very entries that it was made to depend on. A new
+// entry under one of their keys doesn't take their place.
 pub fn never_outlives_a_dependency(
   edit map: Subject,
   put: Put,
@@ -56,9 +57,18 @@ pub fn never_outlives_a_dependency(
   now: Moment,
   steps: [Step],
 ) {
+  spec stored = old map.entries.next_id
   claim every parent in depends_on {
-    if succeeds
-        and every step in steps { not step.call.puts(put.key) and not step.call.puts(parent) } {
+    every later: Moment {
+      if succeeds and map.found(put.key, later) == stored {
+        map.found(parent, later) is some(id) and (old map).found(parent, now) == id
+      }
+    }
+  }
+
+  // The same as a caller sees it. Only a new put can make the entry's key lead to another one.
+  claim every parent in depends_on {
+    if succeeds and every step in steps { not step.call.puts(put.key) } {
       every later: Moment {
         if map.has(put.key, later) { map.has(parent, later) }
       }
@@ -67,6 +77,7 @@ pub fn never_outlives_a_dependency(
 
   map.put_dependent(put.key, put.value, now, depends_on, put.deadline, put.idle)
   make_calls(edit map, steps)
+  proof finds_parents(map, stored)
 }
 
 // What has lapsed never comes back, even if what it depended on is put again.
@@ -98,6 +109,7 @@ spec fn is_later_state(after: Subject, before: Subject) -> Bool {
     and every id, entry in after.entries.by_id {
       id >= before.entries.next_id
         or (before.entries.by_id.get(id) is some(earlier)
+          and entry.key == earlier.key
           and entry.parents == earlier.parents
           and entry.timer.deadline == earlier.timer.deadline
           and (entry.timer == earlier.timer or before.entries.lives(id, then)))
@@ -142,13 +154,26 @@ proof fn revives_nothing(after: Subject, before: Subject) {
   }
 }
 
+// The parents of a live entry are found under their own keys.
+proof fn finds_parents(map: Subject, id: Id) {
+  claim every later: Moment {
+    if map.entries.lives(id, map.time(later)) {
+      every parent in map.entries.by_id[id].parents {
+        map.entries.by_id.get(parent) is some(entry) and map.found(entry.key, later) == parent
+      }
+    }
+  } by {
+    entries.all_stay_lapsed(map.entries, map.entries, map.latest else later, map.time(later))
+  }
+}
+
 fn make_call(edit map: Subject, call: Call, now: Moment) {
   claim map.entries.follows((old map).entries, (old map).time(now))
     and map.entries.next_id >= old map.entries.next_id
   claim map.latest == old map.latest or map.latest == (old map).time(now)
   claim every id, entry in map.entries.by_id {
     if (old map).entries.by_id.get(id) is some(earlier) {
-      entry.timer.deadline == earlier.timer.deadline
+      entry.key == earlier.key and entry.timer.deadline == earlier.timer.deadline
     }
   }
 

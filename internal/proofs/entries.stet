@@ -138,3 +138,18 @@ pub proof fn stays_lapsed<K: Copy + Owned, V: Owned>(
     stays_lapsed(before, after, parent, now, later)
   }
 }
+
+// The same, for all of the entries at once.
+pub proof fn all_stay_lapsed<K: Copy + Owned, V: Owned>(
+  before: Entries<K, V>,
+  after: Entries<K, V>,
+  now: Moment,
+  later: Moment,
+) {
+  require after.follows(before, now) and now <= later
+  claim every id, _ in before.by_id {
+    if after.lives(id, later) { before.lives(id, now) }
+  } by {
+    stays_lapsed(before, after, id, now, later)
+  }
+}
