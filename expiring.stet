@@ -166,7 +166,18 @@ pub fn ExpiringMap.has(self, key: K, now: Moment) -> Bool {
 }
 
 // Returns the keys of the live entries, in the order that they were put.
-pub fn ExpiringMap.keys(self, now: Moment) -> List<K> { @entries.live_keys(@time(now)) }
+pub fn ExpiringMap.keys(self, now: Moment) -> List<K> {
+  claim result == @entries.live_keys_below(@entries.next_id, @time(now))
+
+  // They're exactly the keys that a lookup finds, and none is listed twice.
+  claim every key: K {
+    result.count_of(key) == if @found(key, now) is none { 0 } else { 1 }
+  } by {
+    lists_what_is_found(self, key, @entries.next_id, now)
+  }
+
+  @entries.live_keys(@time(now))
+}
 
 // Starts a live entry's idle allowance again, and returns true. Returns false if there's no such
 // entry, since one that has lapsed can't be revived. The entries that it depends on aren't touched.

@@ -215,7 +215,10 @@ pub fn sweeps_change_no_result(start: Moment, calls: [TimedCall], lookup: Text) 
     now += timed.wait
     if not call_both(edit swept, edit full, timed.call, now) { return false }
     proof look_alike(swept, full, now)
+    proof list_alike(swept, full, full.entries.next_id, now)
     if swept.get(lookup, now) != full.get(lookup, now) { return false }
+    if swept.has(lookup, now) != full.has(lookup, now) { return false }
+    if swept.keys(now) != full.keys(now) { return false }
   }
 
   true
@@ -258,6 +261,15 @@ proof fn look_alike(swept: Subject, full: Subject, now: Moment) {
   } by {
     entries.dropping_lapsed_changes_nothing(full.entries, swept.entries, id, now)
   }
+}
+
+proof fn list_alike(swept: Subject, full: Subject, bound: Id, now: Moment) {
+  require agree(swept, full, now)
+  claim swept.entries.live_keys_below(bound, now) == full.entries.live_keys_below(bound, now)
+  decreases bound
+
+  look_alike(swept, full, now)
+  if bound > 0 { list_alike(swept, full, bound - 1, now) }
 }
 
 // Returns true if the call has the same result in both maps.

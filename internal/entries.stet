@@ -48,6 +48,15 @@ pub spec fn Entries.rests_on(self, id: Id, other: Id) -> Bool {
       and any parent in entry.parents { parent < id and @rests_on(parent, other) })
 }
 
+// The keys of the live entries whose ids are below `bound`, oldest first.
+pub spec fn Entries.live_keys_below(self, bound: Id, time: Moment) -> [K] {
+  decreases bound
+
+  if bound == 0 { return [] }
+  older = @live_keys_below(bound - 1, time)
+  if @lives(bound - 1, time) { older + [@by_id[bound - 1].key] } else { older }
+}
+
 // Whether every entry but `id` is just as it was in `before`.
 pub spec fn Entries.differs_only_at(self, before: Entries<K, V>, id: Id) -> Bool {
   every other: Id {
@@ -130,8 +139,21 @@ pub fn Entries.is_live(self, id: Id, now: Moment) -> Bool {
 // Returns the keys of the live entries, oldest first. Parents come before their children in that
 // order, so one pass settles every entry.
 pub fn Entries.live_keys(self, now: Moment) -> List<K> {
+  claim identical(result, @live_keys_below(@next_id, now))
+
+  ids = @by_id.keys().sorted()
+  prove ids.strictly_sorted((a, b) => a < b)
+  prove every id: Id { ids.has(id) == @by_id.has(id) }
   var live = Set<Id>(), keys = List<K>()
-  for id in @by_id.keys().sorted() {
+  spec var bound: Id = 0
+  for done, id in ids {
+    invariant bound == if done == 0 { 0 } else { ids[done - 1] + 1 }
+    invariant identical(keys, @live_keys_below(bound, now))
+    invariant every other: Id { live.has(other) == (other < bound and @lives(other, now)) }
+
+    prove every other in bound..id { not @by_id.has(other) }
+    proof gap_adds_no_keys(self, bound, id, now)
+    spec bound = id + 1
     entry = @by_id[id]
     if entry.timer.is_running(now) and entry.parents.all(parent => live.has(parent)) {
       live.add(id)
@@ -139,6 +161,7 @@ pub fn Entries.live_keys(self, now: Moment) -> List<K> {
     }
   }
 
+  proof gap_adds_no_keys(self, bound, @next_id, now)
   keys
 }
 

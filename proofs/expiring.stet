@@ -59,3 +59,18 @@ proof fn ancestors_have_children<K: Key + Copy + Owned, V: Owned>(
     }
   }
 }
+
+proof fn lists_what_is_found<K: Key + Copy + Owned, V: Owned>(
+  map: ExpiringMap<K, V>,
+  key: K,
+  bound: Id,
+  now: Moment,
+) {
+  claim map.entries.live_keys_below(bound, map.time(now)).count_of(key)
+    == if map.found(key, now) is some(id) and id < bound { 1 } else { 0 }
+  decreases bound
+
+  if bound == 0 { return }
+  lists_what_is_found(map, key, bound - 1, now)
+  entries.all_stay_lapsed(map.entries, map.entries, map.latest else now, map.time(now))
+}

@@ -153,3 +153,16 @@ pub proof fn all_stay_lapsed<K: Copy + Owned, V: Owned>(
     stays_lapsed(before, after, id, now, later)
   }
 }
+
+proof fn gap_adds_no_keys<K: Copy + Owned, V: Owned>(
+  entries: Entries<K, V>,
+  from: Id,
+  to: Id,
+  time: Moment,
+) {
+  require from <= to and every id in from..to { not entries.by_id.has(id) }
+  claim identical(entries.live_keys_below(to, time), entries.live_keys_below(from, time))
+  decreases to
+
+  if from < to { gap_adds_no_keys(entries, from, to - 1, time) }
+}
