@@ -51,6 +51,9 @@ pub data Lapsed<K: Owned, V: Owned> { key: K, value: V, reason: Reason<K>, at: M
 // What a sweep hands back, earliest first, and when to sweep again (see `next_sweep`).
 pub data Sweep<K: Owned, V: Owned> { lapsed: List<Lapsed<K, V>>, next: Moment? }
 
+// The key of an entry that has left the map, and when it lapsed or was removed or replaced.
+data Ending<K: Owned> { key: K, at: Moment }
+
 pub type ExpiringMap<K: Key + Copy + Owned, V: Owned> {
   internal readonly entries: Entries<K, V>,
   dependents: Dependents<K>,
@@ -60,6 +63,8 @@ pub type ExpiringMap<K: Key + Copy + Owned, V: Owned> {
   internal readonly latest: Moment?,
   // Every entry that a sweep has ever handed back. Only proofs see this, so it takes no memory.
   handed_back: ProofOnly<List<Id>> = proof_only([]),
+  // How each entry that has left the map ended. This too is only for proofs.
+  endings: ProofOnly<SpecMap<Id, Ending<K>>> = proof_only(SpecMap<Id, Ending<K>>()),
 }
   // No entry is handed back twice.
   claim every id in @handed_back { id < @entries.next_id and not @entries.by_id.has(id) }
@@ -89,6 +94,14 @@ pub type ExpiringMap<K: Key + Copy + Owned, V: Owned> {
         and not @entries.by_id.has(parent)
         and @latest is some(latest)
         and at <= latest
+    }
+  }
+  // What's kept about a departed parent is true.
+  claim every parent: Id {
+    if @dependents.departure(parent) is some(at) {
+      @endings.get(parent) is some(ending)
+        and ending.at == at
+        and @dependents.departed_key(parent) == ending.key
     }
   }
 
@@ -189,6 +202,7 @@ pub fn ExpiringMap.touch(edit self, key: K, now: Moment) -> Bool {
   }
 
   claim identical(@ids, old @ids) and @latest == old @time(now) and @handed_back == old @handed_back
+  claim identical(@endings, old @endings)
 
   @advance(now)
   id = @live_id(key, now) else return false
@@ -407,11 +421,13 @@ fn ExpiringMap.take_out(edit self, id: Id, at: Moment) -> Entry<K, V> {
   }
 
   claim @latest == old @latest and @handed_back == old @handed_back
+  claim identical(@endings, (old @endings).with_entry(id, Ending { key: result.key, at }))
 
   entry = @entries.remove(id)
   if @ids.get(entry.key) == id { @ids.swap_remove(entry.key) }
   @dependents.unlink(entry.parents, id)
   @dependents.orphan_children(id, entry.key, at)
+  @endings = proof_only(@endings.with_entry(id, Ending { key: entry.key, at }))
   proof entries.all_stay_lapsed(old @entries, @entries, @latest else at, @latest else at)
   entry
 }
@@ -485,6 +501,10 @@ spec fn ExpiringMap.keeps_the_rest_of(
 ) -> Bool {
   @latest == before.time(now)
     and @handed_back == before.handed_back
+    and identical(@endings, match before.found(key, now) {
+      some(id) => before.endings.with_entry(id, Ending { key, at: before.time(now) })
+      none => before.endings
+    })
     and (every other: K { other == key or @ids.get(other) == before.ids.get(other) })
     and every id: Id {
       if before.found(key, now) == id {

@@ -34,6 +34,20 @@ pub spec fn Dependents.departure(self, parent: Id) -> Moment? {
   if @groups.get(parent) is some(group) { group.orphaned_at } else { none }
 }
 
+// The key that such a parent had.
+pub spec fn Dependents.departed_key(self, parent: Id) -> K? {
+  if @departure(parent) is some(at) { @departed.get((at, parent)) } else { none }
+}
+
+// Whether each parent that had departed in `before`, and is still here, has the same key.
+pub spec fn Dependents.keeps_keys(self, before: Dependents<K>) -> Bool {
+  every p: Id {
+    if @departure(p) is not none and before.departure(p) is not none {
+      identical(@departed_key(p), before.departed_key(p))
+    }
+  }
+}
+
 pub fn Dependents.new() -> Dependents<K> {
   claim every parent: Id, child: Id {
     not result.links(parent, child) and result.departure(parent) is none
@@ -49,6 +63,7 @@ pub fn Dependents.link(edit self, parents: [Id], child: Id) {
   }
 
   claim every p: Id { @departure(p) == (old self).departure(p) }
+  claim @keeps_keys(old self)
 
   for parent in parents { @link_one(parent, child) }
 }
@@ -59,6 +74,7 @@ fn Dependents.link_one(edit self, parent: Id, child: Id) {
   }
 
   claim every p: Id { @departure(p) == (old self).departure(p) }
+  claim @keeps_keys(old self)
 
   @groups.get_or_insert(parent, Group { children: Set(), orphaned_at: none }).children.add(child)
 }
@@ -73,6 +89,8 @@ pub fn Dependents.unlink(edit self, parents: [Id], child: Id) {
     @departure(p) == if @has_children(p) { (old self).departure(p) } else { none }
   }
 
+  claim @keeps_keys(old self)
+
   for done, parent in parents {
     invariant every p: Id, c: Id {
       @links(p, c) == ((old self).links(p, c) and not (c == child and parents[..done].has(p)))
@@ -81,6 +99,8 @@ pub fn Dependents.unlink(edit self, parents: [Id], child: Id) {
     invariant every p: Id {
       @departure(p) == if @has_children(p) { (old self).departure(p) } else { none }
     }
+
+    invariant @keeps_keys(old self)
 
     @unlink_one(parent, child)
   }
@@ -94,6 +114,8 @@ fn Dependents.unlink_one(edit self, parent: Id, child: Id) {
   claim every p: Id {
     @departure(p) == if @has_children(p) { (old self).departure(p) } else { none }
   }
+
+  claim @keeps_keys(old self)
 
   edit group = @groups.get(parent) else return
   group.children.swap_remove(child)
@@ -112,6 +134,9 @@ pub fn Dependents.orphan_children(edit self, parent: Id, key: K, at: Moment) {
     @departure(p)
       == if p == parent and @has_children(p) { some(at) } else { (old self).departure(p) }
   }
+
+  claim @keeps_keys(old self)
+  claim if @has_children(parent) { identical(@departed_key(parent), some(key)) }
 
   edit group = @groups.get(parent) else return
   group.orphaned_at = at
@@ -132,6 +157,7 @@ pub fn Dependents.first_orphan(self) -> Orphan<K>? {
   claim if result is some(orphan) {
     @links(orphan.parent, orphan.id)
       and @departure(orphan.parent) == orphan.at
+      and identical(@departed_key(orphan.parent), some(orphan.parent_key))
       and @first_orphaned_at() == orphan.at
   } else {
     @first_orphaned_at() is none
