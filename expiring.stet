@@ -234,6 +234,14 @@ pub fn ExpiringMap.sweep(edit self, now: Moment, limit: Size) -> Sweep<K, V> {
     (old self).is_reported_by(@handed_back[earlier + i], lapsed, time)
   }
 
+  // It goes earliest first, and a later sweep will report the same times as this one would have.
+  claim every i, lapsed in result.lapsed {
+    @lasts_until(lapsed.at)
+      and every earlier_one in result.lapsed[..i] { earlier_one.at <= lapsed.at }
+  }
+
+  claim @has_the_ends_of(old self)
+
   // It stops at its limit, or else when all that's left is live.
   claim result.lapsed.size <= limit and result.next == @next_sweep(now)
   claim result.lapsed.size == limit or every id, _ in @entries.by_id { @entries.lives(id, time) }
@@ -242,6 +250,16 @@ pub fn ExpiringMap.sweep(edit self, now: Moment, limit: Size) -> Sweep<K, V> {
   var lapsed = List<Lapsed<K, V>>()
   while lapsed.size < limit and @is_due(now) {
     invariant @is_swept_from(old self, time) and @latest == time
+    invariant @has_the_ends_of(old self)
+    invariant @handed_back.size == earlier + lapsed.size
+    invariant every i, report in lapsed {
+      (old self).is_reported_by(@handed_back[earlier + i], report, time)
+    }
+
+    invariant every report in lapsed { @lasts_until(report.at) }
+    invariant every j in 0..lapsed.size {
+      every i in 0..j { lapsed[i].at <= lapsed[j].at }
+    }
 
     decreases limit - lapsed.size
 
@@ -286,9 +304,11 @@ internal fn ExpiringMap.time(self, now: Moment) -> Moment {
 
 fn ExpiringMap.advance(edit self, now: Moment) {
   claim identical(self, ExpiringMap { ..old self, latest: old @time(now) })
+  claim @has_the_ends_of(old self)
 
   proof entries.all_stay_lapsed(@entries, @entries, @latest else now, @time(now))
   @latest = @time(now)
+  proof keeps_all_ends(old self, self)
 }
 
 fn ExpiringMap.live_id(self, key: K, now: Moment) -> Id? {
@@ -374,7 +394,8 @@ fn ExpiringMap.is_due(self, now: Moment) -> Bool { @first_lapse() is some(at) an
 fn ExpiringMap.take_first(edit self, now: Moment) -> Lapsed<K, V> {
   proved require @latest == now and @is_due(now)
   claim @latest == now and @handed_back.size == old @handed_back.size + 1
-  claim @is_swept_from(old self, now)
+  claim @is_swept_from(old self, now) and @has_the_ends_of(old self)
+  claim (old self).lasts_until(result.at)
   claim (old self).is_reported_by(@handed_back[old @handed_back.size], result, now)
 
   (id, at, reason) = @first_to_lapse(now)
@@ -390,6 +411,7 @@ fn ExpiringMap.take_first(edit self, now: Moment) -> Lapsed<K, V> {
     }
   }
 
+  proof keeps_all_ends(old self, self)
   Lapsed { key, value, reason, at }
 }
 
@@ -401,6 +423,17 @@ fn ExpiringMap.first_to_lapse(self, now: Moment) -> (Id, Moment, Reason<K>) {
     :deadline => entry.timer.deadline == result.1
     :idle => entry.timer.idle is some(idle) and entry.timer.touched + idle == result.1
     :dependency(_) => any parent in entry.parents { not @entries.by_id.has(parent) }
+  }
+
+  claim @ends_at(result.0, result.1) and @lasts_until(result.1)
+  claim @is_first_reason(@entries.by_id[result.0], result.2, result.1)
+
+  prove every id: Id, time: Moment {
+    if @entries.by_id.has(id) and @has_ended(id, time) {
+      @first_lapse() is some(first) and first <= time
+    }
+  } by {
+    if @entries.by_id.has(id) { none_ends_early(self, id, time) }
   }
 
   if @entries.first_end() is some((at, id)) and at == @first_lapse() {
@@ -460,6 +493,49 @@ internal spec fn ExpiringMap.refusal(
   if @found(at_fault, now) is none { :absent(at_fault) } else { :circular(at_fault) }
 }
 
+// Whether the entry `id` has ended by `time`, which may be in the past: it has reached one of its
+// own limits, or has left the map, or something that it depends on has ended.
+spec fn ExpiringMap.has_ended(self, id: Id, time: Moment) -> Bool {
+  decreases id
+
+  entry = @entries.by_id.get(id) else return @endings.get(id) is some(ending) and ending.at <= time
+  not entry.timer.allows(time)
+    or any parent in entry.parents { parent < id and @has_ended(parent, time) }
+}
+
+// Whether `at` is the first moment by which the entry `id` has ended.
+spec fn ExpiringMap.ends_at(self, id: Id, at: Moment) -> Bool {
+  @has_ended(id, at) and every earlier: Moment { earlier >= at or not @has_ended(id, earlier) }
+}
+
+// Whether no entry that's held ends before `at`.
+spec fn ExpiringMap.lasts_until(self, at: Moment) -> Bool {
+  every id: Id, earlier: Moment {
+    if @entries.by_id.has(id) and earlier < at { not @has_ended(id, earlier) }
+  }
+}
+
+spec fn ExpiringMap.key_of(self, id: Id) -> K? {
+  if @entries.by_id.get(id) is some(entry) { some(entry.key) } else { @endings.get(id)?.key }
+}
+
+// Whether `reason` is the first of those that ended `entry` at `at`.
+spec fn ExpiringMap.is_first_reason(
+  self,
+  entry: Entry<K, V>,
+  reason: Reason<K>,
+  at: Moment,
+) -> Bool {
+  match reason {
+    :deadline => entry.timer.deadline == at
+    :idle => entry.timer.idle is some(idle)
+      and entry.timer.touched + idle == at
+      and entry.timer.deadline != at
+    :dependency(key) => entry.timer.allows(at)
+      and any parent in entry.parents { @key_of(parent) == key and @has_ended(parent, at) }
+  }
+}
+
 // Whether `lapsed` is a true report of the entry `id`, which isn't live at `now`.
 spec fn ExpiringMap.is_reported_by(self, id: Id, lapsed: Lapsed<K, V>, now: Moment) -> Bool {
   @entries.by_id.get(id) is some(entry)
@@ -467,11 +543,17 @@ spec fn ExpiringMap.is_reported_by(self, id: Id, lapsed: Lapsed<K, V>, now: Mome
     and lapsed.key == entry.key
     and identical(lapsed.value, entry.value)
     and lapsed.at <= now
-    and match lapsed.reason {
-      :deadline => entry.timer.deadline == lapsed.at
-      :idle => entry.timer.idle is some(idle) and entry.timer.touched + idle == lapsed.at
-      :dependency(_) => any parent in entry.parents { not @entries.lives(parent, now) }
+    and @ends_at(id, lapsed.at)
+    and @is_first_reason(entry, lapsed.reason, lapsed.at)
+    and if lapsed.reason is :dependency(_) {
+      any parent in entry.parents { not @entries.lives(parent, now) }
     }
+}
+
+// Whether each entry, held or not, has the same key and the same end as in `before`.
+spec fn ExpiringMap.has_the_ends_of(self, before: ExpiringMap<K, V>) -> Bool {
+  (every id: Id { @key_of(id) == before.key_of(id) })
+    and every id: Id, time: Moment { @has_ended(id, time) == before.has_ended(id, time) }
 }
 
 // Whether this is `before` without the entries that have been handed back since, and no lookup from

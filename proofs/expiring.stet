@@ -74,3 +74,81 @@ proof fn lists_what_is_found<K: Key + Copy + Owned, V: Owned>(
   lists_what_is_found(map, key, bound - 1, now)
   entries.all_stay_lapsed(map.entries, map.entries, map.latest else now, map.time(now))
 }
+
+proof fn none_ends_early<K: Key + Copy + Owned, V: Owned>(
+  map: ExpiringMap<K, V>,
+  id: Id,
+  time: Moment,
+) {
+  require map.entries.by_id.has(id)
+  claim if map.has_ended(id, time) { map.first_lapse() is some(first) and first <= time }
+  decreases id
+
+  prove every parent in map.entries.by_id[id].parents {
+    if map.has_ended(parent, time) { map.first_lapse() is some(first) and first <= time }
+  } by {
+    if map.entries.by_id.has(parent) { none_ends_early(map, parent, time) }
+  }
+}
+
+proof fn stays_ended<K: Key + Copy + Owned, V: Owned>(
+  map: ExpiringMap<K, V>,
+  id: Id,
+  time: Moment,
+  later: Moment,
+) {
+  claim if time <= later and map.has_ended(id, time) { map.has_ended(id, later) }
+  decreases id
+
+  entry = map.entries.by_id.get(id) else return
+  prove every parent in entry.parents {
+    if time <= later and map.has_ended(parent, time) { map.has_ended(parent, later) }
+  } by {
+    stays_ended(map, parent, time, later)
+  }
+}
+
+// Whether each entry is as it was in `before`, or has left the map with a true record of its end.
+spec fn ExpiringMap.records_true_ends(self, before: ExpiringMap<K, V>) -> Bool {
+  every id: Id {
+    (identical(@entries.by_id.get(id), before.entries.by_id.get(id))
+        and identical(@endings.get(id), before.endings.get(id)))
+      or (not @entries.by_id.has(id)
+        and @endings.get(id) is some(ending)
+        and before.key_of(id) == ending.key
+        and before.ends_at(id, ending.at))
+  }
+}
+
+proof fn keeps_all_ends<K: Key + Copy + Owned, V: Owned>(
+  before: ExpiringMap<K, V>,
+  after: ExpiringMap<K, V>,
+) {
+  require after.records_true_ends(before)
+  claim after.has_the_ends_of(before)
+
+  prove every id: Id, time: Moment { after.has_ended(id, time) == before.has_ended(id, time) } by {
+    keeps_end(before, after, id, time)
+  }
+}
+
+proof fn keeps_end<K: Key + Copy + Owned, V: Owned>(
+  before: ExpiringMap<K, V>,
+  after: ExpiringMap<K, V>,
+  id: Id,
+  time: Moment,
+) {
+  require after.records_true_ends(before)
+  claim after.has_ended(id, time) == before.has_ended(id, time)
+  decreases id
+
+  if after.entries.by_id.get(id) is some(entry) {
+    prove every parent in entry.parents {
+      after.has_ended(parent, time) == before.has_ended(parent, time)
+    } by {
+      keeps_end(before, after, parent, time)
+    }
+  } else if after.endings.get(id) is some(ending) {
+    stays_ended(before, id, ending.at, time)
+  }
+}
