@@ -62,7 +62,7 @@ pub type ExpiringMap<K: Key + Copy + Owned, V: Owned> {
   // The latest time of a change or sweep. It keeps a clock that steps back from reviving an entry.
   internal readonly latest: Moment?,
   // Every entry that a sweep has ever handed back. Only proofs see this, so it takes no memory.
-  handed_back: ProofOnly<List<Id>> = proof_only([]),
+  internal readonly handed_back: ProofOnly<List<Id>> = proof_only([]),
   // How each entry that has left the map ended. This too is only for proofs.
   endings: ProofOnly<SpecMap<Id, Ending<K>>> = proof_only(SpecMap<Id, Ending<K>>()),
 }
@@ -106,7 +106,8 @@ pub type ExpiringMap<K: Key + Copy + Owned, V: Owned> {
   }
 
 pub fn ExpiringMap.new() -> ExpiringMap<K, V> {
-  claim result.entries.by_id.is_empty() and result.handed_back.is_empty()
+  claim result.entries.by_id.is_empty() and result.entries.next_id == 0
+  claim result.handed_back.is_empty()
 
   ExpiringMap { entries: Entries.new(), dependents: Dependents.new(), ids: Map(), latest: none }
 }
@@ -234,6 +235,12 @@ pub fn ExpiringMap.sweep(edit self, now: Moment, limit: Size) -> Sweep<K, V> {
     (old self).is_reported_by(@handed_back[earlier + i], lapsed, time)
   }
 
+  // Each value that leaves the map is handed back, once.
+  claim every value: V {
+    (old @entries).count_of(value)
+      == @entries.count_of(value) + result.lapsed.count(lapsed => identical(lapsed.value, value))
+  }
+
   // It goes earliest first, and a later sweep will report the same times as this one would have.
   claim every i, lapsed in result.lapsed {
     @lasts_until(lapsed.at)
@@ -251,6 +258,11 @@ pub fn ExpiringMap.sweep(edit self, now: Moment, limit: Size) -> Sweep<K, V> {
   while lapsed.size < limit and @is_due(now) {
     invariant @is_swept_from(old self, time) and @latest == time
     invariant @has_the_ends_of(old self)
+    invariant every value: V {
+      (old @entries).count_of(value)
+        == @entries.count_of(value) + lapsed.count(report => identical(report.value, value))
+    }
+
     invariant @handed_back.size == earlier + lapsed.size
     invariant every i, report in lapsed {
       (old self).is_reported_by(@handed_back[earlier + i], report, time)
@@ -396,6 +408,11 @@ fn ExpiringMap.take_first(edit self, now: Moment) -> Lapsed<K, V> {
   claim @latest == now and @handed_back.size == old @handed_back.size + 1
   claim @is_swept_from(old self, now) and @has_the_ends_of(old self)
   claim (old self).lasts_until(result.at)
+  claim every held: V {
+    (old @entries).count_of(held)
+      == @entries.count_of(held) + if identical(result.value, held) { 1 } else { 0 }
+  }
+
   claim (old self).is_reported_by(@handed_back[old @handed_back.size], result, now)
 
   (id, at, reason) = @first_to_lapse(now)
@@ -412,6 +429,7 @@ fn ExpiringMap.take_first(edit self, now: Moment) -> Lapsed<K, V> {
   }
 
   proof keeps_all_ends(old self, self)
+  proof entries.counts_differ_at(old @entries, @entries, id, id)
   Lapsed { key, value, reason, at }
 }
 

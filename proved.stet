@@ -1,6 +1,8 @@
 // Laws about whole histories of calls. This file is only here for its proofs, and the package's
 // users can't import it.
 
+part proofs/ledger
+
 import ./expiring { BadDependency, ExpiringMap }
 import ./internal/entries { Id }
 
@@ -197,6 +199,49 @@ fn make_call(edit map: Subject, call: Call, now: Moment) {
 fn set_value(edit map: Subject, key: Text, value: Int, now: Moment) -> Int? {
   edit held = map.get(key, now) else return none
   replace(edit held, value)
+}
+
+// The values that a caller has stored, and those that it has got back.
+pub data Ledger {
+  stored: List<Int> = [],
+  // From a removal or a replacement. An edit through `get` counts as one value replacing another.
+  returned: List<Int> = [],
+  handed_back: List<Int> = [],
+}
+
+// How many more times `value` has been stored than it has come back.
+spec fn Ledger.owed(self, value: Int) -> Int {
+  @stored.count_of(value) - @returned.count_of(value) - @handed_back.count_of(value)
+}
+
+// After any history, a caller sweeps until the map stops asking for it, which it does, and then
+// looks up all that's live. Each value that was stored has by then been returned or handed back, or
+// else is live: just one of those, and just once. This returns the ledger and what the lookups
+// found.
+pub fn accounts_for_every_value(steps: [Step], end: Moment, limit: Size) -> (Ledger, List<Int?>) {
+  require limit > 0
+  claim terminates
+  claim every value: Int { result.0.owed(value) == result.1.count_of(some(value)) }
+
+  var map = Subject.new(), ledger = Ledger {}
+  for step in steps {
+    invariant is_balanced(map, ledger)
+
+    record_call(edit map, edit ledger, step.call, step.now)
+  }
+
+  while map.next_sweep(end) == end {
+    invariant is_balanced(map, ledger)
+
+    spec left = map.entries.next_id - map.handed_back.size
+
+    decreases left
+
+    record_sweep(edit map, edit ledger, limit, end)
+    proof pigeonhole_in_range(map.handed_back, id => id, 0, map.entries.next_id)
+  }
+
+  (ledger, live_values(map, end))
 }
 
 // A call, and how long after the one before it comes. So here the time never goes backward.

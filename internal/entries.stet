@@ -57,6 +57,19 @@ pub spec fn Entries.live_keys_below(self, bound: Id, time: Moment) -> [K] {
   if @lives(bound - 1, time) { older + [@by_id[bound - 1].key] } else { older }
 }
 
+// How many entries hold `value`, whether they're live or not.
+pub spec fn Entries.count_of(self, value: V) -> Int { @count_below(@next_id, value) }
+
+pub spec fn Entries.count_below(self, bound: Id, value: V) -> Int {
+  decreases bound
+
+  if bound == 0 { 0 } else { @count_below(bound - 1, value) + @count_at(bound - 1, value) }
+}
+
+pub spec fn Entries.count_at(self, id: Id, value: V) -> Int {
+  if @by_id.get(id) is some(entry) and identical(entry.value, value) { 1 } else { 0 }
+}
+
 // Whether every entry but `id` is just as it was in `before`.
 pub spec fn Entries.differs_only_at(self, before: Entries<K, V>, id: Id) -> Bool {
   every other: Id {
@@ -77,7 +90,7 @@ pub spec fn Entries.has_touched(self, before: Entries<K, V>, id: Id, now: Moment
 }
 
 pub fn Entries.new() -> Entries<K, V> {
-  claim result.by_id.is_empty()
+  claim result.by_id.is_empty() and result.next_id == 0
 
   Entries { by_id: Map(), by_end: SortedMap.new(), next_id: 0 }
 }

@@ -166,3 +166,58 @@ proof fn gap_adds_no_keys<K: Copy + Owned, V: Owned>(
 
   if from < to { gap_adds_no_keys(entries, from, to - 1, time) }
 }
+
+// Whether every entry but `a` and `b` is just as it was in `before`.
+pub spec fn Entries.differs_at_most_at(self, before: Entries<K, V>, a: Id, b: Id) -> Bool {
+  every id: Id {
+    id == a or id == b or identical(@by_id.get(id), before.by_id.get(id))
+  }
+}
+
+// Whether each value is held as often as in `before`, apart from what `a` and `b` hold.
+pub spec fn Entries.has_counts_of(self, before: Entries<K, V>, a: Id, b: Id) -> Bool {
+  every value: V {
+    @count_of(value) - before.count_of(value)
+      == @count_at(a, value)
+        - before.count_at(a, value)
+        + if a == b { 0 } else { @count_at(b, value) - before.count_at(b, value) }
+  }
+}
+
+pub proof fn counts_differ_at<K: Copy + Owned, V: Owned>(
+  before: Entries<K, V>,
+  after: Entries<K, V>,
+  a: Id,
+  b: Id,
+) {
+  require before.next_id <= after.next_id and after.differs_at_most_at(before, a, b)
+  claim after.has_counts_of(before, a, b)
+
+  prove every value: V {
+    after.count_of(value) - before.count_of(value)
+      == after.count_at(a, value)
+        - before.count_at(a, value)
+        + if a == b { 0 } else { after.count_at(b, value) - before.count_at(b, value) }
+  } by {
+    counts_below_differ_at(before, after, a, b, after.next_id, value)
+  }
+}
+
+proof fn counts_below_differ_at<K: Copy + Owned, V: Owned>(
+  before: Entries<K, V>,
+  after: Entries<K, V>,
+  a: Id,
+  b: Id,
+  bound: Id,
+  value: V,
+) {
+  require after.differs_at_most_at(before, a, b)
+  claim after.count_below(bound, value) - before.count_below(min(bound, before.next_id), value)
+    == (if a < bound { after.count_at(a, value) - before.count_at(a, value) } else { 0 })
+      + if b < bound and a != b { after.count_at(b, value) - before.count_at(b, value) } else { 0 }
+  decreases bound
+
+  if bound > 0 {
+    counts_below_differ_at(before, after, a, b, bound - 1, value)
+  }
+}

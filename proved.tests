@@ -1,0 +1,26 @@
+fn at(seconds: Int) -> Moment { Moment.from_seconds(seconds) }
+
+fn lasting(key: Text, value: Int, seconds: Int) -> Put {
+  Put { key, value, deadline: at(seconds), idle: none }
+}
+
+// A ledger that recorded nothing would balance too.
+test "the ledger records each way that a value can go" {
+  steps = [
+    Step { call: :put(lasting("replaced", 1, 99)), now: at(0) },
+    Step { call: :put(lasting("replaced", 2, 99)), now: at(0) },
+    Step { call: :set_value("replaced", 3), now: at(0) },
+    Step { call: :put(lasting("removed", 4, 99)), now: at(0) },
+    Step { call: :put_dependent(lasting("orphan", 5, 99), ["removed"]), now: at(0) },
+    Step { call: :remove("removed"), now: at(1) },
+    Step { call: :put_dependent(lasting("refused", 6, 99), ["removed"]), now: at(1) },
+    Step { call: :sweep(1), now: at(2) },
+    Step { call: :put(lasting("reused", 7, 5)), now: at(2) },
+    Step { call: :put(lasting("reused", 8, 9)), now: at(5) },
+  ]
+
+  (ledger, live) = accounts_for_every_value(steps, at(10), limit: 1)
+  expect ledger
+    == Ledger { stored: [1, 2, 3, 4, 5, 7, 8], returned: [1, 2, 4], handed_back: [5, 7, 8] }
+  expect live == [some(3)]
+}
