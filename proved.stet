@@ -33,6 +33,14 @@ pub fn never_outlives_its_deadline(
   now: Moment,
   steps: [Step],
 ) {
+  spec stored = old map.entries.next_id
+  claim every later: Moment {
+    if succeeds and put.deadline is some(deadline) and later >= deadline {
+      map.found(put.key, later) != stored
+    }
+  }
+
+  // The same as a caller sees it.
   claim if succeeds
       and put.deadline is some(deadline)
       and every step in steps { not step.call.puts(put.key) } {
@@ -84,6 +92,13 @@ pub fn never_outlives_a_dependency(
 
 // What has lapsed never comes back, even if what it depended on is put again.
 pub fn never_comes_back(edit map: Subject, key: Text, now: Moment, steps: [Step]) {
+  claim every id: Id, later: Moment {
+    if id < old map.entries.next_id and map.entries.lives(id, map.time(later)) {
+      (old map).entries.lives(id, (old map).time(now))
+    }
+  }
+
+  // The same as a caller sees it.
   claim if not (old map).has(key, now) and every step in steps { not step.call.puts(key) } {
     every later: Moment { not map.has(key, later) }
   }
@@ -92,6 +107,7 @@ pub fn never_comes_back(edit map: Subject, key: Text, now: Moment, steps: [Step]
   spec lapsed = map
   make_calls(edit map, steps)
   proof revives_nothing(map, lapsed)
+  proof none_revived(old map, lapsed, (old map).time(now))
 }
 
 // A sweep at the time that the map asks for hands something back, so a loop of sweeps can't spin.

@@ -14,6 +14,23 @@ pub proof fn get_is_exact<K: Key + Copy + Owned, V: Owned>(
   }
 }
 
+// What a sweep reports as an entry's end is when lookups stop finding it.
+pub proof fn is_live_until_it_ends<K: Key + Copy + Owned, V: Owned>(
+  map: ExpiringMap<K, V>,
+  id: Id,
+  now: Moment,
+) {
+  require map.entries.by_id.has(id)
+  claim map.entries.lives(id, map.time(now)) == not map.has_ended(id, map.time(now))
+  decreases id
+
+  prove every parent in map.entries.by_id[id].parents {
+    map.entries.lives(parent, map.time(now)) == not map.has_ended(parent, map.time(now))
+  } by {
+    if map.entries.by_id.has(parent) { is_live_until_it_ends(map, parent, now) }
+  }
+}
+
 // While no sweep is due, every entry is live.
 proof fn lives_until_due<K: Key + Copy + Owned, V: Owned>(
   map: ExpiringMap<K, V>,
