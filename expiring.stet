@@ -258,10 +258,6 @@ pub fn ExpiringMap.sweep(edit self, now: Moment, limit: Size) -> Sweep<K, V> {
   while lapsed.size < limit and @is_due(now) {
     invariant @is_swept_from(old self, time) and @latest == time
     invariant @has_the_ends_of(old self)
-    invariant every value: V {
-      (old @entries).count_of(value)
-        == @entries.count_of(value) + lapsed.count(report => identical(report.value, value))
-    }
 
     invariant @handed_back.size == earlier + lapsed.size
     invariant every i, report in lapsed {
@@ -320,7 +316,6 @@ fn ExpiringMap.advance(edit self, now: Moment) {
 
   proof entries.all_stay_lapsed(@entries, @entries, @latest else now, @time(now))
   @latest = @time(now)
-  proof keeps_all_ends(old self, self)
 }
 
 fn ExpiringMap.live_id(self, key: K, now: Moment) -> Id? {

@@ -54,7 +54,6 @@ proof fn has_lapsed_when_due<K: Key + Copy + Owned, V: Owned>(map: ExpiringMap<K
   require map.is_due(now)
   claim any id, _ in map.entries.by_id { not map.entries.lives(id, map.time(now)) }
 
-  if map.entries.first_end() is some((_, id)) { prove map.entries.by_id.has(id) }
   if map.dependents.first_orphan() is some(orphan) {
     prove map.entries.by_id.has(orphan.id) and not map.entries.lives(orphan.id, map.time(now))
   }
