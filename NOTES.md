@@ -9,6 +9,8 @@
   granted to an old session would pass to a new one that has the same key.
 - **Is an entry that's removed or replaced "lapsed"?** We say no. The call that ends it returns its
   value, and no sweep does. Its dependents do lapse.
+- **Should a sweep's limit count dependencies too?** We say no, and it counts entries. So taking out
+  one entry that lists a million dependencies takes a million steps, whatever the limit is.
 
 ## Rules that must always hold
 1. A lookup finds my entry until the moment that it lapses, and never from then on.
@@ -16,8 +18,9 @@
 3. Touching an entry never carries it past its fixed deadline, or past anything it depends on.
 4. Every lapsed entry is handed back exactly once, with the reason, even if I've reused its key.
    No live entry is ever handed back.
-5. A sweep does no more than the limit that I give it, however much has lapsed.
-6. If I sweep when I'm told to, no lapsed entry is kept waiting.
+5. A sweep does no more than the limit that I give it, however much has lapsed, and however large
+   the map is.
+6. If I sweep when I'm told to, no lapsed entry is kept waiting, and there's something to hand back.
 
 ## Other rules
 - Touching an entry doesn't touch what it depends on. It does keep alive what depends on it.

@@ -29,7 +29,7 @@ demo/main.stet is a longer example, with a loop that sweeps. Build it with `stet
 | Call | What it does |
 |-|-|
 | `put(key, value, now, deadline:, idle:)` | Stores a value, which lapses at whichever limit comes first. Both are optional. If the key had a live entry, that one is removed and its value returned. |
-| `put_dependent(key, value, now, depends_on, deadline:, idle:)` | The same, for a value that also lapses when any entry in `depends_on` ends. Fails with `:absent(key)` if one isn't live, or `:circular(key)` if this very call would end it. |
+| `put_dependent(key, value, now, depends_on, deadline:, idle:)` | The same, for a value that also lapses when any entry in `depends_on` ends. Fails with `:absent(key)` if one isn't live, or `:circular(key)` if this very call would end it, for the first key that's at fault. |
 | `get(key, now)`, `has(key, now)` | Look up a live entry. You can edit the value in place. Neither counts as a touch. |
 | `keys(now)` | Lists the live keys, in the order that they were put. |
 | `touch(key, now)` | Starts the idle allowance again. Returns false if there's no live entry. |
@@ -53,15 +53,23 @@ In two cases a call also walks over all that some entries depend on, directly or
 With a million Int keys, we measured about 0.03 µs for a lookup (0.2 µs with one dependency and a sweep due), 0.6 µs for a put, 1 µs for a touch, and 0.6 µs for each entry swept.
 
 ## What's proved
-- `get` and `has` find the entry under a key exactly when it has reached neither its deadline nor its idle limit, and everything that it depends on is live.
-- Sweeps change no result. Over any history in which the time doesn't go backward, `get` and each put, touch and removal give the same value, or are refused alike, as in a map that's never swept.
-- No calls, at any times, carry an entry past its deadline or past anything it depends on, or revive one that had lapsed by the map's time.
-- No entry is handed back twice, no live entry is handed back, and nothing but a sweep takes out a lapsed entry, even if its key is reused. Each comes with its own key and value, and a kind of reason that's true of it.
-- A sweep hands back no more than its limit, and stops short of that only if all that's left is live.
-- No entry lapses before the time that `next_sweep` gives, unless that time is `now`, or the map is changed.
-- `put_dependent` is refused exactly in the two cases above, and then changes nothing.
+A history is any sequence of puts, edits through `get`, touches, removals and sweeps, at any times.
 
-The proofs cover calls that return, for the key and value types that this folder uses (Text and Int). The laws about whole histories are in proved.stet.
+- `get` and `has` find the entry under a key exactly when it has reached neither its deadline nor its idle limit, and everything that it depends on is live. `keys` lists exactly the keys that they find, once each, in the order that they were put.
+- Sweeps change no result. Over any history in which the time doesn't go backward, `get`, `has`, `keys` and each put, edit, touch and removal give the same answer, or the same refusal, as in a map that's never swept.
+- No history carries an entry past its deadline or past anything it depends on, or revives one that had lapsed by the map's time. That holds even if its key, or a dependency's, is put again.
+- Every value is accounted for. After any history, if you sweep with a limit above zero for as long as `next_sweep` says `now`, it stops saying so. Each value that you stored has then been returned by a removal or a replacement, or been handed back by a sweep, or is still found by `get`: just one of those, and just once. An edit counts as one value replacing another.
+- No live entry is handed back, and nothing but a sweep takes out a lapsed entry, even if its key is reused.
+- A sweep goes earliest first. Each entry comes with its own key and value, the first moment at which it had lapsed, and the reason that came then, however late the sweep is. On a tie that's the deadline, then idleness. `:dependency(key)` has the key of an entry in its own `depends_on` that ended at that moment.
+- A sweep hands back no more entries than its limit, and stops short of that only if all that's left is live.
+- `next_sweep` is exact, until the map is changed. It's never before `now`, a sweep at that time has something to hand back, and unless it's `now`, nothing lapses sooner. If it's none, nothing will lapse.
+- `put_dependent` is refused exactly in the two cases above, names the first key that's at fault, and then changes nothing.
+
+The proofs cover calls that return, so they leave out running out of memory or of ids. Three internal checks would panic at run time if an index were wrong. The claims of each call are proved for the key and value types that this folder uses (Text and Int), and the laws about whole histories, in proved.stet, for Text keys with Int values.
 
 ## What's only tested
-These are compared with a slow model, in tests/model.tests: that a sweep goes earliest first, that it gives the earliest reason, with the right time and dependency, that `next_sweep` is never too early, which key a refusal names, and `keys`. Edits through `get` have an example test. The costs are only measured, by test/scale.stet, on maps of a million entries.
+None of the costs is proved.
+- test/work.py counts the work of sweeps, lookups, touches, puts, one removal, and a `put_dependent` that lists every key, in maps of 1,000 and 32,000 entries in four shapes. It fails if the larger map takes over twice the work for each call, or for each key that's listed.
+- test/scale.stet runs maps of a million entries, checks their answers, and only prints their times.
+
+tests/model.tests compares every call with a slow model that's written from the spec, which checks the claims' own definitions. Where the time goes backward, only that test shows that moving the map's time is a sweep's one effect on later results. Values that can't be copied, and the messages of reasons and refusals, have example tests.

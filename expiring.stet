@@ -258,7 +258,6 @@ pub fn ExpiringMap.sweep(edit self, now: Moment, limit: Size) -> Sweep<K, V> {
   while lapsed.size < limit and @is_due(now) {
     invariant @is_swept_from(old self, time) and @latest == time
     invariant @has_the_ends_of(old self)
-
     invariant @handed_back.size == earlier + lapsed.size
     invariant every i, report in lapsed {
       (old self).is_reported_by(@handed_back[earlier + i], report, time)

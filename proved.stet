@@ -148,7 +148,7 @@ fn make_calls(edit map: Subject, steps: [Step]) {
   }
 
   for done, step in steps {
-    // This is what the three laws above rest on.
+    // This is what the laws on deadlines, dependencies and revival rest on.
     invariant is_later_state(map, old map)
     invariant every key: Text {
       keeps_key(map, old map, key) or any earlier in steps[..done] { earlier.call.puts(key) }
