@@ -78,6 +78,23 @@ test "an entry whose deadline has already passed is stored, and handed back" {
     == [Lapsed { key: "late", value: 1, reason: :deadline, at: at(5) }]
 }
 
+test "a sweep that hands nothing back changes no lookup, even if the clock then steps back" {
+  var map = empty()
+  if each(false, true) { expect keys_of(map.sweep(at(3600), 9)) == [] }
+  map.put("invitation", 1, at(0), deadline: at(600))
+  map.put("session", 2, at(0), idle: 60s)
+  expect map.has("invitation", at(1))
+  expect not map.has("session", at(60))
+}
+
+test "a sweep changes no lookup from the moment that its last entry lapsed" {
+  var map = empty()
+  map.put("a", 1, at(0), deadline: at(10))
+  map.put("b", 2, at(0), idle: 20s)
+  if each(false, true) { expect keys_of(map.sweep(at(30), 1)) == ["a"] }
+  expect map.touch("b", at(10)) and map.has("b", at(29)) and not map.has("b", at(30))
+}
+
 unique type Ticket { number: Int }
 
 test "a value doesn't have to be one that can be copied" {
