@@ -270,87 +270,142 @@ pub fn sweeps_change_no_result(start: Moment, calls: [TimedCall], lookup: Text) 
 
   var swept = Subject.new(), full = Subject.new(), now = start
   for timed in calls {
-    invariant agree(swept, full, now)
+    invariant agree(swept, full, now) and swept.time(now) == now
 
     proof still_agree(swept, full, now, now + timed.wait)
     now += timed.wait
-    if not call_both(edit swept, edit full, timed.call, now) { return false }
-    proof look_alike(swept, full, now)
-    proof list_alike(swept, full, full.entries.next_id, now)
-    if swept.get(lookup, now) != full.get(lookup, now) { return false }
-    if swept.has(lookup, now) != full.has(lookup, now) { return false }
-    if swept.keys(now) != full.keys(now) { return false }
+    var since = now
+    if not call_both(edit swept, edit full, edit since, timed.call, now) { return false }
+    if not look_up_both(swept, full, lookup, now) { return false }
   }
 
   true
 }
 
-// Whether `swept` is `full` without some of its lapsed entries.
-spec fn agree(swept: Subject, full: Subject, now: Moment) -> Bool {
-  swept.time(now) == now
-    and full.time(now) == now
+// That's so even if the time goes backward, unless it goes back to before the lapse of an entry
+// that has been handed back. No map could find that one again, so those calls are left out.
+pub fn sweeps_change_no_result_if_time_goes_back(
+  earliest: Moment,
+  steps: [Step],
+  lookup: Text,
+) -> Bool {
+  claim result
+
+  var swept = Subject.new(), full = Subject.new(), since = earliest
+  for step in steps {
+    invariant agree(swept, full, since)
+
+    if step.now < since { continue }
+    if not call_both(edit swept, edit full, edit since, step.call, step.now) { return false }
+    if step.now < since { continue }
+    proof still_agree(swept, full, since, step.now)
+    if not look_up_both(swept, full, lookup, step.now) { return false }
+  }
+
+  true
+}
+
+// Whether, to a call at `since` or later, `swept` is `full` without some of its lapsed entries.
+spec fn agree(swept: Subject, full: Subject, since: Moment) -> Bool {
+  swept.time(since) == full.time(since)
     and swept.entries.next_id == full.entries.next_id
-    and swept.entries.lacks_only_lapsed(full.entries, now)
+    and swept.entries.lacks_only_lapsed(full.entries, full.time(since))
     and every key: Text { keeps_key(swept, full, key) }
 }
 
-proof fn still_agree(swept: Subject, full: Subject, now: Moment, later: Moment) {
-  require agree(swept, full, now) and now <= later
-  claim agree(swept, full, later)
+proof fn still_agree(swept: Subject, full: Subject, since: Moment, now: Moment) {
+  require agree(swept, full, since) and since <= now
+  claim agree(swept, full, now)
 
   prove every id, _ in full.entries.by_id {
-    if full.entries.lives(id, later) { full.entries.lives(id, now) }
+    if full.entries.lives(id, full.time(now)) { full.entries.lives(id, full.time(since)) }
   } by {
-    entries.stays_lapsed(full.entries, full.entries, id, now, later)
+    entries.stays_lapsed(full.entries, full.entries, id, full.time(since), full.time(now))
   }
 }
 
 proof fn look_alike(swept: Subject, full: Subject, now: Moment) {
+  spec time = full.time(now)
+
   require agree(swept, full, now)
-  claim every id: Id { swept.entries.lives(id, now) == full.entries.lives(id, now) }
+
+  claim every id: Id {
+    swept.entries.lives(id, time) == full.entries.lives(id, time)
+  }
+
   claim every key: Text { swept.found(key, now) == full.found(key, now) }
   claim every key: Text, parent: Text {
     swept.refuses(key, parent, now) == full.refuses(key, parent, now)
   }
 
   prove every id: Id {
-    swept.entries.lives(id, now) == full.entries.lives(id, now) and every other: Id {
-      if full.entries.lives(id, now) {
+    swept.entries.lives(id, time) == full.entries.lives(id, time) and every other: Id {
+      if full.entries.lives(id, time) {
         swept.entries.rests_on(id, other) == full.entries.rests_on(id, other)
       }
     }
   } by {
-    entries.dropping_lapsed_changes_nothing(full.entries, swept.entries, id, now)
+    entries.dropping_lapsed_changes_nothing(full.entries, swept.entries, id, time)
   }
 }
 
 proof fn list_alike(swept: Subject, full: Subject, bound: Id, now: Moment) {
   require agree(swept, full, now)
-  claim swept.entries.live_keys_below(bound, now) == full.entries.live_keys_below(bound, now)
+  claim swept.entries.live_keys_below(bound, swept.time(now))
+    == full.entries.live_keys_below(bound, full.time(now))
   decreases bound
 
   look_alike(swept, full, now)
   if bound > 0 { list_alike(swept, full, bound - 1, now) }
 }
 
-// Returns true if the call has the same result in both maps.
-fn call_both(edit swept: Subject, edit full: Subject, call: Call, now: Moment) -> Bool {
+// Returns true if each kind of lookup has the same result in both maps.
+fn look_up_both(swept: Subject, full: Subject, key: Text, now: Moment) -> Bool {
   proved require agree(swept, full, now)
-  claim result and agree(swept, full, now)
+  claim result
 
   proof look_alike(swept, full, now)
+  proof list_alike(swept, full, full.entries.next_id, now)
+  swept.get(key, now) == full.get(key, now)
+    and swept.has(key, now) == full.has(key, now)
+    and swept.keys(now) == full.keys(now)
+}
+
+// Returns true if the call has the same result in both maps. A sweep moves `since` up to the lapse
+// of the last entry that it hands back.
+fn call_both(
+  edit swept: Subject,
+  edit full: Subject,
+  edit since: Moment,
+  call: Call,
+  now: Moment,
+) -> Bool {
+  proved require agree(swept, full, since) and since <= now
+  claim result and agree(swept, full, since)
+  claim old since <= since <= (old swept).time(now) and swept.time(now) == (old swept).time(now)
+
   match call {
-    :put(put) => put_both(edit swept, edit full, put, now)
+    :put(put) => put_both(edit swept, edit full, since, put, now)
     :put_dependent(put, depends_on) =>
-      put_dependent_both(edit swept, edit full, put, depends_on, now)
-    :set_value(key, value) => set_value_both(edit swept, edit full, key, value, now)
-    :touch(key) => touch_both(edit swept, edit full, key, now)
-    :remove(key) => remove_both(edit swept, edit full, key, now)
+      put_dependent_both(edit swept, edit full, since, put, depends_on, now)
+    :set_value(key, value) => set_value_both(edit swept, edit full, since, key, value, now)
+    :touch(key) => touch_both(edit swept, edit full, since, key, now)
+    :remove(key) => remove_both(edit swept, edit full, since, key, now)
     :sweep(limit) => {
-      _ = swept.sweep(now, limit)
+      sweep_one(edit swept, full, edit since, limit, now)
       true
     }
   }
+}
+
+fn sweep_one(edit swept: Subject, full: Subject, edit since: Moment, limit: Size, now: Moment) {
+  proved require agree(swept, full, since) and since <= now
+  claim agree(swept, full, since)
+  claim old since <= since <= (old swept).time(now) and swept.time(now) == (old swept).time(now)
+
+  if swept.sweep(now, limit).lapsed.last() is some(last) { since = max(since, last.at) }
+  proof still_agree(old swept, full, old since, since)
+  proof look_alike(old swept, full, since)
 }
 
 proof fn none_revived(before: Subject, after: Subject, now: Moment) {
@@ -362,66 +417,85 @@ proof fn none_revived(before: Subject, after: Subject, now: Moment) {
   }
 }
 
-fn put_both(edit swept: Subject, edit full: Subject, put: Put, now: Moment) -> Bool {
-  proved require agree(swept, full, now)
-  claim result and agree(swept, full, now)
+fn put_both(edit swept: Subject, edit full: Subject, since: Moment, put: Put, now: Moment) -> Bool {
+  proved require agree(swept, full, since) and since <= now
+  claim result and agree(swept, full, since) and swept.time(now) == (old swept).time(now)
 
+  proof still_agree(swept, full, since, now)
   proof look_alike(swept, full, now)
   is_same = swept.put(put.key, put.value, now, put.deadline, put.idle)
     == full.put(put.key, put.value, now, put.deadline, put.idle)
-  proof none_revived(old full, full, now)
+  proof none_revived(old full, full, full.time(since))
   is_same
 }
 
 fn put_dependent_both(
   edit swept: Subject,
   edit full: Subject,
+  since: Moment,
   put: Put,
   depends_on: [Text],
   now: Moment,
 ) -> Bool {
-  proved require agree(swept, full, now)
-  claim result and agree(swept, full, now)
+  proved require agree(swept, full, since) and since <= now
+  claim result and agree(swept, full, since) and swept.time(now) == (old swept).time(now)
 
+  proof still_agree(swept, full, since, now)
   proof look_alike(swept, full, now)
   is_same = try_put(edit swept, put, depends_on, now) == try_put(edit full, put, depends_on, now)
-  proof none_revived(old full, full, now)
+  proof none_revived(old full, full, full.time(since))
   is_same
 }
 
 fn set_value_both(
   edit swept: Subject,
   edit full: Subject,
+  since: Moment,
   key: Text,
   value: Int,
   now: Moment,
 ) -> Bool {
-  proved require agree(swept, full, now)
-  claim result and agree(swept, full, now)
+  proved require agree(swept, full, since) and since <= now
+  claim result and agree(swept, full, since) and swept.time(now) == (old swept).time(now)
 
+  proof still_agree(swept, full, since, now)
   proof look_alike(swept, full, now)
   is_same = set_value(edit swept, key, value, now) == set_value(edit full, key, value, now)
-  proof none_revived(old full, full, now)
+  proof none_revived(old full, full, full.time(since))
   is_same
 }
 
-fn touch_both(edit swept: Subject, edit full: Subject, key: Text, now: Moment) -> Bool {
-  proved require agree(swept, full, now)
-  claim result and agree(swept, full, now)
+fn touch_both(
+  edit swept: Subject,
+  edit full: Subject,
+  since: Moment,
+  key: Text,
+  now: Moment,
+) -> Bool {
+  proved require agree(swept, full, since) and since <= now
+  claim result and agree(swept, full, since) and swept.time(now) == (old swept).time(now)
 
+  proof still_agree(swept, full, since, now)
   proof look_alike(swept, full, now)
   is_same = swept.touch(key, now) == full.touch(key, now)
-  proof none_revived(old full, full, now)
+  proof none_revived(old full, full, full.time(since))
   is_same
 }
 
-fn remove_both(edit swept: Subject, edit full: Subject, key: Text, now: Moment) -> Bool {
-  proved require agree(swept, full, now)
-  claim result and agree(swept, full, now)
+fn remove_both(
+  edit swept: Subject,
+  edit full: Subject,
+  since: Moment,
+  key: Text,
+  now: Moment,
+) -> Bool {
+  proved require agree(swept, full, since) and since <= now
+  claim result and agree(swept, full, since) and swept.time(now) == (old swept).time(now)
 
+  proof still_agree(swept, full, since, now)
   proof look_alike(swept, full, now)
   is_same = swept.remove(key, now) == full.remove(key, now)
-  proof none_revived(old full, full, now)
+  proof none_revived(old full, full, full.time(since))
   is_same
 }
 

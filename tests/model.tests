@@ -120,8 +120,7 @@ fn check_put(edit map: Subject, edit model: Model, put: Put, now: Moment) {
 // Entries that lapse at the same moment may come in any order, so this judges the map's answer
 // instead of predicting it.
 fn check_sweep(edit map: Subject, edit model: Model, limit: Size, now: Moment) {
-  model.clock = max(now, model.clock)
-  due = model.waiting().filter(end => end <= model.clock).sorted()
+  due = model.waiting().filter(end => end <= max(now, model.clock)).sorted()
   sweep = map.sweep(now, limit)
   expect sweep.lapsed.map(lapsed => lapsed.at) == due.first_items(limit)
   for lapsed in sweep.lapsed {
@@ -140,6 +139,7 @@ fn check_sweep(edit map: Subject, edit model: Model, limit: Size, now: Moment) {
     }
 
     model.records[lapsed.value.record].is_handed_back = true
+    model.clock = max(lapsed.at, model.clock)
   }
 
   expect sweep.next == model.next_sweep(now)
@@ -147,7 +147,7 @@ fn check_sweep(edit map: Subject, edit model: Model, limit: Size, now: Moment) {
 
 fn check_steps(steps: [Step]) {
   var map = Subject.new(), model = Model {}, now = Moment.epoch()
-  _ = map.sweep(now, 0)  // This starts the map's clock where the model's starts.
+  map.remove(:a, now)  // This starts the map's clock where the model's starts.
   for step in steps {
     match step {
       :put(put) => check_put(edit map, edit model, put, now)
