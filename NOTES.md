@@ -1,10 +1,10 @@
 # Notes
 
 ## Open questions about the spec
-- **What if the time goes backward?** No map can keep lookups independent of sweeps then: a sweep at
-  10:00 gives away a value that a lookup at 9:59 would have found. So the map remembers the latest
-  time that it was changed or swept at, and takes any earlier time to mean that one. Rule 2 holds in
-  full as long as no call passes a time before that of an earlier sweep.
+- **What if the time goes backward?** No map can keep lookups independent of sweeps then: a sweep
+  gives away a value that lapsed at 10:00, which a lookup at 9:59 would have found. So the map remembers the latest
+  time of a put, a touch, a removal or a lapse that it has handed back, and takes any earlier time to
+  mean that one. Rule 2 holds in full as long as no call passes a time before such a lapse.
 - **Does replacing an entry keep its dependents?** We say no, and they lapse. Otherwise whatever was
   granted to an old session would pass to a new one that has the same key.
 - **Is an entry that's removed or replaced "lapsed"?** We say no. The call that ends it returns its

@@ -41,7 +41,7 @@ demo/main.stet is a longer example, with a loop that sweeps. Build it with `stet
 - Removing or replacing an entry makes its dependents lapse. To change only a value, edit it through `get`.
 - A put or a removal can bring the next sweep forward, so ask `next_sweep` again after one.
 - A lapsed entry takes memory until it's swept.
-- The map's time never goes backward. A time before that of the latest put, touch, removal or sweep counts as that time, so pass the real time and not one in the future.
+- The map's time never goes backward. It moves with each put, touch and removal, and to the lapse of each entry that's handed back. An earlier time counts as the map's, so pass the real time and not one in the future.
 
 ## Costs
 A lookup takes constant time. A put, a touch or a removal takes O(log n), however many entries depend on the one it's given. A sweep takes O(log n) for each entry that it hands back. Storing or taking out an entry adds a step for each key in its own `depends_on`. `keys` sorts all that's held.
@@ -56,7 +56,7 @@ With a million Int keys, we measured about 0.03 µs for a lookup (0.2 µs with o
 A history is any sequence of puts, edits through `get`, touches, removals and sweeps, at any times.
 
 - `get` and `has` find the entry under a key exactly when it has reached neither its deadline nor its idle limit, and everything that it depends on is live. `keys` lists exactly the keys that they find, once each, in the order that they were put.
-- Sweeps change no result. Over any history in which the time doesn't go backward, `get`, `has`, `keys` and each put, edit, touch and removal give the same answer, or the same refusal, as in a map that's never swept.
+- Sweeps change no result. Over any history in which the time doesn't go backward, `get`, `has`, `keys` and each put, edit, touch and removal give the same answer, or the same refusal, as in a map that's never swept. That's so if it does go backward too, as long as no call's time is before the lapse of an entry that has been handed back.
 - No history carries an entry past its deadline or past anything it depends on, or revives one that had lapsed by the map's time. That holds even if its key, or a dependency's, is put again.
 - Every value is accounted for. After any history, if you sweep with a limit above zero for as long as `next_sweep` says `now`, it stops saying so. Each value that you stored has then been returned by a removal or a replacement, or been handed back by a sweep, or is still found by `get`: just one of those, and just once. An edit counts as one value replacing another.
 - No live entry is handed back, and nothing but a sweep takes out a lapsed entry, even if its key is reused.
@@ -72,4 +72,4 @@ None of the costs is proved.
 - test/work.py counts the work of sweeps, lookups, touches, puts, one removal, and a `put_dependent` that lists every key, in maps of 1,000 and 32,000 entries in four shapes. It fails if the larger map takes over twice the work for each call, or for each key that's listed.
 - test/scale.stet runs maps of a million entries, checks their answers, and only prints their times.
 
-tests/model.tests compares every call with a slow model that's written from the spec, which checks the claims' own definitions. Where the time goes backward, only that test shows that moving the map's time is a sweep's one effect on later results. Values that can't be copied, and the messages of reasons and refusals, have example tests.
+tests/model.tests compares every call with a slow model that's written from the spec, which checks the claims' own definitions. Where the time goes back to before the lapse of an entry that has been handed back, only that test shows that moving the map's time is a sweep's one effect on later results. Values that can't be copied, and the messages of reasons and refusals, have example tests.

@@ -59,7 +59,8 @@ pub type ExpiringMap<K: Key + Copy + Owned, V: Owned> {
   dependents: Dependents<K>,
   // The newest entry under each key. A lapsed one stays in `entries` even if its key is reused.
   internal readonly ids: Map<K, Id>,
-  // The latest time of a change or sweep. It keeps a clock that steps back from reviving an entry.
+  // The latest time of a put, a touch or a removal, or at which an entry that was handed back
+  // lapsed. It keeps a clock that steps back from reviving an entry.
   internal readonly latest: Moment?,
   // Every entry that a sweep has ever handed back. Only proofs see this, so it takes no memory.
   internal readonly handed_back: ProofOnly<List<Id>> = proof_only([]),
@@ -229,7 +230,7 @@ pub fn ExpiringMap.remove(edit self, key: K, now: Moment) -> ignorable V? {
 pub fn ExpiringMap.sweep(edit self, now: Moment, limit: Size) -> Sweep<K, V> {
   spec time = old @time(now)
   spec earlier = old @handed_back.size
-  claim @is_swept_from(old self, time) and @latest == time
+  claim @is_swept_from(old self) and @has_the_time_of(old self, result.lapsed)
   claim @handed_back.size == earlier + result.lapsed.size
   claim every i, lapsed in result.lapsed {
     (old self).is_reported_by(@handed_back[earlier + i], lapsed, time)
@@ -253,10 +254,9 @@ pub fn ExpiringMap.sweep(edit self, now: Moment, limit: Size) -> Sweep<K, V> {
   claim result.lapsed.size <= limit and result.next == @next_sweep(now)
   claim result.lapsed.size == limit or every id, _ in @entries.by_id { @entries.lives(id, time) }
 
-  @advance(now)
   var lapsed = List<Lapsed<K, V>>()
   while lapsed.size < limit and @is_due(now) {
-    invariant @is_swept_from(old self, time) and @latest == time
+    invariant @is_swept_from(old self) and @has_the_time_of(old self, lapsed)
     invariant @has_the_ends_of(old self)
     invariant @handed_back.size == earlier + lapsed.size
     invariant every i, report in lapsed {
@@ -270,7 +270,7 @@ pub fn ExpiringMap.sweep(edit self, now: Moment, limit: Size) -> Sweep<K, V> {
 
     decreases limit - lapsed.size
 
-    lapsed.push(@take_first(@time(now)))
+    lapsed.push(@take_first(now))
   }
 
   prove every id, _ in @entries.by_id { @is_due(now) or @entries.lives(id, time) } by {
@@ -398,28 +398,30 @@ fn ExpiringMap.is_due(self, now: Moment) -> Bool { @first_lapse() is some(at) an
 
 // Takes out an entry that lapses first.
 fn ExpiringMap.take_first(edit self, now: Moment) -> Lapsed<K, V> {
-  proved require @latest == now and @is_due(now)
-  claim @latest == now and @handed_back.size == old @handed_back.size + 1
-  claim @is_swept_from(old self, now) and @has_the_ends_of(old self)
+  proved require @is_due(now)
+  claim @latest == (old self).time(result.at) and @handed_back.size == old @handed_back.size + 1
+  claim @is_swept_from(old self) and @has_the_ends_of(old self)
   claim (old self).lasts_until(result.at)
   claim every held: V {
     (old @entries).count_of(held)
       == @entries.count_of(held) + if identical(result.value, held) { 1 } else { 0 }
   }
 
-  claim (old self).is_reported_by(@handed_back[old @handed_back.size], result, now)
+  claim (old self).is_reported_by(@handed_back[old @handed_back.size], result, old @time(now))
 
   (id, at, reason) = @first_to_lapse(now)
+
+  // The map's time moves only as far as this lapse. If it moved to `now`, a sweep would change what
+  // a call with an earlier time finds among the entries that are left.
+  @advance(at)
+  proof is_live_until_it_ends(self, id, at)
   Entry { key, value, .. } = @take_out(id, at)
   @handed_back = proof_only(@handed_back + [id])
   prove every other: Id, later: Moment {
-    if later >= now {
-      @entries.lives(other, later) == (old @entries).lives(other, later)
-    }
+    @entries.lives(other, @time(later)) == (old @entries).lives(other, @time(later))
   } by {
-    if later >= now {
-      entries.dropping_lapsed_changes_nothing(old @entries, @entries, other, later)
-    }
+    entries.stays_lapsed(old @entries, old @entries, id, @time(at), @time(later))
+    entries.dropping_lapsed_changes_nothing(old @entries, @entries, other, @time(later))
   }
 
   proof keeps_all_ends(old self, self)
@@ -430,8 +432,8 @@ fn ExpiringMap.take_first(edit self, now: Moment) -> Lapsed<K, V> {
 // Picks an entry that lapses first, and says when and why. Going in order of time means that each
 // entry is reached by its earliest reason, however late the sweep is. On a tie, timers go first.
 fn ExpiringMap.first_to_lapse(self, now: Moment) -> (Id, Moment, Reason<K>) {
-  proved require @latest == now and @is_due(now)
-  claim @entries.by_id.get(result.0) is some(entry) and result.1 <= now and match result.2 {
+  proved require @is_due(now)
+  claim @entries.by_id.get(result.0) is some(entry) and result.1 <= @time(now) and match result.2 {
     :deadline => entry.timer.deadline == result.1
     :idle => entry.timer.idle is some(idle) and entry.timer.touched + idle == result.1
     :dependency(_) => any parent in entry.parents { not @entries.by_id.has(parent) }
@@ -568,9 +570,18 @@ spec fn ExpiringMap.has_the_ends_of(self, before: ExpiringMap<K, V>) -> Bool {
     and every id: Id, time: Moment { @has_ended(id, time) == before.has_ended(id, time) }
 }
 
+// Whether the map's time is that of `before`, moved on no further than the last of `lapsed`.
+spec fn ExpiringMap.has_the_time_of(
+  self,
+  before: ExpiringMap<K, V>,
+  lapsed: [Lapsed<K, V>],
+) -> Bool {
+  @latest == if lapsed.last() is some(last) { some(before.time(last.at)) } else { before.latest }
+}
+
 // Whether this is `before` without the entries that have been handed back since, and no lookup from
-// `now` on could tell the difference.
-spec fn ExpiringMap.is_swept_from(self, before: ExpiringMap<K, V>, now: Moment) -> Bool {
+// the map's time on could tell the difference.
+spec fn ExpiringMap.is_swept_from(self, before: ExpiringMap<K, V>) -> Bool {
   before.handed_back.is_prefix_of(@handed_back)
     and @entries.next_id == before.entries.next_id
     and (every id: Id {
@@ -581,7 +592,7 @@ spec fn ExpiringMap.is_swept_from(self, before: ExpiringMap<K, V>, now: Moment) 
         == if before.ids.get(key) is some(id) and @entries.by_id.has(id) { some(id) } else { none }
     })
     and every id: Id, later: Moment {
-      if later >= now { @entries.lives(id, later) == before.entries.lives(id, later) }
+      @entries.lives(id, @time(later)) == before.entries.lives(id, @time(later))
     }
 }
 

@@ -188,7 +188,7 @@ proof fn finds_parents(map: Subject, id: Id) {
 fn make_call(edit map: Subject, call: Call, now: Moment) {
   claim map.entries.follows((old map).entries, (old map).time(now))
     and map.entries.next_id >= old map.entries.next_id
-  claim map.latest == old map.latest or map.latest == (old map).time(now)
+  claim if old map.latest is some(then) { map.latest is some(latest) and latest >= then }
   claim every id, entry in map.entries.by_id {
     if (old map).entries.by_id.get(id) is some(earlier) {
       entry.key == earlier.key and entry.timer.deadline == earlier.timer.deadline
