@@ -29,7 +29,9 @@ data Record {
   is_handed_back: Bool = false,
 }
 
-type Model { records: List<Record> = [], clock: Moment = Moment.epoch() }
+const start_of_time = Moment.epoch() - Duration.from_seconds(Int.max_value())
+
+type Model { records: List<Record> = [], clock: Moment = start_of_time }
 
 fn Model.end(self, position: Int) -> Moment? {
   record = @records[position]
@@ -147,7 +149,6 @@ fn check_sweep(edit map: Subject, edit model: Model, limit: Size, now: Moment) {
 
 fn check_steps(steps: [Step]) {
   var map = Subject.new(), model = Model {}, now = Moment.epoch()
-  map.remove(:a, now)  // This starts the map's clock where the model's starts.
   for step in steps {
     match step {
       :put(put) => check_put(edit map, edit model, put, now)
@@ -164,7 +165,7 @@ fn check_steps(steps: [Step]) {
       :sweep(limit) => check_sweep(edit map, edit model, limit, now)
     }
 
-    for time in [now, now + 3s] {
+    for time in [now - 2s, now, now + 3s] {
       live = model.live(time)
       expect map.keys(time) == live.map(position => model.records[position].key)
       expect map.next_sweep(time) == model.next_sweep(time)
@@ -200,7 +201,14 @@ fn random_step(edit rng: random.Rng) -> Step {
 }
 
 // Generated steps seldom name a live dependency, so these are weighted to build families.
-test "the map agrees with the model over long, busy runs" {
-  var rng = random.new(u64(each(0..200)))
+fn check_busy_run(seed: u64) {
+  var rng = random.new(seed)
   check_steps(List.filled_by(120, _ => random_step(edit rng)))
+}
+
+test "the map agrees with the model over long, busy runs" { check_busy_run(u64(each(0..200))) }
+
+// `stet test --for` varies this one.
+test "the map agrees with the model over a busy run from any seed" (seed: u64) {
+  check_busy_run(seed)
 }
