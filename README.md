@@ -40,8 +40,9 @@ demo/main.stet is a longer example, with a loop that sweeps. Build it with `stet
 - An entry has lapsed at its deadline, and not just after it.
 - Removing or replacing an entry makes its dependents lapse. To change only a value, edit it through `get`.
 - A put or a removal can bring the next sweep forward, so ask `next_sweep` again after one.
+- A refused `put_dependent` drops its value.
 - A lapsed entry takes memory until it's swept.
-- The map's time never goes backward. It moves with each put, touch and removal, and to the lapse of each entry that's handed back. An earlier time counts as the map's, so pass the real time and not one in the future.
+- The map's time never goes backward. It moves with each put that isn't refused, each touch and removal, and to the lapse of each entry that's handed back. An earlier time counts as the map's, so pass the real time and not one in the future. A lookup doesn't move it, so if your clock steps back, an entry that a lookup took for lapsed can be found again.
 
 ## Costs
 A lookup takes constant time. A put, a touch or a removal takes O(log n), however many entries depend on the one it's given. A sweep takes O(log n) for each entry that it hands back. Storing or taking out an entry adds a step for each key in its own `depends_on`. `keys` sorts all that's held.
@@ -50,7 +51,7 @@ In two cases a call also walks over all that some entries depend on, directly or
 - While a sweep is due, a call walks from the key that it's given, and `put_dependent` also walks from the keys in `depends_on`. So keep up with sweeps if your chains are thousands of entries long.
 - If `put_dependent` replaces an entry that has dependents, it walks from the keys in `depends_on`, to rule out a circle.
 
-With a million Int keys, we measured about 0.03 µs for a lookup (0.2 µs with one dependency and a sweep due), 0.6 µs for a put, 1 µs for a touch, and 0.6 µs for each entry swept.
+With a million Int keys, we measured about 0.03 µs for a lookup (0.2 µs with one dependency and a sweep due), 0.6 µs for a put, 1 µs for a touch, and 0.6 µs for each entry swept. Those are averages, like the costs above. At that size, a put that makes the tables grow takes about 15 ms, and a sweep in which the runtime gives memory back takes about 3 ms.
 
 ## What's proved
 A history is any sequence of puts, edits through `get`, touches, removals and sweeps, at any times.

@@ -42,6 +42,24 @@ test "a time before the latest change counts as the time of that change" {
   expect not map.has("a", at(-15))
 }
 
+// This and the next show what's built. NOTES.md asks the owner whether it's what they want.
+test "after a put at a time in the future, the map's time stands still until the clock catches up" {
+  var map = empty()
+  map.put("early", 1, at(3600))
+  map.put("invitation", 2, at(0), deadline: at(600))
+  map.put("session", 3, at(0), idle: 60s)
+  expect not map.has("invitation", at(0))
+  expect map.has("session", at(3659)) and not map.has("session", at(3660))
+}
+
+test "a lookup or a refused put doesn't keep an earlier time from finding an entry again" {
+  var map = empty()
+  map.put("session", 1, at(0), idle: 10s)
+  expect not map.has("session", at(10))
+  expect map.put_dependent("upload", 2, at(10), ["session"]) fails :absent("session")
+  expect map.touch("session", at(9)) and map.has("session", at(18))
+}
+
 fn keys_of(sweep: Sweep<Text, Int>) -> List<Text> { sweep.lapsed.map(lapsed => lapsed.key) }
 
 test "a sweep hands back the earliest entries, up to its limit, and says when to sweep next" {

@@ -90,7 +90,8 @@ pub fn never_outlives_a_dependency(
   proof finds_parents(map, stored)
 }
 
-// What has lapsed never comes back, even if what it depended on is put again.
+// What has lapsed by the map's time never comes back, even if what it depended on is put again.
+// The touch here moves the map's time to `now`, which a lookup alone wouldn't do.
 pub fn never_comes_back(edit map: Subject, key: Text, now: Moment, steps: [Step]) {
   claim every id: Id, later: Moment {
     if id < old map.entries.next_id and map.entries.lives(id, map.time(later)) {
