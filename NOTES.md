@@ -1,31 +1,7 @@
 # Notes
 
 ## Open questions about the spec
-- **What if the time goes backward?** The map remembers the latest time of a put, a touch, a removal
-  or a lapse that it has handed back, and takes any earlier time to mean that one. That has three
-  costs. A `MonotonicTime` would avoid them if it's read just before each call, but a deadline could
-  then no longer be a date.
-  - Rule 2 fails for a call from before the lapse of an entry that has been handed back. No map can
-    keep it there: a sweep gives away a value that lapsed at 10:00, which a lookup at 9:59 would
-    have found.
-  - After one put from a clock that's an hour fast, the map's time stands still for an hour. A new
-    ten-minute invitation is never found, and a session that may idle for a minute lasts 61.
-  - Rule 1 fails if the time steps back after a lookup or a refused put, since those don't move the
-    map's time. An entry that they took for lapsed can be found again, and touched. To prevent that,
-    a lookup would have to edit the map.
-- **Does replacing an entry keep its dependents?** We say no, and they lapse. Otherwise whatever was
-  granted to an old session would pass to a new one that has the same key.
-- **Is an entry that's removed or replaced "lapsed"?** We say no. The call that ends it returns its
-  value, and no sweep does. Its dependents do lapse.
-- **Should a sweep's limit count dependencies too?** We say no, and it counts entries. So taking out
-  one entry that lists a million dependencies takes a million steps, whatever the limit is.
-  Otherwise a sweep would sometimes have to hand back nothing, though something is due.
-- **Must long chains stay fast while a sweep is due?** We say no. Any lapsed entry that's waiting
-  makes each call walk over all that its key depends on. Building a chain of 32,000 then takes 13 s,
-  where it otherwise takes 10 ms. Marking dependents as soon as their entry ends would avoid that,
-  but one removal or touch could then take as long as the map is large.
-- **Should a refused `put_dependent` give its value back?** We say no, and it's dropped, which closes
-  a value such as a connection. Otherwise the failure would hold the value, and have its type.
+None.
 
 ## Rules that must always hold
 1. A lookup finds my entry until the moment that it lapses, and never from then on.
@@ -37,8 +13,31 @@
    however much has lapsed, and however large the map is.
 6. If I sweep when I'm told to, and haven't changed the map since, no lapsed entry is kept waiting,
    and there's something to hand back.
+7. A restored map answers any later calls as the saved map would have, apart from the choices among
+   ties that are already free.
+8. Whatever I give it to restore, I get an error or a map that keeps all of the map's rules, and
+   never a crash.
+
+Rules 1 and 2 each have an exception if the time goes backward, which is given below.
 
 ## Other rules
+- The map remembers the latest time of a put, a touch, a removal or a lapse that it has handed back,
+  and takes any earlier time to mean that one.
+  - So one call with a time in the future holds the map's time there, even over a restart. After a
+    put from a clock that's an hour fast, a new ten-minute invitation is never found, and a session
+    that may idle for a minute lasts 61.
+  - A lookup or a refused put doesn't move the map's time. If the time then steps back, an entry
+    that they took for lapsed can be found again, and touched. That's the exception to rule 1.
+  - Rule 2 doesn't cover a call from before the lapse of an entry that has been handed back.
+- Replacing an entry makes its dependents lapse, so nothing that was granted to an old session
+  passes to a new one under the same key.
+- An entry that's removed or replaced hasn't lapsed. The call that ends it returns its value, and no
+  sweep does. Its dependents do lapse.
+- A sweep's limit counts entries, and not their dependencies. Taking out one entry that lists a
+  million dependencies takes a million steps, whatever the limit is.
+- Long chains needn't stay fast while a sweep is due. A call may then walk over all that its key
+  depends on. Saving and restoring don't.
+- A refused `put_dependent` drops its value, which closes a value such as a connection.
 - Touching an entry doesn't touch what it depends on. It does keep alive what depends on it.
 - A deadline that has passed, or an idle allowance of zero or less, is accepted. The entry lapses at
   once, and a sweep hands it back.
@@ -46,4 +45,20 @@
   then idleness, then a dependency. If several dependencies end together, any one may be named.
 - Entries that lapse at the same moment are handed back in no particular order.
 - A key may be listed more than once in `depends_on`, and the list may be empty.
-- The message of a reason or a refusal leaves out the key, which may be secret.
+- The message of a reason, a refusal or a bad snapshot shows no key or value, which may be secret.
+
+### Snapshots
+- Saving leaves the map as it was, and needs no sweep. A snapshot's size goes with what's held.
+- Restoring keeps each entry's value, limits, last touch and dependencies exactly, and the order of
+  the keys and the map's time. It isn't a touch, so time spent down counts as idleness.
+- Restoring hands nothing back. What had lapsed, or lapses while the program is down, is absent at
+  once, and waits for a sweep, which gives its true time and reason.
+- A snapshot of any other version is refused as an unknown version, whatever follows the version.
+- A snapshot is refused as damaged if it's cut short, has bytes left over, isn't a snapshot, has keys
+  or values that can't be read as the types asked for, or contradicts itself in one of these ways:
+  - An entry depends on itself, on a later entry, or on one that the snapshot doesn't have. Every
+    circle has such an entry.
+  - A live entry has a later entry under the same key.
+  - A touch or a removal is after the map's time.
+  - An entry that's recorded as gone is also held, or has nothing that depends on it.
+- Any other change to a snapshot goes unnoticed, since there's no checksum.

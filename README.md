@@ -42,7 +42,8 @@ demo/main.stet is a longer example, with a loop that sweeps. Build it with `stet
 - A put or a removal can bring the next sweep forward, so ask `next_sweep` again after one.
 - A refused `put_dependent` drops its value.
 - A lapsed entry takes memory until it's swept.
-- The map's time never goes backward. It moves with each put that isn't refused, each touch and removal, and to the lapse of each entry that's handed back. An earlier time counts as the map's, so pass the real time and not one in the future. A lookup doesn't move it, so if your clock steps back, an entry that a lookup took for lapsed can be found again.
+- The map's time never goes backward. It moves with each put that isn't refused, each touch and removal, and to the lapse of each entry that's handed back. An earlier time counts as the map's. A lookup doesn't move it, so if your clock steps back, an entry that a lookup took for lapsed can be found again.
+- **One call with a time in the future can hold the map's time there** until your clock catches up. Meanwhile nothing idles out, and an entry whose deadline is before that time lapses at once. So always pass the real time.
 
 ## Costs
 A lookup takes constant time. A put, a touch or a removal takes O(log n), however many entries depend on the one it's given. A sweep takes O(log n) for each entry that it hands back. Storing or taking out an entry adds a step for each key in its own `depends_on`. `keys` sorts all that's held.

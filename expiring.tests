@@ -42,7 +42,6 @@ test "a time before the latest change counts as the time of that change" {
   expect not map.has("a", at(-15))
 }
 
-// This and the next show what's built. NOTES.md asks the owner whether it's what they want.
 test "after a put at a time in the future, the map's time stands still until the clock catches up" {
   var map = empty()
   map.put("early", 1, at(3600))
