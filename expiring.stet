@@ -10,7 +10,7 @@ part proofs/expiring
 must only panic explicitly
 
 import ./internal/dependents { Dependents }
-import ./internal/entries { Entries, Entry, Id }
+import ./internal/entries { Ending, Entries, Entry, Id }
 import ./internal/timer { Timer }
 
 // Why an entry lapsed. `dependency` has the key of an entry that it depended on, which lapsed or
@@ -50,9 +50,6 @@ pub data Lapsed<K: Owned, V: Owned> { key: K, value: V, reason: Reason<K>, at: M
 
 // What a sweep hands back, earliest first, and when to sweep again (see `next_sweep`).
 pub data Sweep<K: Owned, V: Owned> { lapsed: List<Lapsed<K, V>>, next: Moment? }
-
-// The key of an entry that has left the map, and when it lapsed or was removed or replaced.
-data Ending<K: Owned> { key: K, at: Moment }
 
 pub type ExpiringMap<K: Key + Copy + Owned, V: Owned> {
   internal readonly entries: Entries<K, V>,

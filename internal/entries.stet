@@ -2,6 +2,7 @@
 
 part proofs/entries
 
+import bytes { Bytes }
 import sorted { SortedMap }
 import ./timer { Timer }
 
@@ -11,6 +12,15 @@ pub type Id = Size
 // An entry's parents are the entries that it depends on. They're older than it, so there are no
 // cycles.
 pub data Entry<K: Owned, V: Owned> { key: K, value: V, timer: Timer, parents: List<Id> }
+
+// The key of an entry that has left the map, and when it lapsed or was removed or replaced.
+pub data Ending<K: Owned> { key: K, at: Moment }
+
+// Snapshots hold both of those, so their fields and Timer's are part of the format. `is_saved` adds
+// the versions of the user's own records, without which an old one would be misread after an
+// upgrade.
+pub Entry<K: Bytes<For> + Owned, V: Bytes<For> + Owned> is Bytes { is_saved = true }
+pub Ending<K: Bytes<For> + Owned> is Bytes { is_saved = true }
 
 pub type Entries<K: Copy + Owned, V: Owned> {
   pub readonly by_id: Map<Id, Entry<K, V>>,

@@ -1,0 +1,62 @@
+// Writes what a map holds as bytes, and reads it back. Whether the contents make sense is for the
+// map to judge.
+//
+// A snapshot is `signature`, followed by the version and each field of `Contents`, in Stet's binary
+// format. Every version has to begin with those first two.
+
+import bytes { Anywhere, Bytes }
+import ./entries { Ending, Entry, Id }
+
+const signature = "expiring map"
+const version = 1
+
+// Why `restore` refused a snapshot.
+pub type BadSnapshot =
+  // The snapshot gives this version of the format, which this release can't read.
+  | unknown_version(Int)
+  // It's cut short, isn't a snapshot, holds other types of keys or values, or contradicts itself.
+  | damaged
+
+pub BadSnapshot is Shown {
+  fn text(self) -> Text {
+    match self {
+      :unknown_version(found) => "the snapshot has version {found}, and only {version} can be read"
+      :damaged => "the snapshot is damaged, or isn't of a map with these types of keys and values"
+    }
+  }
+}
+
+pub data Contents<K: Owned, V: Owned> {
+  latest: Moment?,
+  // The entries that have left the map, and that some of those in `held` still depend on.
+  departed: Map<Id, Ending<K>>,
+  held: Map<Id, Entry<K, V>>,
+}
+
+// This takes the fields of `Contents` one by one, so that it needn't copy any value.
+pub fn write<K: Bytes<Anywhere> + Owned, V: Bytes<Anywhere> + Owned>(
+  latest: Moment?,
+  departed: Map<Id, Ending<K>>,
+  held: Map<Id, Entry<K, V>>,
+) -> List<u8> fails TooDeep {
+  var snapshot = copy signature.bytes
+  bytes.encode_to(version, edit snapshot)
+  bytes.encode_to(latest, edit snapshot)
+  bytes.encode_deep_to(departed, edit snapshot)
+  bytes.encode_deep_to(held, edit snapshot)
+  snapshot
+}
+
+pub fn read_contents<K: Bytes<Anywhere> + Owned, V: Bytes<Anywhere> + Owned>(
+  snapshot: [u8],
+) -> Contents<K, V> fails BadSnapshot {
+  if not snapshot.starts_with(signature) { fail :damaged }
+  var at: Int = signature.size
+  found = bytes.try_decode_at<Int>(snapshot, edit at) else fail :damaged
+  if found != version { fail :unknown_version(found) }
+  latest = bytes.try_decode_at<Moment?>(snapshot, edit at) else fail :damaged
+  departed = bytes.try_decode_at<Map<Id, Ending<K>>>(snapshot, edit at) else fail :damaged
+  held = bytes.try_decode_at<Map<Id, Entry<K, V>>>(snapshot, edit at) else fail :damaged
+  if at != snapshot.size { fail :damaged }
+  Contents { latest, departed, held }
+}
