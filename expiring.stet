@@ -9,8 +9,10 @@ part proofs/expiring
 
 must only panic explicitly
 
+import bytes { Anywhere, Bytes }
 import ./internal/dependents { Dependents }
 import ./internal/entries { Ending, Entries, Entry, Id }
+import ./internal/snapshots { Contents }
 import ./internal/timer { Timer }
 
 // Why an entry lapsed. `dependency` has the key of an entry that it depended on, which lapsed or
@@ -45,6 +47,9 @@ pub BadDependency<K> is Shown {
   }
 }
 
+// Why `restore` refused a snapshot: `:unknown_version(version)` or `:damaged`.
+pub type BadSnapshot = snapshots.BadSnapshot
+
 // An entry that a sweep hands back. `at` is when it lapsed, and not when it was swept.
 pub data Lapsed<K: Owned, V: Owned> { key: K, value: V, reason: Reason<K>, at: Moment }
 
@@ -54,7 +59,8 @@ pub data Sweep<K: Owned, V: Owned> { lapsed: List<Lapsed<K, V>>, next: Moment? }
 pub type ExpiringMap<K: Key + Copy + Owned, V: Owned> {
   internal readonly entries: Entries<K, V>,
   dependents: Dependents<K>,
-  // The newest entry under each key. A lapsed one stays in `entries` even if its key is reused.
+  // The newest entry under each key, which may be left out if it has lapsed. A lapsed one stays in
+  // `entries` even if its key is reused.
   internal readonly ids: Map<K, Id>,
   // The latest time of a put, a touch or a removal, or at which an entry that was handed back
   // lapsed. It keeps a clock that steps back from reviving an entry.
@@ -297,6 +303,40 @@ pub fn ExpiringMap.next_sweep(self, now: Moment) -> Moment? {
   }
 
   if @is_due(now) { now } else { @first_lapse() }
+}
+
+// Returns a snapshot of the map for `restore`, with the entries that are waiting for a sweep too.
+// It holds the keys and values unencrypted. This only fails for a key or a value of a type that
+// contains itself, and is nested too deeply to be read back.
+pub fn ExpiringMap.save<K: Key + Copy + Owned + Bytes<Anywhere>, V: Owned + Bytes<Anywhere>>(
+  self,
+) -> List<u8> fails TooDeep {
+  snapshots.write(@latest, @dependents.departed_parents(), @entries.by_id)
+}
+
+// Returns the map as it was when `snapshot` was saved, with the same time. That isn't a touch, and
+// whatever has lapsed since is left for a sweep.
+pub fn ExpiringMap.restore<K: Key + Copy + Owned + Bytes<Anywhere>, V: Owned + Bytes<Anywhere>>(
+  snapshot: [u8],
+) -> ExpiringMap<K, V> fails BadSnapshot {
+  ExpiringMap.rebuild(snapshots.read_contents<K, V>(snapshot)) else fail :damaged
+}
+
+// Returns the map that holds `contents`, or none if they contradict each other. The entries are
+// numbered afresh, so that no snapshot can make the map run out of ids.
+fn ExpiringMap.rebuild(take contents: Contents<K, V>) -> ExpiringMap<K, V>? {
+  Contents { latest: saved_time, departed, held } = take contents
+  latest = saved_time else {
+    return if held.is_empty() and departed.is_empty() { ExpiringMap.new() } else { none }
+  }
+
+  if held.any((_, entry) => entry.timer.touched > latest) { return none }
+  if departed.any((id, ending) => ending.at > latest or held.has(id)) { return none }
+
+  entries = try Entries.renumbered(departed.keys(), held)
+  dependents = try Dependents.of(entries.by_id, departed.values())
+  ids = try entries.live_ids(latest)
+  ExpiringMap { entries, dependents, ids, latest }
 }
 
 // Returns the time that a call at `now` takes effect at, which never goes backward.

@@ -3,7 +3,7 @@
 // as quickly as any other, and sweeps then take them one at a time.
 
 import sorted { SortedMap }
-import ./entries { Id }
+import ./entries { Ending, Entry, Id }
 
 // An entry that lapsed at `at`, because its parent ended then.
 pub data Orphan<K: Owned> { id: Id, at: Moment, parent: Id, parent_key: K }
@@ -54,6 +54,33 @@ pub fn Dependents.new() -> Dependents<K> {
   }
 
   Dependents { groups: Map(), departed: SortedMap.new() }
+}
+
+// Returns the links that `held` names, given how each parent that has left ended, by its id.
+// Returns none if one of those has no children, since it would have been forgotten.
+pub fn Dependents.of<K: Copy + Owned, V: Owned>(
+  held: Map<Id, Entry<K, V>>,
+  departed: [Ending<K>],
+) -> Dependents<K>? {
+  var dependents = Dependents<K>.new()
+  for id, entry in held { dependents.link(entry.parents, id) }
+  for parent, ending in departed {
+    if not dependents.has_children(parent) { return none }
+    dependents.orphan_children(parent, ending.key, ending.at)
+  }
+
+  dependents
+}
+
+// Returns how each parent ended that has left the map and still has children.
+pub fn Dependents.departed_parents(self) -> Map<Id, Ending<K>> {
+  var endings = Map<Id, Ending<K>>()
+  for item in @departed.iter() {
+    (at, parent) = item.key
+    endings[parent] = Ending { key: item.value, at }
+  }
+
+  endings
 }
 
 // Records that `child` depends on each of `parents`.

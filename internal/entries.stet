@@ -105,6 +105,22 @@ pub fn Entries.new() -> Entries<K, V> {
   Entries { by_id: Map(), by_end: SortedMap.new(), next_id: 0 }
 }
 
+// Returns the entries of `held`, in the same order, under new ids. The first ids go to `departed`,
+// which are the parents that have left. Returns none if any other parent isn't an older entry.
+pub fn Entries.renumbered(departed: [Id], take held: Map<Id, Entry<K, V>>) -> Entries<K, V>? {
+  var new_ids = Map<Id, Id>()
+  for new_id, id in departed { new_ids[id] = new_id }
+  var entries = Entries<K, V> { by_id: Map(), by_end: SortedMap.new(), next_id: departed.size }
+  for id in held.keys().sorted() {
+    var entry = held.swap_remove(id) else panic("each id is listed once")
+    for edit parent in entry.parents { parent = try new_ids.get(parent) }
+    new_ids[id] = entries.next_id
+    entries.add(entry)
+  }
+
+  entries
+}
+
 // Adds an entry, whose id is `next_id`.
 pub fn Entries.add(edit self, take entry: Entry<K, V>) {
   proved require every parent in entry.parents { parent < @next_id }
@@ -186,6 +202,22 @@ pub fn Entries.live_keys(self, now: Moment) -> List<K> {
 
   proof gap_adds_no_keys(self, bound, @next_id, now)
   keys
+}
+
+// Returns the live entry under each key that has one, in one pass as `live_keys` does. Returns none
+// if a live entry has a newer one under its key, which would have replaced it.
+pub fn Entries.live_ids<K: Key + Copy + Owned, V: Owned>(self, now: Moment) -> Map<K, Id>? {
+  var live = Set<Id>(), ids = Map<K, Id>()
+  for id in 0..@next_id {
+    entry = @by_id.get(id) else continue
+    if ids.has(entry.key) { return none }
+    if entry.timer.is_running(now) and entry.parents.all(parent => live.has(parent)) {
+      live.add(id)
+      ids[entry.key] = id
+    }
+  }
+
+  ids
 }
 
 // Returns true if an entry is live, and then has added it and its ancestors to `live`. Each is
