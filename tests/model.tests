@@ -1,6 +1,7 @@
 // Compares the package with a slow model that's written from the spec. The model never forgets an
 // entry and has no indexes, so its lookups can't depend on sweeps.
 
+import bytes { Bytes }
 import expiring { BadDependency, ExpiringMap }
 import random
 
@@ -11,10 +12,20 @@ type Limit = Int where 0 <= it <= 4
 
 data Put { key: Name, lasts: Seconds?, idle: Seconds?, depends_on: List<Name> }
 
-type Step = put(Put) | edit_value(Name) | touch(Name) | remove(Name) | wait(Seconds) | sweep(Limit)
+type Step =
+  | put(Put)
+  | edit_value(Name)
+  | touch(Name)
+  | remove(Name)
+  | wait(Seconds)
+  | sweep(Limit)
+  | restart
 
 // `record` is the entry's position in `Model.records`.
 data Value { record: Int, edits: Int }
+
+Name is Bytes
+Value is Bytes
 
 type Subject = ExpiringMap<Name, Value>
 
@@ -163,6 +174,8 @@ fn check_steps(steps: [Step]) {
       }
       :wait(seconds) => now += seconds * 1s
       :sweep(limit) => check_sweep(edit map, edit model, limit, now)
+      // The model isn't told, since a restart should change no answer.
+      :restart => map = Subject.restore(map.save())
     }
 
     for time in [now - 2s, now, now + 3s] {
@@ -185,7 +198,7 @@ test "the map agrees with the model" (steps: List<Step>) { check_steps(steps) }
 
 fn random_step(edit rng: random.Rng) -> Step {
   key = Name.all[rng.below(Name.all.size)]
-  match rng.below(13) {
+  match rng.below(14) {
     0..=5 => :put(Put {
       key,
       lasts: if rng.below(2) == 0 { rng.below(10) - 1 } else { none },
@@ -196,6 +209,7 @@ fn random_step(edit rng: random.Rng) -> Step {
     8 => :remove(key)
     9 | 10 => :wait(rng.below(4) - 1)
     11 => :edit_value(key)
+    12 => :restart
     else => :sweep(rng.below(5))
   }
 }
@@ -203,7 +217,11 @@ fn random_step(edit rng: random.Rng) -> Step {
 // Generated steps seldom name a live dependency, so these are weighted to build families.
 fn check_busy_run(seed: u64) {
   var rng = random.new(seed)
-  check_steps(List.filled_by(120, _ => random_step(edit rng)))
+  steps = List.filled_by(130, _ => random_step(edit rng))
+  check_steps(steps)
+
+  // A restart builds the indexes afresh, which could hide one that had gone wrong.
+  check_steps(steps.filter(step => step is not :restart))
 }
 
 test "the map agrees with the model over long, busy runs" { check_busy_run(u64(each(0..200))) }
