@@ -100,6 +100,20 @@ test "a snapshot can't make the map run out of ids" {
   expect Subject.restore(map.save()).keys(at(20)) == ["s", "i", "new"]
 }
 
+test "whichever byte is changed, the result is an error or a map that works" {
+  var snapshot = sample().save()
+  position = each(0..snapshot.size)
+  for byte in 0..256 {
+    snapshot[position] = u8(byte)
+    var map = Subject.restore(snapshot) catch _ { continue }
+    keys = map.keys(at(20))
+    expect keys.all(key => map.has(key, at(20))) and Set.of(keys).size == keys.size
+    expect Subject.restore(map.save()).keys(at(20)) == keys
+    for key in keys { map.remove(key, at(20)) }
+    expect map.sweep(at(20), 9).next is none and map.keys(at(20)).is_empty()
+  }
+}
+
 test "a bad snapshot's message shows no key or value" {
   problems: List<BadSnapshot> = [:unknown_version(2), :damaged]
   expect problems.map(problem => "{problem}") == [

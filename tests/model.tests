@@ -4,6 +4,9 @@
 import bytes { Bytes }
 import expiring { BadDependency, ExpiringMap }
 import random
+import ../internal/entries { Ending, Entry, Id }
+import ../internal/snapshots
+import ../internal/timer { Timer }
 
 // There are few keys and short times, so that keys are reused and times tie.
 type Name = a | b | c | d | e | f
@@ -158,8 +161,10 @@ fn check_sweep(edit map: Subject, edit model: Model, limit: Size, now: Moment) {
   expect sweep.next == model.next_sweep(now)
 }
 
-fn check_steps(steps: [Step]) {
-  var map = Subject.new(), model = Model {}, now = Moment.epoch()
+fn check_steps(steps: [Step]) { check_steps_from(Subject.new(), Model {}, steps) }
+
+fn check_steps_from(take map: Subject, take model: Model, steps: [Step]) {
+  var now = Moment.epoch()
   for step in steps {
     match step {
       :put(put) => check_put(edit map, edit model, put, now)
@@ -230,3 +235,88 @@ test "the map agrees with the model over long, busy runs" { check_busy_run(u64(e
 test "the map agrees with the model over a busy run from any seed" (seed: u64) {
   check_busy_run(seed)
 }
+
+// Makes up a state with no regard to whether any calls could lead to it. The map's time is 0.
+fn forged_model(edit rng: random.Rng) -> Model {
+  var model = Model { clock: Moment.epoch() }
+  for position in 0..rng.below(7) {
+    key = Name.all[rng.below(Name.all.size)]
+    touched = model.clock + if rng.below(30) == 0 { 1us } else { rng.below(4) * -1s }
+    var record = Record { key, deadline: none, idle: none, touched, depends_on: [] }
+    if rng.below(5) == 0 {
+      record.removed_at = touched
+    } else {
+      if rng.below(2) == 0 { record.deadline = model.clock + (rng.below(9) - 4) * 1s }
+      if rng.below(2) == 0 { record.idle = (rng.below(8) - 1) * 1s }
+      for _ in 0..min(rng.below(3), position) { record.depends_on.push(rng.below(position)) }
+      if rng.below(30) == 0 { record.depends_on.push(rng.below(8)) }
+    }
+
+    model.records.push(record)
+  }
+
+  model
+}
+
+// The ids have gaps, and are written out of order, as a real map's may be.
+fn Model.snapshot(self) -> List<u8> {
+  var departed = Map<Id, Ending<Name>>(), held = Map<Id, Entry<Name, Value>>()
+  for position, record in reverse @records {
+    if record.removed_at is some(at) {
+      departed[3 * position] = Ending { key: record.key, at }
+    } else {
+      held[3 * position] = Entry {
+        key: record.key,
+        value: Value { record: position, edits: 0 },
+        timer: Timer { deadline: record.deadline, idle: record.idle, touched: record.touched },
+        parents: record.depends_on.map(parent => Id(3 * parent)),
+      }
+    }
+  }
+
+  snapshots.write(@clock, departed, held)
+}
+
+// Whether the state has one of the contradictions that NOTES.md lists.
+fn Model.contradicts_itself(self) -> Bool {
+  for position, record in @records {
+    if record.touched > @clock { return true }
+    for parent in record.depends_on {
+      if parent >= position and @records.get(parent)?.removed_at is none { return true }
+    }
+
+    has_dependents = @records.any(other => other.depends_on.has(position))
+    if record.removed_at is not none and not has_dependents { return true }
+  }
+
+  @live(@clock).any(position => {
+    key = @records[position].key
+    @records[position + 1..].any(later => later.key == key and later.removed_at is none)
+  })
+}
+
+// Returns whether the snapshot was accepted.
+fn check_forgery(seed: u64) -> Bool {
+  var rng = random.new(seed)
+  model = forged_model(edit rng)
+  map = Subject.restore(model.snapshot()) catch problem {
+    expect problem is :damaged and model.contradicts_itself()
+    return false
+  }
+
+  expect not model.contradicts_itself()
+  check_steps_from(map, model, List.filled_by(rng.below(20), _ => random_step(edit rng)))
+  true
+}
+
+test "a forged snapshot is refused if it contradicts itself, and otherwise agrees with the model" {
+  var accepted = 0
+  for seed in 0..3000 {
+    if check_forgery(u64(seed)) { accepted += 1 }
+  }
+
+  // Both outcomes have to be common, or this would show little.
+  expect 1000 < accepted < 2000
+}
+
+test "the same holds for a forged snapshot from any seed" (seed: u64) { _ = check_forgery(seed) }
