@@ -36,6 +36,13 @@ fn expect_live(map: ExpiringMap<Int, Int>, key: Int, now: Moment, expected: Bool
   if map.has(key, now) != expected { panic("the lookup of {key} at {now} is wrong") }
 }
 
+fn restart(label: Str, edit map: ExpiringMap<Int, Int>) {
+  var snapshot = List<u8>()
+  timed("{label}, save", () => { snapshot = map.save() })
+  timed("{label}, restore", () => { map = ExpiringMap<Int, Int>.restore(snapshot) })
+  Console.print("  snapshot: {snapshot.size} bytes")
+}
+
 fn independent_entries() {
   var map = ExpiringMap<Int, Int>.new()
   timed(
@@ -46,6 +53,7 @@ fn independent_entries() {
   )
   timed("independent, look up", () => for key in 0..count { expect_live(map, key, at(1), true) })
   timed("independent, touch", () => for key in 0..count { _ = map.touch(key, at(5)) })
+  restart("independent", edit map)
   timed("independent, sweep", () => drain(edit map, at(2000), count))
 }
 
@@ -60,6 +68,10 @@ fn family(label: Str, parents_of: fn(Int) -> List<Int>) {
   timed("{label}, touch the root", () => for _ in 0..count { _ = map.touch(0, at(5)) })
   timed("{label}, look up", () => for key in 0..count { expect_live(map, key, at(14), true) })
   expect_live(map, count - 1, at(15), false)
+
+  // This moves the map's time, so that the whole family is waiting for a sweep when it's saved.
+  map.remove(count, at(15))
+  restart(label, edit map)
   timed("{label}, sweep", () => drain(edit map, at(15), count))
 }
 
@@ -84,9 +96,23 @@ fn many_parents() {
   for key in 0..count { map.put(key, key, at(0), deadline: at(10 + key)) }
   parents = map.keys(at(0))
   timed("many parents, put", () => { map.put_dependent(count, count, at(0), parents) })
+  restart("many parents", edit map)
   expect_live(map, count, at(9), true)
   timed("many parents, look up once", () => expect_live(map, count, at(10), false))
   timed("many parents, sweep", () => drain(edit map, at(10 + count), count + 1))
+}
+
+// Each entry depends on one of its own that has been removed.
+fn orphans() {
+  var map = ExpiringMap<Int, Int>.new()
+  for key in 0..count {
+    map.put(-1, 0, at(0))
+    map.put_dependent(key, key, at(0), [-1])
+  }
+
+  map.remove(-1, at(0))
+  restart("orphans", edit map)
+  timed("orphans, sweep", () => drain(edit map, at(0), count))
 }
 
 // Replacing an entry that has a dependent has to rule out a circle through each key that's listed.
@@ -107,6 +133,7 @@ fn main() {
   listed_chain()
   many_parents()
   overdue_lookups()
+  orphans()
   independent_entries()
   family("one parent", _ => [0])
   family("chain", key => [key - 1])

@@ -108,6 +108,34 @@ test "a new map restarts, and still has no time of its own" {
   expect map.has("a", at(-15))
 }
 
+test "a long chain that's waiting for a sweep restarts, and leaves nothing behind once it's swept" {
+  count = 100_000
+  var map = ExpiringMap<Int, Int>.new()
+  map.put(0, 0, at(0), deadline: at(10))
+  for key in 1..count { map.put_dependent(key, key, at(0), [key - 1]) }
+  map.put(count, count, at(20))
+  restart(edit map)
+  var keys = List<Int>()
+  while map.next_sweep(at(20)) is not none {
+    for lapsed in map.sweep(at(20), 1000).lapsed {
+      expect lapsed.at == at(10)
+      keys.push(lapsed.key)
+    }
+  }
+
+  expect keys.sorted() == List.filled_by(count, key => key)
+  expect map.keys(at(20)) == [count] and map.save().size < 1000
+}
+
+test "the key of a removed entry is saved once, however many entries depended on it" {
+  key = "k".repeat(10_000)
+  var map = Subject.new()
+  map.put(key, 0, at(0))
+  for n in 0..50 { map.put_dependent("{n}", n, at(0), [key]) }
+  map.remove(key, at(0))
+  expect map.save().size < 2 * key.size
+}
+
 test "a restart keeps the furthest times and the longest allowances" {
   forever = Duration.from_seconds(Int.max_value())
   var map = Subject.new()

@@ -17,12 +17,15 @@ pub type Job =
   | put
   | replace_listing_every_key
   | list_every_key_with_a_sweep_due
+  | restart_with_a_sweep_due
+  | restart_when_all_have_lapsed
 
 const start = Moment.epoch()
 const rounds = 50
 const sweep_limit = 5
 
-// A job that lists every key is repeated until it has listed this many, whatever the map's size.
+// A job that lists or saves every key is repeated until it has done this many, whatever the map's
+// size.
 const listed_keys = 64_000
 
 // Builds a map of `size` entries, and then does the job if `is_run`. So the job's own work is the
@@ -31,8 +34,9 @@ pub fn run(job: Job, shape: Shape, size: Size, is_run: Bool) {
   var map = filled(shape, size)
   if not is_run { return }
   if job is :sweep_after_a_removal { map.remove(0, start) }
-  lists_every_key = job is :replace_listing_every_key | :list_every_key_with_a_sweep_due
-  for round in 0..(if lists_every_key { listed_keys / size } else { rounds }) {
+  has_every_key = job is :replace_listing_every_key | :list_every_key_with_a_sweep_due
+    | :restart_with_a_sweep_due | :restart_when_all_have_lapsed
+  for round in 0..(if has_every_key { listed_keys / size } else { rounds }) {
     match job {
       :sweep_when_all_have_lapsed => expect_swept(edit map, start + 24h, sweep_limit)
       :sweep_when_few_have_lapsed => {
@@ -54,6 +58,14 @@ pub fn run(job: Job, shape: Shape, size: Size, is_run: Bool) {
       :list_every_key_with_a_sweep_due => {
         map.put(size + 1, 0, start, deadline: start)
         map.put_dependent(size, 0, start, List.filled_by(size, key => key))
+      }
+      :restart_with_a_sweep_due => {
+        if round == 0 { map.put(size, 0, start, deadline: start) }
+        map = Subject.restore(map.save())
+      }
+      :restart_when_all_have_lapsed => {
+        map.remove(size, start + 24h)
+        map = Subject.restore(map.save())
       }
     }
   }
