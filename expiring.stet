@@ -319,23 +319,21 @@ pub fn ExpiringMap.save<K: Key + Copy + Owned + Bytes<Anywhere>, V: Owned + Byte
 pub fn ExpiringMap.restore<K: Key + Copy + Owned + Bytes<Anywhere>, V: Owned + Bytes<Anywhere>>(
   snapshot: [u8],
 ) -> ExpiringMap<K, V> fails BadSnapshot {
-  ExpiringMap.rebuild(snapshots.read_contents<K, V>(snapshot)) else fail :damaged
+  contents = snapshots.read_contents<K, V>(snapshot).renumbered() else fail :damaged
+  ExpiringMap.rebuild(contents) else fail :damaged
 }
 
-// Returns the map that holds `contents`, or none if they contradict each other. The entries are
-// numbered afresh, so that no snapshot can make the map run out of ids.
+// Returns the map that holds `contents`, which have been renumbered, or none if no map could.
 fn ExpiringMap.rebuild(take contents: Contents<K, V>) -> ExpiringMap<K, V>? {
-  Contents { latest: saved_time, departed, held } = take contents
-  latest = saved_time else {
-    return if held.is_empty() and departed.is_empty() { ExpiringMap.new() } else { none }
-  }
+  Contents { latest, departed, held } = take contents
+  count = departed.size + held.size
+  time = latest else return if count == 0 { ExpiringMap.new() } else { none }
+  if held.any((_, entry) => entry.timer.touched > time) { return none }
+  if departed.any((_, ending) => ending.at > time) { return none }
 
-  if held.any((_, entry) => entry.timer.touched > latest) { return none }
-  if departed.any((id, ending) => ending.at > latest or held.has(id)) { return none }
-
-  entries = try Entries.renumbered(departed.keys(), held)
-  dependents = try Dependents.of(entries.by_id, departed.values())
-  ids = try entries.live_ids(latest)
+  dependents = try Dependents.of(held, departed)
+  entries = Entries.of(held, count)
+  ids = try entries.live_ids(time)
   ExpiringMap { entries, dependents, ids, latest }
 }
 

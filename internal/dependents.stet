@@ -56,11 +56,11 @@ pub fn Dependents.new() -> Dependents<K> {
   Dependents { groups: Map(), departed: SortedMap.new() }
 }
 
-// Returns the links that `held` names, given how each parent that has left ended, by its id.
+// Returns the links that `held` names, given how each parent that has left ended.
 // Returns none if one of those has no children, since it would have been forgotten.
 pub fn Dependents.of<K: Copy + Owned, V: Owned>(
   held: Map<Id, Entry<K, V>>,
-  departed: [Ending<K>],
+  departed: Map<Id, Ending<K>>,
 ) -> Dependents<K>? {
   var dependents = Dependents<K>.new()
   for id, entry in held { dependents.link(entry.parents, id) }

@@ -105,20 +105,14 @@ pub fn Entries.new() -> Entries<K, V> {
   Entries { by_id: Map(), by_end: SortedMap.new(), next_id: 0 }
 }
 
-// Returns the entries of `held`, in the same order, under new ids. The first ids go to `departed`,
-// which are the parents that have left. Returns none if any other parent isn't an older entry.
-pub fn Entries.renumbered(departed: [Id], take held: Map<Id, Entry<K, V>>) -> Entries<K, V>? {
-  var new_ids = Map<Id, Id>()
-  for new_id, id in departed { new_ids[id] = new_id }
-  var entries = Entries<K, V> { by_id: Map(), by_end: SortedMap.new(), next_id: departed.size }
-  for id in held.keys().sorted() {
-    var entry = held.swap_remove(id) else panic("each id is listed once")
-    for edit parent in entry.parents { parent = try new_ids.get(parent) }
-    new_ids[id] = entries.next_id
-    entries.add(entry)
+// Returns the entries of `by_id`, under the same ids.
+pub fn Entries.of(take by_id: Map<Id, Entry<K, V>>, next_id: Id) -> Entries<K, V> {
+  var by_end = SortedMap<(Moment, Id), ()>.new()
+  for id, entry in by_id {
+    if entry.timer.end() is some(end) { _ = by_end.put((end, id), ()) }
   }
 
-  entries
+  Entries { by_id, by_end, next_id }
 }
 
 // Adds an entry, whose id is `next_id`.
@@ -205,7 +199,8 @@ pub fn Entries.live_keys(self, now: Moment) -> List<K> {
 }
 
 // Returns the live entry under each key that has one, in one pass as `live_keys` does. Returns none
-// if a live entry has a newer one under its key, which would have replaced it.
+// if a live entry has a newer one under its key, which would have replaced it. This tries every id,
+// so it's for entries that have just been renumbered.
 pub fn Entries.live_ids<K: Key + Copy + Owned, V: Owned>(self, now: Moment) -> Map<K, Id>? {
   var live = Set<Id>(), ids = Map<K, Id>()
   for id in 0..@next_id {

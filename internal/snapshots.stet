@@ -1,5 +1,4 @@
-// Writes what a map holds as bytes, and reads it back. Whether the contents make sense is for the
-// map to judge.
+// Writes what a map holds as bytes, and reads it back. The map builds its indexes afresh.
 //
 // A snapshot is `signature`, followed by the version and each field of `Contents`, in Stet's binary
 // format. Every version has to begin with those first two.
@@ -59,4 +58,33 @@ pub fn read_contents<K: Bytes<Anywhere> + Owned, V: Bytes<Anywhere> + Owned>(
   held = bytes.try_decode_at<Map<Id, Entry<K, V>>>(snapshot, edit at) else fail :damaged
   if at != snapshot.size { fail :damaged }
   Contents { latest, departed, held }
+}
+
+// Returns the same entries in the same order, numbered from 0, so that no snapshot can make a map
+// run out of ids. Returns none if an entry is both held and departed, or has a parent that isn't an
+// older entry. That rules out circles.
+pub fn Contents.renumbered<K: Copy + Owned, V: Owned>(take self) -> Contents<K, V>? {
+  if @departed.any((id, _) => @held.has(id)) { return none }
+  var departed = Map<Id, Ending<K>>(), held = Map<Id, Entry<K, V>>(), new_ids = Map<Id, Id>()
+  for new_id, id in @ids() {
+    if @held.swap_remove(id) is some(entry) {
+      parents = try translated(entry.parents, new_ids)
+      held[new_id] = Entry { ..entry, parents }
+    } else {
+      departed[new_id] = @departed[id]
+    }
+
+    new_ids[id] = new_id
+  }
+
+  Contents { latest: @latest, departed, held }
+}
+
+// Returns the id of each entry, held or departed, oldest first.
+pub fn Contents.ids(self) -> List<Id> { (@departed.keys() + @held.keys()).sorted() }
+
+fn translated(ids: [Id], new_ids: Map<Id, Id>) -> List<Id>? {
+  var new = List<Id>()
+  for id in ids { new.push(try new_ids.get(id)) }
+  new
 }

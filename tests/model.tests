@@ -281,10 +281,7 @@ fn Model.snapshot(self) -> List<u8> {
 fn Model.contradicts_itself(self) -> Bool {
   for position, record in @records {
     if record.touched > @clock { return true }
-    for parent in record.depends_on {
-      if parent >= position and @records.get(parent)?.removed_at is none { return true }
-    }
-
+    if record.depends_on.any(parent => parent >= position) { return true }
     has_dependents = @records.any(other => other.depends_on.has(position))
     if record.removed_at is not none and not has_dependents { return true }
   }
