@@ -81,6 +81,12 @@ pub type ExpiringMap<K: Key + Copy + Owned, V: Owned> {
   claim every id, entry in @entries.by_id {
     @ids.get(entry.key) == id or (@latest is some(latest) and not @entries.lives(id, latest))
   }
+  // No key leads to an entry that has a newer one, and no entry was touched in the future.
+  claim every id, entry in @entries.by_id {
+    (if @ids.get(entry.key) is some(newest) { id <= newest })
+      and @latest is some(latest)
+      and entry.timer.touched <= latest
+  }
   // The links are exactly those that the entries name.
   claim every parent: Id, child: Id {
     @dependents.links(parent, child)
@@ -319,12 +325,32 @@ pub fn ExpiringMap.save<K: Key + Copy + Owned + Bytes<Anywhere>, V: Owned + Byte
 pub fn ExpiringMap.restore<K: Key + Copy + Owned + Bytes<Anywhere>, V: Owned + Bytes<Anywhere>>(
   snapshot: [u8],
 ) -> ExpiringMap<K, V> fails BadSnapshot {
-  contents = snapshots.read_contents<K, V>(snapshot).renumbered() else fail :damaged
-  ExpiringMap.rebuild(contents) else fail :damaged
+  ExpiringMap.from_contents(snapshots.read_contents<K, V>(snapshot)) else fail :damaged
+}
+
+// Returns a map with the entries of `saved`, or none if they contradict each other.
+fn ExpiringMap.from_contents(take saved: Contents<K, V>) -> ExpiringMap<K, V>? {
+  claim (result is not none) == (old saved).is_sound()
+  claim if result is some(map) {
+    every original: ExpiringMap<K, V> {
+      if original.holds(old saved) { map.mirrors(original, (old saved).ids()) }
+    }
+  }
+
+  contents = try saved.renumbered()
+  proof snapshots.renumbering_keeps_soundness(contents, old saved, (old saved).ids())
+  ExpiringMap.rebuild(contents)
 }
 
 // Returns the map that holds `contents`, which have been renumbered, or none if no map could.
 fn ExpiringMap.rebuild(take contents: Contents<K, V>) -> ExpiringMap<K, V>? {
+  proved require contents.is_ordered() and contents.is_compact()
+  claim (result is not none) == (old contents).is_sound()
+  claim if result is some(map) {
+    map.holds(old contents)
+      and map.entries.next_id == old contents.departed.size + old contents.held.size
+  }
+
   Contents { latest, departed, held } = take contents
   count = departed.size + held.size
   time = latest else return if count == 0 { ExpiringMap.new() } else { none }
@@ -333,8 +359,9 @@ fn ExpiringMap.rebuild(take contents: Contents<K, V>) -> ExpiringMap<K, V>? {
 
   dependents = try Dependents.of(held, departed)
   entries = Entries.of(held, count)
+  proof all_live_as_saved(entries, old contents, time)
   ids = try entries.live_ids(time)
-  ExpiringMap { entries, dependents, ids, latest }
+  ExpiringMap { entries, dependents, ids, latest, endings: proof_only(SpecMap.of(departed)) }
 }
 
 // Returns the time that a call at `now` takes effect at, which never goes backward.
@@ -364,6 +391,7 @@ fn ExpiringMap.live_id(self, key: K, now: Moment) -> Id? {
 
 // Adds an entry in place of any live one under its key, and returns the value that it replaced.
 fn ExpiringMap.store(edit self, take entry: Entry<K, V>, now: Moment) -> V? {
+  proved require entry.timer.touched == @time(now)
   proved require every parent in entry.parents {
     @entries.by_id.has(parent) and @ids.get(entry.key) != parent
   }
@@ -515,6 +543,32 @@ fn ExpiringMap.take_out(edit self, id: Id, at: Moment) -> Entry<K, V> {
 }
 
 // The claims above are written in terms of these definitions, which are never compiled.
+
+// Whether `contents` are what a snapshot of this map should hold.
+internal spec fn ExpiringMap.holds(self, contents: Contents<K, V>) -> Bool {
+  @latest == contents.latest and every id: Id {
+    identical(@entries.by_id.get(id), contents.held.get(id))
+      and @dependents.records(id, contents.departed.get(id))
+  }
+}
+
+// Whether this map is `original` with other ids in the same order, where `n` was `old_ids[n]`. It
+// has the same time and entries, and knows the same of each parent that has left.
+internal spec fn ExpiringMap.mirrors(self, original: ExpiringMap<K, V>, old_ids: [Id]) -> Bool {
+  @latest == original.latest
+    and @entries.next_id == old_ids.size
+    and snapshots.is_ascending(old_ids)
+    and (every id, _ in original.entries.by_id { old_ids.has(id) })
+    and every n, id in old_ids {
+      id < original.entries.next_id
+        and snapshots.is_renumbered_entry(
+          @entries.by_id.get(n),
+          original.entries.by_id.get(id),
+          old_ids,
+        )
+        and (@entries.by_id.has(n) or identical(@endings.get(n), original.endings.get(id)))
+    }
+}
 
 // The entry that a lookup should find: the newest under its key, if that's live.
 internal spec fn ExpiringMap.found(self, key: K, now: Moment) -> Id? {

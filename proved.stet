@@ -1,10 +1,12 @@
 // Laws about whole histories of calls. This file is only here for its proofs, and the package's
 // users can't import it.
 
-part proofs/ledger
+part proofs/ledger, proofs/restart
 
-import ./expiring { BadDependency, ExpiringMap }
+import sorted
+import ./expiring { BadDependency, BadSnapshot, ExpiringMap }
 import ./internal/entries { Id }
+import ./internal/snapshots { Contents }
 
 type Subject = ExpiringMap<Text, Int>
 

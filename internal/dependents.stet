@@ -39,6 +39,11 @@ pub spec fn Dependents.departed_key(self, parent: Id) -> K? {
   if @departure(parent) is some(at) { @departed.get((at, parent)) } else { none }
 }
 
+// Whether `ending` is what's kept about a parent's departure, or none if nothing is.
+pub spec fn Dependents.records(self, parent: Id, ending: Ending<K>?) -> Bool {
+  @departure(parent) == ending?.at and identical(@departed_key(parent), ending?.key)
+}
+
 // Whether each parent that had departed in `before`, and is still here, has the same key.
 pub spec fn Dependents.keeps_keys(self, before: Dependents<K>) -> Bool {
   every p: Id {
@@ -62,10 +67,43 @@ pub fn Dependents.of<K: Copy + Owned, V: Owned>(
   held: Map<Id, Entry<K, V>>,
   departed: Map<Id, Ending<K>>,
 ) -> Dependents<K>? {
+  claim (result is not none) == every parent, _ in departed {
+    any _, entry in held { entry.parents.has(parent) }
+  }
+
+  claim if result is some(made) {
+    (every p: Id, c: Id {
+      made.links(p, c) == (held.get(c) is some(entry) and entry.parents.has(p))
+    }) and every p: Id { made.records(p, departed.get(p)) }
+  }
+
   var dependents = Dependents<K>.new()
-  for id, entry in held { dependents.link(entry.parents, id) }
+  for id, entry in held {
+    invariant every p: Id, c: Id {
+      dependents.links(p, c)
+        == (not _rest.has(c) and held.get(c) is some(child) and child.parents.has(p))
+    }
+
+    invariant every p: Id { dependents.departure(p) is none }
+
+    dependents.link(entry.parents, id)
+  }
+
   for parent, ending in departed {
+    invariant every p: Id, c: Id {
+      dependents.links(p, c) == (held.get(c) is some(child) and child.parents.has(p))
+    }
+
+    invariant every p: Id {
+      dependents.records(p, if _rest.has(p) { none } else { departed.get(p) })
+    }
+
+    invariant every p, _ in departed {
+      _rest.has(p) or any _, entry in held { entry.parents.has(p) }
+    }
+
     if not dependents.has_children(parent) { return none }
+    proof has_a_child(dependents, parent)
     dependents.orphan_children(parent, ending.key, ending.at)
   }
 
@@ -74,8 +112,18 @@ pub fn Dependents.of<K: Copy + Owned, V: Owned>(
 
 // Returns how each parent ended that has left the map and still has children.
 pub fn Dependents.departed_parents(self) -> Map<Id, Ending<K>> {
+  claim every parent: Id { @records(parent, result.get(parent)) }
+
   var endings = Map<Id, Ending<K>>()
+  spec var done = 0
   for item in @departed.iter() {
+    invariant 0 <= done <= @departed.entries().size
+      and identical(_rest.entries(), @departed.entries()[done..])
+    invariant every parent, ending in endings { @records(parent, ending) }
+    invariant every earlier in @departed.entries()[..done] { endings.has(earlier.key.1) }
+
+    prove identical(item, @departed.entries()[done])
+    spec done += 1
     (at, parent) = item.key
     endings[parent] = Ending { key: item.value, at }
   }
@@ -152,6 +200,13 @@ fn Dependents.unlink_one(edit self, parent: Id, child: Id) {
 }
 
 pub fn Dependents.has_children(self, parent: Id) -> Bool { @groups.has(parent) }
+
+pub proof fn has_a_child<K: Copy + Owned>(dependents: Dependents<K>, parent: Id) {
+  require dependents.has_children(parent)
+  claim any child: Id { dependents.links(parent, child) }
+
+  prove dependents.links(parent, dependents.groups[parent].children.key_at(0))
+}
 
 // Records that a parent ended at `at` and has left the map.
 pub fn Dependents.orphan_children(edit self, parent: Id, key: K, at: Moment) {

@@ -107,8 +107,23 @@ pub fn Entries.new() -> Entries<K, V> {
 
 // Returns the entries of `by_id`, under the same ids.
 pub fn Entries.of(take by_id: Map<Id, Entry<K, V>>, next_id: Id) -> Entries<K, V> {
+  proved require every id, entry in by_id {
+    id < next_id and every parent in entry.parents { parent < id }
+  }
+
+  claim identical(result.by_id, old by_id) and result.next_id == next_id
+
   var by_end = SortedMap<(Moment, Id), ()>.new()
   for id, entry in by_id {
+    invariant by_end.is_valid()
+    invariant every done, earlier in by_id {
+      if not _rest.has(done) and earlier.timer.end() is some(end) { by_end.has((end, done)) }
+    }
+
+    invariant every item in by_end.entries() {
+      by_id.get(item.key.1) is some(earlier) and earlier.timer.end() == item.key.0
+    }
+
     if entry.timer.end() is some(end) { _ = by_end.put((end, id), ()) }
   }
 
@@ -198,12 +213,41 @@ pub fn Entries.live_keys(self, now: Moment) -> List<K> {
   keys
 }
 
+// Whether each live entry is the newest under its key.
+pub spec fn Entries.live_ones_are_newest<K: Key + Copy + Owned, V: Owned>(
+  self,
+  time: Moment,
+) -> Bool {
+  every id, entry in @by_id {
+    every newer, other in @by_id {
+      if id < newer and @lives(id, time) { other.key != entry.key }
+    }
+  }
+}
+
 // Returns the live entry under each key that has one, in one pass as `live_keys` does. Returns none
 // if a live entry has a newer one under its key, which would have replaced it. This tries every id,
 // so it's for entries that have just been renumbered.
 pub fn Entries.live_ids<K: Key + Copy + Owned, V: Owned>(self, now: Moment) -> Map<K, Id>? {
+  claim (result is none) == not @live_ones_are_newest(now)
+  claim if result is some(ids) {
+    (every key, id in ids { @lives(id, now) and @by_id[id].key == key })
+      and every id, entry in @by_id {
+        if @lives(id, now) { ids.get(entry.key) == id }
+      }
+  }
+
   var live = Set<Id>(), ids = Map<K, Id>()
   for id in 0..@next_id {
+    invariant every other: Id { live.has(other) == (other < id and @lives(other, now)) }
+    invariant every key, other in ids { live.has(other) and @by_id[other].key == key }
+    invariant every other in live { ids.get(@by_id[other].key) == other }
+    invariant every older in live {
+      every newer, entry in @by_id {
+        if older < newer < id { entry.key != @by_id[older].key }
+      }
+    }
+
     entry = @by_id.get(id) else continue
     if ids.has(entry.key) { return none }
     if entry.timer.is_running(now) and entry.parents.all(parent => live.has(parent)) {

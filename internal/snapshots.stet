@@ -3,6 +3,8 @@
 // A snapshot is `signature`, followed by the version and each field of `Contents`, in Stet's binary
 // format. Every version has to begin with those first two.
 
+part proofs/snapshots
+
 import bytes { Anywhere, Bytes }
 import ./entries { Ending, Entry, Id }
 
@@ -64,9 +66,35 @@ pub fn read_contents<K: Bytes<Anywhere> + Owned, V: Bytes<Anywhere> + Owned>(
 // run out of ids. Returns none if an entry is both held and departed, or has a parent that isn't an
 // older entry. That rules out circles.
 pub fn Contents.renumbered<K: Copy + Owned, V: Owned>(take self) -> Contents<K, V>? {
+  claim (result is not none) == (old self).is_ordered()
+  claim if result is some(new) {
+    new.is_ordered() and new.is_compact() and new.is_renumbered(old self, (old self).ids())
+  }
+
   if @departed.any((id, _) => @held.has(id)) { return none }
   var departed = Map<Id, Ending<K>>(), held = Map<Id, Entry<K, V>>(), new_ids = Map<Id, Id>()
-  for new_id, id in @ids() {
+  ids = @ids()
+  for new_id, id in ids {
+    invariant every other: Id {
+      identical(@held.get(other), if new_ids.has(other) { none } else { (old @held).get(other) })
+    }
+
+    invariant every other, n in new_ids { n < new_id and ids[n] == other }
+    invariant every n in 0..new_id { new_ids.get(ids[n]) == n }
+    invariant departed.size + held.size == new_id
+    invariant every n: Id {
+      if n >= new_id { not held.has(n) and not departed.has(n) }
+    }
+
+    invariant every n in 0..new_id {
+      is_renumbered_entry(held.get(n), (old @held).get(ids[n]), ids)
+        and identical(departed.get(n), @departed.get(ids[n]))
+    }
+
+    invariant every n, entry in held {
+      every parent in entry.parents { parent < n }
+    }
+
     if @held.swap_remove(id) is some(entry) {
       parents = try translated(entry.parents, new_ids)
       held[new_id] = Entry { ..entry, parents }
@@ -81,9 +109,20 @@ pub fn Contents.renumbered<K: Copy + Owned, V: Owned>(take self) -> Contents<K, 
 }
 
 // Returns the id of each entry, held or departed, oldest first.
-pub fn Contents.ids(self) -> List<Id> { (@departed.keys() + @held.keys()).sorted() }
+pub fn Contents.ids(self) -> List<Id> {
+  claim result.size == @departed.size + @held.size
+  claim every id: Id { result.has(id) == @has(id) }
+  claim if (every id, _ in @departed { not @held.has(id) }) { is_ascending(result) }
+
+  (@departed.keys() + @held.keys()).sorted()
+}
 
 fn translated(ids: [Id], new_ids: Map<Id, Id>) -> List<Id>? {
+  claim (result is not none) == every id in ids { new_ids.has(id) }
+  claim if result is some(new) {
+    new.size == ids.size and every i, id in ids { new_ids.get(id) == new[i] }
+  }
+
   var new = List<Id>()
   for id in ids { new.push(try new_ids.get(id)) }
   new

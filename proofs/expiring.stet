@@ -168,3 +168,52 @@ proof fn keeps_end<K: Key + Copy + Owned, V: Owned>(
     stays_ended(before, id, ending.at, time)
   }
 }
+
+proof fn all_live_as_saved<K: Key + Copy + Owned, V: Owned>(
+  entries: Entries<K, V>,
+  contents: Contents<K, V>,
+  time: Moment,
+) {
+  require every id: Id { identical(entries.by_id.get(id), contents.held.get(id)) }
+  claim every id: Id { entries.lives(id, time) == contents.lives(id, time) } by {
+    lives_as_saved(entries, contents, id, time)
+  }
+}
+
+proof fn lives_as_saved<K: Key + Copy + Owned, V: Owned>(
+  entries: Entries<K, V>,
+  contents: Contents<K, V>,
+  id: Id,
+  time: Moment,
+) {
+  require every other: Id {
+    identical(entries.by_id.get(other), contents.held.get(other))
+  }
+
+  claim entries.lives(id, time) == contents.lives(id, time)
+  decreases id
+
+  entry = entries.by_id.get(id) else return
+  prove every parent in entry.parents {
+    entries.lives(parent, time) == contents.lives(parent, time)
+  } by {
+    lives_as_saved(entries, contents, parent, time)
+  }
+}
+
+// What a map saves never contradicts itself.
+internal proof fn holds_sound_contents<K: Key + Copy + Owned, V: Owned>(
+  map: ExpiringMap<K, V>,
+  contents: Contents<K, V>,
+) {
+  require map.holds(contents)
+  claim contents.is_sound()
+
+  time = map.latest else return
+  all_live_as_saved(map.entries, contents, time)
+  prove every id, _ in contents.departed {
+    any _, entry in contents.held { entry.parents.has(id) }
+  } by {
+    dependents.has_a_child(map.dependents, id)
+  }
+}

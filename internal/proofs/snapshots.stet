@@ -1,0 +1,180 @@
+// What the claims about snapshots are written in terms of, and lemmas about renumbering.
+
+part of snapshots
+
+pub spec fn Contents.has(self, id: Id) -> Bool { @held.has(id) or @departed.has(id) }
+
+// Whether no entry is both held and departed, and each parent is an older entry.
+pub spec fn Contents.is_ordered(self) -> Bool {
+  every id, entry in @held {
+    not @departed.has(id) and every parent in entry.parents { parent < id and @has(parent) }
+  }
+}
+
+// Whether an entry is live, as `Entries.lives` has it.
+pub spec fn Contents.lives(self, id: Id, time: Moment) -> Bool {
+  decreases id
+
+  @held.get(id) is some(entry)
+    and entry.timer.allows(time)
+    and every parent in entry.parents { parent < id and @lives(parent, time) }
+}
+
+// Whether nothing here contradicts anything else.
+pub spec fn Contents.is_sound(self) -> Bool {
+  time = @latest else return @held.is_empty() and @departed.is_empty()
+  @is_ordered()
+    and @needs_each_departed()
+    and @has_nothing_after(time)
+    and @live_ones_are_newest(time)
+}
+
+pub spec fn Contents.needs_each_departed(self) -> Bool {
+  every id, _ in @departed {
+    any _, entry in @held { entry.parents.has(id) }
+  }
+}
+
+pub spec fn Contents.has_nothing_after(self, time: Moment) -> Bool {
+  (every _, entry in @held { entry.timer.touched <= time })
+    and every _, ending in @departed { ending.at <= time }
+}
+
+pub spec fn Contents.live_ones_are_newest(self, time: Moment) -> Bool {
+  every id, entry in @held {
+    every newer, other in @held {
+      if id < newer and @lives(id, time) { not identical(other.key, entry.key) }
+    }
+  }
+}
+
+// Whether the ids have no gaps.
+pub spec fn Contents.is_compact(self) -> Bool {
+  every id: Id { @has(id) == (id < @departed.size + @held.size) }
+}
+
+pub spec fn is_ascending(ids: [Id]) -> Bool {
+  every j in 0..ids.size {
+    every i in 0..j { ids[i] < ids[j] }
+  }
+}
+
+// Whether these are the contents of `before`, in the same order, where the id `n` was `old_ids[n]`.
+pub spec fn Contents.is_renumbered(self, before: Contents<K, V>, old_ids: [Id]) -> Bool {
+  @latest == before.latest
+    and @departed.size + @held.size == old_ids.size
+    and is_ascending(old_ids)
+    and (every id: Id { old_ids.has(id) == before.has(id) })
+    and every n, id in old_ids {
+      is_renumbered_entry(@held.get(n), before.held.get(id), old_ids)
+        and identical(@departed.get(n), before.departed.get(id))
+    }
+}
+
+// Whether two entries differ only in how their parents are numbered, or neither exists.
+pub spec fn is_renumbered_entry<K: Owned, V: Owned>(
+  after: Entry<K, V>?,
+  before: Entry<K, V>?,
+  old_ids: [Id],
+) -> Bool {
+  earlier = before else return after is none
+  after is some(entry)
+    and identical(entry.key, earlier.key)
+    and identical(entry.value, earlier.value)
+    and entry.timer == earlier.timer
+    and entry.parents.size == earlier.parents.size
+    and every i, parent in entry.parents { old_ids.get(parent) == earlier.parents[i] }
+}
+
+pub proof fn renumbering_keeps_soundness<K: Copy + Owned, V: Owned>(
+  after: Contents<K, V>,
+  before: Contents<K, V>,
+  old_ids: [Id],
+) {
+  require after.is_renumbered(before, old_ids) and after.is_compact()
+  require after.is_ordered() and before.is_ordered()
+  claim after.is_sound() == before.is_sound()
+
+  time = before.latest else return
+  prove every n, id in old_ids { after.lives(n, time) == before.lives(id, time) } by {
+    renumbering_keeps_life(after, before, old_ids, n, time)
+  }
+
+  renumbering_keeps_needs(after, before, old_ids)
+  renumbering_keeps_times(after, before, old_ids, time)
+  renumbering_keeps_keys(after, before, old_ids, time)
+}
+
+proof fn renumbering_keeps_needs<K: Copy + Owned, V: Owned>(
+  after: Contents<K, V>,
+  before: Contents<K, V>,
+  old_ids: [Id],
+) {
+  require after.is_renumbered(before, old_ids) and after.is_compact()
+  claim after.needs_each_departed() == before.needs_each_departed()
+
+  prove every n, _ in after.departed { n < old_ids.size and before.departed.has(old_ids[n]) }
+  prove every n, entry in after.held {
+    n < old_ids.size and before.held.has(old_ids[n]) and every parent, id in old_ids {
+      entry.parents.has(parent) == before.held[old_ids[n]].parents.has(id)
+    }
+  }
+
+  prove every id, _ in before.held { old_ids.find(id) is some(n) and after.held.has(n) }
+  prove every id, _ in before.departed { old_ids.find(id) is some(n) and after.departed.has(n) }
+}
+
+proof fn renumbering_keeps_times<K: Copy + Owned, V: Owned>(
+  after: Contents<K, V>,
+  before: Contents<K, V>,
+  old_ids: [Id],
+  time: Moment,
+) {
+  require after.is_renumbered(before, old_ids) and after.is_compact()
+  claim after.has_nothing_after(time) == before.has_nothing_after(time)
+
+  prove every n, ending in after.departed {
+    n < old_ids.size and before.departed.get(old_ids[n])?.at == ending.at
+  }
+
+  prove every n, entry in after.held {
+    n < old_ids.size and before.held.get(old_ids[n])?.timer == entry.timer
+  }
+}
+
+proof fn renumbering_keeps_keys<K: Copy + Owned, V: Owned>(
+  after: Contents<K, V>,
+  before: Contents<K, V>,
+  old_ids: [Id],
+  time: Moment,
+) {
+  require after.is_renumbered(before, old_ids) and after.is_compact()
+  require every n, id in old_ids { after.lives(n, time) == before.lives(id, time) }
+  claim after.live_ones_are_newest(time) == before.live_ones_are_newest(time)
+
+  prove every n, entry in after.held {
+    n < old_ids.size
+      and before.held.get(old_ids[n]) is some(earlier)
+      and identical(earlier.key, entry.key)
+  }
+}
+
+proof fn renumbering_keeps_life<K: Copy + Owned, V: Owned>(
+  after: Contents<K, V>,
+  before: Contents<K, V>,
+  old_ids: [Id],
+  n: Id,
+  time: Moment,
+) {
+  require after.is_renumbered(before, old_ids) and n < old_ids.size
+  require after.is_ordered() and before.is_ordered()
+  claim after.lives(n, time) == before.lives(old_ids[n], time)
+  decreases n
+
+  entry = after.held.get(n) else return
+  prove every parent in entry.parents {
+    after.lives(parent, time) == before.lives(old_ids[parent], time)
+  } by {
+    renumbering_keeps_life(after, before, old_ids, parent, time)
+  }
+}
