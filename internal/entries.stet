@@ -202,7 +202,7 @@ pub fn Entries.live_keys(self, now: Moment) -> List<K> {
     prove every other in bound..id { not @by_id.has(other) }
     proof gap_adds_no_keys(self, bound, id, now)
     spec bound = id + 1
-    entry = @by_id[id]
+    entry = @by_id.get(id) else panic("only ids that are held are listed")
     if entry.timer.is_running(now) and entry.parents.all(parent => live.has(parent)) {
       live.add(id)
       keys.push(entry.key)
