@@ -317,6 +317,8 @@ pub fn ExpiringMap.next_sweep(self, now: Moment) -> Moment? {
 pub fn ExpiringMap.save<K: Key + Copy + Owned + Bytes<Anywhere>, V: Owned + Bytes<Anywhere>>(
   self,
 ) -> List<u8> fails TooDeep {
+  claim if succeeds { snapshots.gives_version(result) }
+
   snapshots.write(@latest, @dependents.departed_parents(), @entries.by_id)
 }
 

@@ -2,7 +2,6 @@
 
 part proofs/entries
 
-import bytes { Bytes }
 import sorted { SortedMap }
 import ./timer { Timer }
 
@@ -15,12 +14,6 @@ pub data Entry<K: Owned, V: Owned> { key: K, value: V, timer: Timer, parents: Li
 
 // The key of an entry that has left the map, and when it lapsed or was removed or replaced.
 pub data Ending<K: Owned> { key: K, at: Moment }
-
-// Snapshots hold both of those, so their fields and Timer's are part of the format. `is_saved` adds
-// the versions of the user's own records, without which an old one would be misread after an
-// upgrade.
-pub Entry<K: Bytes<For> + Owned, V: Bytes<For> + Owned> is Bytes { is_saved = true }
-pub Ending<K: Bytes<For> + Owned> is Bytes { is_saved = true }
 
 pub type Entries<K: Copy + Owned, V: Owned> {
   pub readonly by_id: Map<Id, Entry<K, V>>,

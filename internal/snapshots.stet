@@ -1,7 +1,8 @@
 // Writes what a map holds as bytes, and reads it back. The map builds its indexes afresh.
 //
-// A snapshot is `signature`, followed by the version and each field of `Contents`, in Stet's binary
-// format. Every version has to begin with those first two.
+// A snapshot is `signature`, followed by the version and an `Encoded`, in Stet's binary format.
+// Every version has to begin with those first two. The fields of Contents, Entry, Ending and Timer
+// are all part of the format.
 
 part proofs/snapshots
 
@@ -34,32 +35,141 @@ pub data Contents<K: Owned, V: Owned> {
   held: Map<Id, Entry<K, V>>,
 }
 
+// Each key and value is written by itself, so it reads back just as it does when the user writes
+// it.
+type Encoded = Contents<List<u8>, List<u8>>
+
+Contents<K: Bytes<For> + Owned, V: Bytes<For> + Owned> is Bytes
+
 // This takes the fields of `Contents` one by one, so that it needn't copy any value.
 pub fn write<K: Bytes<Anywhere> + Owned, V: Bytes<Anywhere> + Owned>(
   latest: Moment?,
   departed: Map<Id, Ending<K>>,
   held: Map<Id, Entry<K, V>>,
 ) -> List<u8> fails TooDeep {
-  var snapshot = copy signature.bytes
-  bytes.encode_to(version, edit snapshot)
-  bytes.encode_to(latest, edit snapshot)
-  bytes.encode_deep_to(departed, edit snapshot)
-  bytes.encode_deep_to(held, edit snapshot)
-  snapshot
+  claim if succeeds { gives_version(result) }
+
+  framed(encode_all(latest, departed, held))
 }
 
 pub fn read_contents<K: Bytes<Anywhere> + Owned, V: Bytes<Anywhere> + Owned>(
   snapshot: [u8],
 ) -> Contents<K, V> fails BadSnapshot {
+  decode_all<K, V>(unframed(snapshot)) else fail :damaged
+}
+
+fn framed(encoded: Encoded) -> List<u8> {
+  var snapshot = copy signature.bytes
+  bytes.encode_to(version, edit snapshot)
+  bytes.encode_to(encoded, edit snapshot)
+  snapshot
+}
+
+fn unframed(snapshot: [u8]) -> Encoded fails BadSnapshot {
   if not snapshot.starts_with(signature) { fail :damaged }
   var at: Int = signature.size
   found = bytes.try_decode_at<Int>(snapshot, edit at) else fail :damaged
   if found != version { fail :unknown_version(found) }
-  latest = bytes.try_decode_at<Moment?>(snapshot, edit at) else fail :damaged
-  departed = bytes.try_decode_at<Map<Id, Ending<K>>>(snapshot, edit at) else fail :damaged
-  held = bytes.try_decode_at<Map<Id, Entry<K, V>>>(snapshot, edit at) else fail :damaged
+  encoded = bytes.try_decode_at<Encoded>(snapshot, edit at) else fail :damaged
   if at != snapshot.size { fail :damaged }
-  Contents { latest, departed, held }
+  encoded
+}
+
+fn encode_all<K: Bytes<Anywhere> + Owned, V: Bytes<Anywhere> + Owned>(
+  latest: Moment?,
+  departed: Map<Id, Ending<K>>,
+  held: Map<Id, Entry<K, V>>,
+) -> Encoded fails TooDeep {
+  claim if succeeds and is_lossless<K, V>() {
+    result.latest == latest and every id: Id {
+      spells_ending(result.departed.get(id), departed.get(id))
+        and spells_entry(result.held.get(id), held.get(id))
+    }
+  }
+
+  var encoded = Encoded { latest, departed: Map(), held: Map() }
+  for id, ending in departed {
+    invariant if is_lossless<K, V>() {
+      every done: Id {
+        spells_ending(
+          encoded.departed.get(done),
+          if _rest.has(done) { none } else { departed.get(done) },
+        )
+      }
+    }
+
+    encoded.departed[id] = Ending { key: encode(ending.key), at: ending.at }
+  }
+
+  for id, entry in held {
+    invariant if is_lossless<K, V>() {
+      every done: Id {
+        spells_entry(encoded.held.get(done), if _rest.has(done) { none } else { held.get(done) })
+      }
+    }
+
+    encoded.held[id] = Entry {
+      key: encode(entry.key),
+      value: encode(entry.value),
+      timer: entry.timer,
+      parents: entry.parents,
+    }
+  }
+
+  encoded
+}
+
+fn decode_all<K: Bytes<Anywhere> + Owned, V: Bytes<Anywhere> + Owned>(
+  encoded: Encoded,
+) -> Contents<K, V>? {
+  claim (result is not none)
+    == ((every _, ending in encoded.departed { bytes.try_decode<K>(ending.key) is not none })
+      and every _, entry in encoded.held {
+        bytes.try_decode<K>(entry.key) is not none and bytes.try_decode<V>(entry.value) is not none
+      })
+
+  claim if result is some(contents) {
+    contents.latest == encoded.latest
+      and (every id: Id {
+        contents.departed.has(id) == encoded.departed.has(id)
+          and contents.held.has(id) == encoded.held.has(id)
+      })
+      and (every id, ending in contents.departed {
+        identical(some(ending.key), bytes.try_decode<K>(encoded.departed[id].key))
+          and ending.at == encoded.departed[id].at
+      })
+      and every id, entry in contents.held {
+        identical(some(entry.key), bytes.try_decode<K>(encoded.held[id].key))
+          and identical(some(entry.value), bytes.try_decode<V>(encoded.held[id].value))
+          and entry.timer == encoded.held[id].timer
+          and entry.parents == encoded.held[id].parents
+      }
+  }
+
+  var contents = Contents<K, V> { latest: encoded.latest, departed: Map(), held: Map() }
+  for id, ending in encoded.departed {
+    contents.departed[id] = Ending { key: try bytes.try_decode<K>(ending.key), at: ending.at }
+  }
+
+  for id, entry in encoded.held {
+    contents.held[id] = Entry {
+      key: try bytes.try_decode<K>(entry.key),
+      value: try bytes.try_decode<V>(entry.value),
+      timer: entry.timer,
+      parents: entry.parents,
+    }
+  }
+
+  contents
+}
+
+// Unlike `bytes.encode`, this accepts a type that contains itself.
+fn encode<T: Bytes<Anywhere>>(value: T) -> List<u8> fails TooDeep {
+  claim if succeeds and bytes.is_lossless<T>() { bytes.spells(result, value) }
+
+  var encoded = List<u8>()
+  bytes.encode_deep_to(value, edit encoded)
+  encoded
 }
 
 // Returns the same entries in the same order, numbered from 0, so that no snapshot can make a map

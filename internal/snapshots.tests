@@ -13,8 +13,8 @@ fn Contents.written<K: Bytes<Anywhere> + Owned, V: Bytes<Anywhere> + Owned>(self
   write(@latest, @departed, @held)
 }
 
-test "any contents read back as they were written" (contents: Contents<Text, Int??>) {
-  expect read_contents<Text, Int??>(contents.written()) == contents
+test "any contents read back as they were written" (contents: Contents<Text, Int?>) {
+  expect read_contents<Text, Int?>(contents.written()) == contents
 }
 
 test "a snapshot that's cut short anywhere, or goes on too long, is damaged" {

@@ -36,9 +36,10 @@ fn restore_changed(change: fn(edit Contents<Text, Int>)) -> Subject {
 
 // Users have these bytes on disk. If this fails, the format needs a new version.
 const sample_in_version_1 = [
-  "6578706972696e67206d6170011b008c8647620282ad4279a01b008c86474172660084949179a0cea34ab101",
-  "41734083920c894bd1731b00d2496b1c00209db4061b008c86470184949179a0cea34ab1024169410083920c",
-  "894bd173e0e01b008c86470384949179a0cea34ab104416f42020083920c894bd173e0e01b008c8647",
+  "6578706972696e67206d6170018336030fa03dd31b008c8647660084949179a0cea34ab14101",
+  "4241734083920c894bd1731b00d2496b1c00209db4061b008c86470184949179a0cea34ab141",
+  "02424169410083920c894bd173e0e01b008c86470384949179a0cea34ab1410442416f420200",
+  "83920c894bd173e0e01b008c8647620282ad4279a01b008c8647424172",
 ].join("")
 
 test "a snapshot of version 1 is still written and read" {

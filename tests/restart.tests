@@ -164,6 +164,7 @@ data DollarPrice is Bytes { amount: u32 }
 data Price { amount: Int }
 
 Price is Bytes {
+  is_saved = true
   version = 2
   fn upgrade(take old: DollarPrice) -> Price { Price { amount: Int(old.amount) * 100 } }
 }
@@ -195,7 +196,7 @@ test "a value that's nested too deeply to read back fails the save, and not the 
   for depth in 0..300 {
     map.put(0, nest, at(0))
     snapshot = map.save() catch _ {
-      expect depth > 250
+      expect depth == 256
       return
     }
 
