@@ -220,7 +220,7 @@ fn set_value(edit map: Subject, key: Text, value: Int, now: Moment) -> Int? {
   replace(edit held, value)
 }
 
-// The values that a caller has stored, and those that it has got back.
+// The values that a caller has stored, or that the map began with, and those that have come back.
 pub data Ledger {
   stored: List<Int> = [],
   // From a removal or a replacement. An edit through `get` counts as one value replacing another.
@@ -237,12 +237,17 @@ spec fn Ledger.owed(self, value: Int) -> Int {
 // looks up all that's live. Each value that was stored has by then been returned or handed back, or
 // else is live: just one of those, and just once. This returns the ledger and what the lookups
 // found.
-pub fn accounts_for_every_value(steps: [Step], end: Moment, limit: Size) -> (Ledger, List<Int?>) {
+pub fn accounts_for_every_value(
+  take map: Subject,
+  steps: [Step],
+  end: Moment,
+  limit: Size,
+) -> (Ledger, List<Int?>) {
   require limit > 0
   claim terminates
   claim every value: Int { result.0.owed(value) == result.1.count_of(some(value)) }
 
-  var map = Subject.new(), ledger = Ledger {}
+  var ledger = Ledger { stored: held_values(map) }
   for step in steps {
     invariant is_balanced(map, ledger)
 
@@ -266,12 +271,17 @@ pub fn accounts_for_every_value(steps: [Step], end: Moment, limit: Size) -> (Led
 // A call, and how long after the one before it comes. So here the time never goes backward.
 pub data TimedCall { wait: Duration, call: Call } where wait >= 0s
 
-// Sweeping makes no difference. Two maps get the same calls, but only one gets the sweeps, and
-// every call and lookup has the same result in both.
-pub fn sweeps_change_no_result(start: Moment, calls: [TimedCall], lookup: Text) -> Bool {
+// Sweeping makes no difference. Two copies of any map get the same calls, but only one gets the
+// sweeps, and every call and lookup has the same result in both.
+pub fn sweeps_change_no_result(
+  map: Subject,
+  start: Moment,
+  calls: [TimedCall],
+  lookup: Text,
+) -> Bool {
   claim result
 
-  var swept = Subject.new(), full = Subject.new(), now = start
+  var swept = map, full = map, now = map.time(start)
   for timed in calls {
     invariant agree(swept, full, now) and swept.time(now) == now
 
@@ -288,13 +298,14 @@ pub fn sweeps_change_no_result(start: Moment, calls: [TimedCall], lookup: Text) 
 // That's so even if the time goes backward, unless it goes back to before the lapse of an entry
 // that has been handed back. No map could find that one again, so those calls are left out.
 pub fn sweeps_change_no_result_if_time_goes_back(
+  map: Subject,
   earliest: Moment,
   steps: [Step],
   lookup: Text,
 ) -> Bool {
   claim result
 
-  var swept = Subject.new(), full = Subject.new(), since = earliest
+  var swept = map, full = map, since = earliest
   for step in steps {
     invariant agree(swept, full, since)
 

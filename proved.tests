@@ -19,7 +19,7 @@ test "the ledger records each way that a value can go" {
     Step { call: :put(lasting("reused", 8, 9)), now: at(5) },
   ]
 
-  (ledger, live) = accounts_for_every_value(steps, at(10), limit: 1)
+  (ledger, live) = accounts_for_every_value(Subject.new(), steps, at(10), limit: 1)
   expect ledger
     == Ledger { stored: [1, 2, 3, 4, 5, 7, 8], returned: [1, 2, 4], handed_back: [5, 7, 8] }
   expect live == [some(3)]

@@ -7,6 +7,20 @@ spec fn is_balanced(map: Subject, ledger: Ledger) -> Bool {
   every value: Int { ledger.owed(value) == map.entries.count_of(value) }
 }
 
+// Returns the value of each entry, whether it's live or not.
+fn held_values(map: Subject) -> List<Int> {
+  claim every value: Int { result.count_of(value) == map.entries.count_of(value) }
+
+  var values = List<Int>()
+  for id in 0..map.entries.next_id {
+    invariant every value: Int { values.count_of(value) == map.entries.count_below(id, value) }
+
+    if map.entries.by_id.get(id) is some(entry) { values.push(entry.value) }
+  }
+
+  values
+}
+
 fn record_call(edit map: Subject, edit ledger: Ledger, call: Call, now: Moment) {
   proved require is_balanced(map, ledger)
   claim is_balanced(map, ledger)
