@@ -5,7 +5,7 @@
 
 pub module
 
-part proofs/expiring
+part proofs/expiring, proofs/mirrors
 
 must only panic explicitly
 

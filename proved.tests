@@ -24,3 +24,19 @@ test "the ledger records each way that a value can go" {
     == Ledger { stored: [1, 2, 3, 4, 5, 7, 8], returned: [1, 2, 4], handed_back: [5, 7, 8] }
   expect live == [some(3)]
 }
+
+// The laws on restarts would hold if every save failed.
+test "the restart law runs on a map with lapsed entries and gaps in its ids" {
+  var map = Subject.new()
+  map.put("replaced", 1, at(0))
+  map.put("replaced", 2, at(0))
+  map.put_dependent("orphan", 3, at(0), ["replaced"])
+  map.put("replaced", 4, at(1))
+  expect restart(map)?.1 == [1, 2, 3]
+  steps = [
+    Step { call: :put_dependent(lasting("new", 5, 9), ["replaced"]), now: at(2) },
+    Step { call: :remove("replaced"), now: at(3) },
+  ]
+
+  expect a_restart_changes_no_answer(map, steps, "new")
+}

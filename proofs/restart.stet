@@ -25,3 +25,170 @@ pub fn restart(map: Subject) -> (Subject, List<Id>)? fails TooDeep {
   restored = Subject.restore(snapshot) catch _ { return none }
   (restored, saved.ids())
 }
+
+// A restart changes no answer. One map is restarted and the other isn't, and then each call and
+// lookup of any history has the same result in both. Sweeps are left out, since they may choose
+// differently among ties. They change no result, and the entries end alike (`mirrors_end_alike`).
+pub fn a_restart_changes_no_answer(take original: Subject, steps: [Step], lookup: Text) -> Bool
+    fails TooDeep {
+  claim if succeeds { result }
+
+  restarted = restart(original) else return false
+  var restored = restarted.0, old_ids = restarted.1
+  for step in steps {
+    invariant restored.mirrors(original, old_ids)
+
+    if not look_up_twins(restored, original, old_ids, lookup, step.now) { return false }
+    if not call_twins(edit restored, edit original, edit old_ids, step.call, step.now) {
+      return false
+    }
+  }
+
+  true
+}
+
+fn look_up_twins(
+  restored: Subject,
+  original: Subject,
+  old_ids: [Id],
+  key: Text,
+  now: Moment,
+) -> Bool {
+  proved require restored.mirrors(original, old_ids)
+  claim result
+
+  next = restored.next_sweep(now)
+  original_next = original.next_sweep(now)
+  proof expiring.mirrors_look_alike(restored, original, old_ids, now)
+  proof expiring.mirrors_look_alike(restored, original, old_ids, next else now)
+  proof expiring.mirrors_look_alike(restored, original, old_ids, original_next else now)
+  proof expiring.mirrors_list_alike(restored, original, old_ids, old_ids.size, restored.time(now))
+  next == original_next
+    and restored.get(key, now) == original.get(key, now)
+    and restored.has(key, now) == original.has(key, now)
+    and restored.keys(now) == original.keys(now)
+}
+
+fn call_twins(
+  edit restored: Subject,
+  edit original: Subject,
+  edit old_ids: List<Id>,
+  call: Call,
+  now: Moment,
+) -> Bool {
+  proved require restored.mirrors(original, old_ids)
+  claim result and restored.mirrors(original, old_ids)
+
+  match call {
+    :put(put) => put_twins(edit restored, edit original, edit old_ids, put, now)
+    :put_dependent(put, depends_on) =>
+      put_dependent_twins(edit restored, edit original, edit old_ids, put, depends_on, now)
+    :set_value(key, value) =>
+      set_value_twins(edit restored, edit original, old_ids, key, value, now)
+    :touch(key) => touch_twins(edit restored, edit original, old_ids, key, now)
+    :remove(key) => remove_twins(edit restored, edit original, old_ids, key, now)
+    :sweep(_) => true
+  }
+}
+
+fn put_twins(
+  edit restored: Subject,
+  edit original: Subject,
+  edit old_ids: List<Id>,
+  put: Put,
+  now: Moment,
+) -> Bool {
+  proved require restored.mirrors(original, old_ids)
+  claim result and restored.mirrors(original, old_ids)
+
+  proof expiring.mirrors_look_alike(restored, original, old_ids, now)
+  if restored.get(put.key, now) != original.get(put.key, now) { return false }
+  id = original.entries.next_id
+  is_same = restored.put(put.key, put.value, now, put.deadline, put.idle)
+    == original.put(put.key, put.value, now, put.deadline, put.idle)
+  proof expiring.mirrors_store_alike(
+    old restored,
+    old original,
+    restored,
+    original,
+    old_ids,
+    put.key,
+    now,
+  )
+  old_ids.push(id)
+  is_same
+}
+
+fn put_dependent_twins(
+  edit restored: Subject,
+  edit original: Subject,
+  edit old_ids: List<Id>,
+  put: Put,
+  depends_on: [Text],
+  now: Moment,
+) -> Bool {
+  proved require restored.mirrors(original, old_ids)
+  claim result and restored.mirrors(original, old_ids)
+
+  proof expiring.mirrors_look_alike(restored, original, old_ids, now)
+  id = original.entries.next_id
+  outcome = try_put(edit original, put, depends_on, now)
+  is_same = try_put(edit restored, put, depends_on, now) == outcome
+  if outcome is :stored(_) {
+    proof expiring.mirrors_store_alike(
+      old restored,
+      old original,
+      restored,
+      original,
+      old_ids,
+      put.key,
+      now,
+    )
+    old_ids.push(id)
+  }
+
+  is_same
+}
+
+fn set_value_twins(
+  edit restored: Subject,
+  edit original: Subject,
+  old_ids: [Id],
+  key: Text,
+  value: Int,
+  now: Moment,
+) -> Bool {
+  proved require restored.mirrors(original, old_ids)
+  claim result and restored.mirrors(original, old_ids)
+
+  proof expiring.mirrors_look_alike(restored, original, old_ids, now)
+  set_value(edit restored, key, value, now) == set_value(edit original, key, value, now)
+}
+
+fn touch_twins(
+  edit restored: Subject,
+  edit original: Subject,
+  old_ids: [Id],
+  key: Text,
+  now: Moment,
+) -> Bool {
+  proved require restored.mirrors(original, old_ids)
+  claim result and restored.mirrors(original, old_ids)
+
+  proof expiring.mirrors_look_alike(restored, original, old_ids, now)
+  restored.touch(key, now) == original.touch(key, now)
+}
+
+fn remove_twins(
+  edit restored: Subject,
+  edit original: Subject,
+  old_ids: [Id],
+  key: Text,
+  now: Moment,
+) -> Bool {
+  proved require restored.mirrors(original, old_ids)
+  claim result and restored.mirrors(original, old_ids)
+
+  proof expiring.mirrors_look_alike(restored, original, old_ids, now)
+  restored.remove(key, now) == original.remove(key, now)
+}

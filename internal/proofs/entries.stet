@@ -154,7 +154,7 @@ pub proof fn all_stay_lapsed<K: Copy + Owned, V: Owned>(
   }
 }
 
-proof fn gap_adds_no_keys<K: Copy + Owned, V: Owned>(
+pub proof fn gap_adds_no_keys<K: Copy + Owned, V: Owned>(
   entries: Entries<K, V>,
   from: Id,
   to: Id,
