@@ -249,12 +249,14 @@ pub fn accounts_for_every_value(
 
   var ledger = Ledger { stored: held_values(map) }
   for step in steps {
+    // The map always holds just the values that haven't come back.
     invariant is_balanced(map, ledger)
 
     record_call(edit map, edit ledger, step.call, step.now)
   }
 
   while map.next_sweep(end) == end {
+    // Sweeps keep that true.
     invariant is_balanced(map, ledger)
 
     spec left = map.entries.next_id - map.handed_back.size
@@ -283,6 +285,7 @@ pub fn sweeps_change_no_result(
 
   var swept = map, full = map, now = map.time(start)
   for timed in calls {
+    // The two maps differ only in entries that have lapsed.
     invariant agree(swept, full, now) and swept.time(now) == now
 
     proof still_agree(swept, full, now, now + timed.wait)
@@ -307,6 +310,7 @@ pub fn sweeps_change_no_result_if_time_goes_back(
 
   var swept = map, full = map, since = earliest
   for step in steps {
+    // They differ only in entries that had lapsed by `since`.
     invariant agree(swept, full, since)
 
     if step.now < since { continue }

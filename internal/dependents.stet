@@ -84,8 +84,6 @@ pub fn Dependents.of<K: Copy + Owned, V: Owned>(
         == (not _rest.has(c) and held.get(c) is some(child) and child.parents.has(p))
     }
 
-    invariant every p: Id { dependents.departure(p) is none }
-
     dependents.link(entry.parents, id)
   }
 
@@ -204,8 +202,6 @@ pub fn Dependents.has_children(self, parent: Id) -> Bool { @groups.has(parent) }
 pub proof fn has_a_child<K: Copy + Owned>(dependents: Dependents<K>, parent: Id) {
   require dependents.has_children(parent)
   claim any child: Id { dependents.links(parent, child) }
-
-  prove dependents.links(parent, dependents.groups[parent].children.key_at(0))
 }
 
 // Records that a parent ended at `at` and has left the map.

@@ -13,8 +13,6 @@ fn held_values(map: Subject) -> List<Int> {
 
   var values = List<Int>()
   for id in 0..map.entries.next_id {
-    invariant every value: Int { values.count_of(value) == map.entries.count_below(id, value) }
-
     if map.entries.by_id.get(id) is some(entry) { values.push(entry.value) }
   }
 

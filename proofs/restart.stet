@@ -5,6 +5,7 @@ part of proved
 // Restoring ends without a panic, whatever it's given. A map that it returns has every claim of its
 // type, which is all that the other laws and claims ask of a map.
 pub fn restoring_never_crashes(snapshot: [u8]) -> Subject fails BadSnapshot {
+  // The exception is for a table of 2^48 entries, which no memory holds.
   claim never panics except [sorted.SortedMap.count_one_more]
   claim terminates
 
@@ -36,6 +37,7 @@ pub fn a_restart_changes_no_answer(take original: Subject, steps: [Step], lookup
   restarted = restart(original) else return false
   var restored = restarted.0, old_ids = restarted.1
   for step in steps {
+    // The two maps go on differing only in their ids.
     invariant restored.mirrors(original, old_ids)
 
     if not look_up_twins(restored, original, old_ids, lookup, step.now) { return false }
