@@ -51,7 +51,7 @@ pub spec fn Contents.lives(self, id: Id, time: Moment) -> Bool {
 }
 
 // Whether nothing here contradicts anything else.
-pub spec fn Contents.is_sound(self) -> Bool {
+pub spec fn Contents.is_sound<K: Key + Owned, V: Owned>(self) -> Bool {
   time = @latest else return @held.is_empty() and @departed.is_empty()
   @is_ordered()
     and @needs_each_departed()
@@ -70,10 +70,10 @@ pub spec fn Contents.has_nothing_after(self, time: Moment) -> Bool {
     and every _, ending in @departed { ending.at <= time }
 }
 
-pub spec fn Contents.live_ones_are_newest(self, time: Moment) -> Bool {
+pub spec fn Contents.live_ones_are_newest<K: Key + Owned, V: Owned>(self, time: Moment) -> Bool {
   every id, entry in @held {
     every newer, other in @held {
-      if id < newer and @lives(id, time) { not identical(other.key, entry.key) }
+      if id < newer and @lives(id, time) { other.key != entry.key }
     }
   }
 }
@@ -116,7 +116,7 @@ pub spec fn is_renumbered_entry<K: Owned, V: Owned>(
     and every i, parent in entry.parents { old_ids.get(parent) == earlier.parents[i] }
 }
 
-pub proof fn renumbering_keeps_soundness<K: Copy + Owned, V: Owned>(
+pub proof fn renumbering_keeps_soundness<K: Key + Copy + Owned, V: Owned>(
   after: Contents<K, V>,
   before: Contents<K, V>,
   old_ids: [Id],
@@ -172,7 +172,7 @@ proof fn renumbering_keeps_times<K: Copy + Owned, V: Owned>(
   }
 }
 
-proof fn renumbering_keeps_keys<K: Copy + Owned, V: Owned>(
+proof fn renumbering_keeps_keys<K: Key + Copy + Owned, V: Owned>(
   after: Contents<K, V>,
   before: Contents<K, V>,
   old_ids: [Id],
