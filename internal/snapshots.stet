@@ -49,7 +49,7 @@ pub fn write<K: Bytes<Anywhere> + Owned, V: Bytes<Anywhere> + Owned>(
 ) -> List<u8> fails TooDeep {
   claim if succeeds { gives_version(result) }
 
-  framed(encode_all(latest, departed, held))
+  framed(encode_all(latest, departed, held) else fail TooDeep {})
 }
 
 pub fn read_contents<K: Bytes<Anywhere> + Owned, V: Bytes<Anywhere> + Owned>(
@@ -79,38 +79,32 @@ fn encode_all<K: Bytes<Anywhere> + Owned, V: Bytes<Anywhere> + Owned>(
   latest: Moment?,
   departed: Map<Id, Ending<K>>,
   held: Map<Id, Entry<K, V>>,
-) -> Encoded fails TooDeep {
-  claim if succeeds and is_lossless<K, V>() {
-    result.latest == latest and every id: Id {
-      spells_ending(result.departed.get(id), departed.get(id))
-        and spells_entry(result.held.get(id), held.get(id))
-    }
+) -> Encoded? {
+  claim if result is some(encoded) {
+    encoded.latest == latest
+      and (every id: Id {
+        encoded.departed.has(id) == departed.has(id) and encoded.held.has(id) == held.has(id)
+      })
+      and (every id, ending in encoded.departed {
+        ending.key == encode(departed[id].key) and ending.at == departed[id].at
+      })
+      and every id, entry in encoded.held {
+        entry.key == encode(held[id].key)
+          and entry.value == encode(held[id].value)
+          and entry.timer == held[id].timer
+          and entry.parents == held[id].parents
+      }
   }
 
   var encoded = Encoded { latest, departed: Map(), held: Map() }
   for id, ending in departed {
-    invariant if is_lossless<K, V>() {
-      every done: Id {
-        spells_ending(
-          encoded.departed.get(done),
-          if _rest.has(done) { none } else { departed.get(done) },
-        )
-      }
-    }
-
-    encoded.departed[id] = Ending { key: encode(ending.key), at: ending.at }
+    encoded.departed[id] = Ending { key: try encode(ending.key), at: ending.at }
   }
 
   for id, entry in held {
-    invariant if is_lossless<K, V>() {
-      every done: Id {
-        spells_entry(encoded.held.get(done), if _rest.has(done) { none } else { held.get(done) })
-      }
-    }
-
     encoded.held[id] = Entry {
-      key: encode(entry.key),
-      value: encode(entry.value),
+      key: try encode(entry.key),
+      value: try encode(entry.value),
       timer: entry.timer,
       parents: entry.parents,
     }
@@ -163,12 +157,12 @@ fn decode_all<K: Bytes<Anywhere> + Owned, V: Bytes<Anywhere> + Owned>(
   contents
 }
 
-// Unlike `bytes.encode`, this accepts a type that contains itself.
-fn encode<T: Bytes<Anywhere>>(value: T) -> List<u8> fails TooDeep {
-  claim if succeeds and bytes.is_lossless<T>() { bytes.spells(result, value) }
-
+// Returns none for a value that's nested too deeply to read back. This has no claim that it reads
+// back, since `stet add` would try that for any type, and fail. proofs/restart.stet shows it
+// instead.
+fn encode<T: Bytes<Anywhere>>(value: T) -> List<u8>? {
   var encoded = List<u8>()
-  bytes.encode_deep_to(value, edit encoded)
+  bytes.encode_deep_to(value, edit encoded) catch _ { return none }
   encoded
 }
 

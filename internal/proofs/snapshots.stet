@@ -7,31 +7,6 @@ pub spec fn gives_version(snapshot: [u8]) -> Bool {
   (signature.bytes + bytes.written<Int>(version)).is_prefix_of(snapshot)
 }
 
-spec fn is_lossless<K: Bytes<Anywhere>, V: Bytes<Anywhere>>() -> Bool {
-  bytes.is_lossless<K>() and bytes.is_lossless<V>()
-}
-
-// Whether `encoded` is what's written for an ending, or neither exists.
-spec fn spells_ending<K: Bytes<Anywhere> + Owned>(
-  encoded: Ending<List<u8>>?,
-  original: Ending<K>?,
-) -> Bool {
-  ending = original else return encoded is none
-  encoded is some(written) and bytes.spells(written.key, ending.key) and written.at == ending.at
-}
-
-spec fn spells_entry<K: Bytes<Anywhere> + Owned, V: Bytes<Anywhere> + Owned>(
-  encoded: Entry<List<u8>, List<u8>>?,
-  original: Entry<K, V>?,
-) -> Bool {
-  entry = original else return encoded is none
-  encoded is some(written)
-    and bytes.spells(written.key, entry.key)
-    and bytes.spells(written.value, entry.value)
-    and written.timer == entry.timer
-    and written.parents == entry.parents
-}
-
 pub spec fn Contents.has(self, id: Id) -> Bool { @held.has(id) or @departed.has(id) }
 
 // Whether no entry is both held and departed, and each parent is an older entry.
