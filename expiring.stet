@@ -516,7 +516,10 @@ fn ExpiringMap.first_to_lapse(self, now: Moment) -> (Id, Moment, Reason<K>) {
   }
 
   if @entries.first_end() is some((at, id)) and at == @first_lapse() {
-    return (id, at, if @entries.by_id[id].timer.deadline == at { :deadline } else { :idle })
+    // The panic can't happen. It stands in for a guard that a user's release fails to prove.
+    prove @entries.by_id.has(id)
+    entry = @entries.by_id.get(id) else panic("only an entry that's held has a timer")
+    return (id, at, if entry.timer.deadline == at { :deadline } else { :idle })
   }
 
   orphan = @dependents.first_orphan() else panic("something is due")

@@ -243,6 +243,10 @@ pub fn Dependents.first_orphan(self) -> Orphan<K>? {
 
   first = try @departed.first()
   (at, parent) = first.key
-  children = @groups[parent].children
+
+  // The panics can't happen. They stand in for guards that a user's release fails to prove.
+  prove @groups.get(parent) is some(group) and not group.children.is_empty()
+  children = (@groups.get(parent) else panic("a departed parent has a group")).children
+  if children.is_empty() { panic("no group is empty") }
   Orphan { id: children.key_at(children.size - 1), at, parent, parent_key: first.value }
 }

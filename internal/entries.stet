@@ -195,6 +195,9 @@ pub fn Entries.live_keys(self, now: Moment) -> List<K> {
     prove every other in bound..id { not @by_id.has(other) }
     proof gap_adds_no_keys(self, bound, id, now)
     spec bound = id + 1
+
+    // The panic can't happen. It stands in for a guard that a user's release fails to prove.
+    prove @by_id.has(id)
     entry = @by_id.get(id) else panic("only ids that are held are listed")
     if entry.timer.is_running(now) and entry.parents.all(parent => live.has(parent)) {
       live.add(id)
