@@ -1,7 +1,9 @@
 # Notes
 
 ## Open questions about the spec
-None.
+- Should a clear also take out the entries that have lapsed and are waiting for a sweep? Its ticket
+  says that it "empties the map", but has it return only the live entries. Dropping the rest would
+  break rule 4, so they stay, and sweeps hand them back.
 
 ## Rules that must always hold
 1. A lookup finds my entry until the moment that it lapses, and never from then on.
@@ -17,12 +19,15 @@ None.
    ties that are already free.
 8. Whatever I give it to restore, I get an error or a map that keeps all of the map's rules, and
    never a crash.
+9. After a clear, no lookup finds an entry that was put before it, even if the clock steps back, or
+   I then save the map and restore it.
+10. A clear returns each entry that was live exactly once, and no later call returns it again.
 
 Rules 1 and 2 each have an exception if the time goes backward, which is given below.
 
 ## Other rules
-- The map remembers the latest time of a put, a touch, a removal or a lapse that it has handed back,
-  and takes any earlier time to mean that one.
+- The map remembers the latest time of a put, a touch, a removal, a clear or a lapse that it has
+  handed back, and takes any earlier time to mean that one.
   - So one call with a time in the future holds the map's time there, even over a restart. After a
     put from a clock that's an hour fast, a new ten-minute invitation is never found, and a session
     that may idle for a minute lasts 61.
@@ -36,7 +41,7 @@ Rules 1 and 2 each have an exception if the time goes backward, which is given b
 - A sweep's limit counts entries, and not their dependencies. Taking out one entry that lists a
   million dependencies takes a million steps, whatever the limit is.
 - Long chains needn't stay fast while a sweep is due. A call may then walk over all that its key
-  depends on. Saving and restoring don't.
+  depends on. Clearing, saving and restoring don't.
 - A refused `put_dependent` drops its value, which closes a value such as a connection.
 - Touching an entry doesn't touch what it depends on. It does keep alive what depends on it.
 - A deadline that has passed, or an idle allowance of zero or less, is accepted. The entry lapses at
@@ -46,6 +51,16 @@ Rules 1 and 2 each have an exception if the time goes backward, which is given b
 - Entries that lapse at the same moment are handed back in no particular order.
 - A key may be listed more than once in `depends_on`, and the list may be empty.
 - The message of a reason, a refusal or a bad snapshot shows no key or value, which may be secret.
+
+### Clearing
+- A clear returns the key and the value of each live entry, in the order that they were put. It
+  never fails, works for any values, and moves the map's time even if it returns nothing.
+- Those entries count as removed, all at the same moment, so none of them lapses with another.
+- An entry that had lapsed by then isn't returned. A sweep hands it back, with its true time and
+  reason. If it lost a dependency at the very moment of the clear, that's a tie with any of its
+  dependencies that were cleared, so one of those may be named.
+- A new entry under an old key has nothing to do with the old entry, its limits or its dependents.
+- A clear takes time roughly in proportion to the entries and dependencies that are held.
 
 ### Snapshots
 - Saving leaves the map as it was, and needs no sweep. A snapshot's size goes with what's held.
