@@ -62,8 +62,8 @@ pub type ExpiringMap<K: Key + Copy + Owned, V: Owned> {
   // The newest entry under each key, which may be left out if it has lapsed. A lapsed one stays in
   // `entries` even if its key is reused.
   internal readonly ids: Map<K, Id>,
-  // The latest time of a put, a touch or a removal, or at which an entry that was handed back
-  // lapsed. It keeps a clock that steps back from reviving an entry.
+  // The latest time of a put, a touch, a removal or a clear, or at which an entry that was handed
+  // back lapsed. It keeps a clock that steps back from reviving an entry.
   internal readonly latest: Moment?,
   // Every entry that a sweep has ever handed back. Only proofs see this, so it takes no memory.
   internal readonly handed_back: ProofOnly<List<Id>> = proof_only([]),
@@ -233,6 +233,23 @@ pub fn ExpiringMap.remove(edit self, key: K, now: Moment) -> ignorable V? {
   @advance(now)
   entry = @take_out(try @live_id(key, now), @time(now))
   take entry.value
+}
+
+// Removes all of the live entries at the same moment, and returns their keys and values in the
+// order that they were put. Entries that have lapsed are left for a sweep.
+pub fn ExpiringMap.clear(edit self, now: Moment) -> ignorable List<(K, V)> {
+  @advance(now)
+
+  // What's live is settled first, since taking an entry out ends those that depend on it.
+  keys = @keys(now)
+  var cleared = List<(K, V)>()
+  for key in keys {
+    id = @ids.get(key) else panic("a live entry's key leads to it")
+    entry = @take_out(id, @time(now))
+    cleared.push((key, take entry.value))
+  }
+
+  cleared
 }
 
 // Removes the entries that have lapsed and hands them back, earliest first, up to `limit` of them.
