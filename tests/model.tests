@@ -20,6 +20,7 @@ type Step =
   | edit_value(Name)
   | touch(Name)
   | remove(Name)
+  | clear
   | wait(Seconds)
   | sweep(Limit)
   | restart
@@ -105,6 +106,13 @@ fn Model.remove(edit self, key: Name, now: Moment) -> Int? {
   position
 }
 
+fn Model.clear(edit self, now: Moment) -> List<Int> {
+  @clock = max(now, @clock)
+  live = @live(now)
+  for position in live { @records[position].removed_at = @clock }
+  live
+}
+
 fn Model.touch(edit self, key: Name, now: Moment) -> Bool {
   @clock = max(now, @clock)
   position = @get(key, now) else return false
@@ -177,6 +185,11 @@ fn check_steps_from(take map: Subject, take model: Model, steps: [Step]) {
         removed = model.remove(key, now)
         expect map.remove(key, now) == model.value(removed)
       }
+      :clear => {
+        cleared = model.clear(now)
+        expect map.clear(now).map(((key, value)) => (key, some(value)))
+          == cleared.map(position => (model.records[position].key, model.value(position)))
+      }
       :wait(seconds) => now += seconds * 1s
       :sweep(limit) => check_sweep(edit map, edit model, limit, now)
       // The model isn't told, since a restart should change no answer.
@@ -202,6 +215,8 @@ fn check_steps_from(take map: Subject, take model: Model, steps: [Step]) {
 test "the map agrees with the model" (steps: List<Step>) { check_steps(steps) }
 
 fn random_step(edit rng: random.Rng) -> Step {
+  // Clears are rare, so that families have time to grow.
+  if rng.below(30) == 0 { return :clear }
   key = Name.all[rng.below(Name.all.size)]
   match rng.below(14) {
     0..=5 => :put(Put {
@@ -227,6 +242,9 @@ fn check_busy_run(seed: u64) {
 
   // A restart builds the indexes afresh, which could hide one that had gone wrong.
   check_steps(steps.filter(step => step is not :restart))
+
+  // So could a clear, by ending entries before their limits come.
+  check_steps(steps.filter(step => step is not :restart | :clear))
 }
 
 test "the map agrees with the model over long, busy runs" { check_busy_run(u64(each(0..200))) }
