@@ -43,6 +43,14 @@ fn restart(label: Str, edit map: ExpiringMap<Int, Int>) {
   Console.print("  snapshot: {snapshot.size} bytes")
 }
 
+// Clears a copy of the map, whose live keys have to be those below `size`, in order.
+fn clear_a_copy(label: Str, map: ExpiringMap<Int, Int>, now: Moment, size: Size) {
+  var full = copy map, cleared = List<(Int, Int)>()
+  timed("{label}, clear", () => { cleared = full.clear(now) })
+  if cleared != List.filled_by(size, key => (key, key)) { panic("a clear's list is wrong") }
+  if not full.keys(now).is_empty() { panic("an entry outlived a clear") }
+}
+
 fn independent_entries() {
   var map = ExpiringMap<Int, Int>.new()
   timed(
@@ -53,6 +61,7 @@ fn independent_entries() {
   )
   timed("independent, look up", () => for key in 0..count { expect_live(map, key, at(1), true) })
   timed("independent, touch", () => for key in 0..count { _ = map.touch(key, at(5)) })
+  clear_a_copy("independent", map, at(5), count)
   restart("independent", edit map)
   timed("independent, sweep", () => drain(edit map, at(2000), count))
 }
@@ -68,6 +77,7 @@ fn family(label: Str, parents_of: fn(Int) -> List<Int>) {
   timed("{label}, touch the root", () => for _ in 0..count { _ = map.touch(0, at(5)) })
   timed("{label}, look up", () => for key in 0..count { expect_live(map, key, at(14), true) })
   expect_live(map, count - 1, at(15), false)
+  clear_a_copy(label, map, at(14), count)
 
   // This moves the map's time, so that the whole family is waiting for a sweep when it's saved.
   map.remove(count, at(15))
@@ -98,6 +108,7 @@ fn many_parents() {
   timed("many parents, put", () => { map.put_dependent(count, count, at(0), parents) })
   restart("many parents", edit map)
   expect_live(map, count, at(9), true)
+  clear_a_copy("many parents", map, at(9), count + 1)
   timed("many parents, look up once", () => expect_live(map, count, at(10), false))
   timed("many parents, sweep", () => drain(edit map, at(10 + count), count + 1))
 }

@@ -19,13 +19,15 @@ pub type Job =
   | list_every_key_with_a_sweep_due
   | restart_with_a_sweep_due
   | restart_when_all_have_lapsed
+  | clear_with_a_sweep_due
+  | clear_when_all_have_lapsed
 
 const start = Moment.epoch()
 const rounds = 50
 const sweep_limit = 5
 
-// A job that lists or saves every key is repeated until it has done this many, whatever the map's
-// size.
+// A job that lists, saves or clears every key is repeated until it has done this many, whatever the
+// map's size.
 const listed_keys = 64_000
 
 // Builds a map of `size` entries, and then does the job if `is_run`. So the job's own work is the
@@ -35,7 +37,8 @@ pub fn run(job: Job, shape: Shape, size: Size, is_run: Bool) {
   if not is_run { return }
   if job is :sweep_after_a_removal { map.remove(0, start) }
   has_every_key = job is :replace_listing_every_key | :list_every_key_with_a_sweep_due
-    | :restart_with_a_sweep_due | :restart_when_all_have_lapsed
+    | :restart_with_a_sweep_due | :restart_when_all_have_lapsed | :clear_with_a_sweep_due
+    | :clear_when_all_have_lapsed
   for round in 0..(if has_every_key { listed_keys / size } else { rounds }) {
     match job {
       :sweep_when_all_have_lapsed => expect_swept(edit map, start + 24h, sweep_limit)
@@ -66,6 +69,14 @@ pub fn run(job: Job, shape: Shape, size: Size, is_run: Bool) {
       :restart_when_all_have_lapsed => {
         map.remove(size, start + 24h)
         map = Subject.restore(map.save())
+      }
+      :clear_with_a_sweep_due => {
+        if round == 0 { map.put(size, 0, start, deadline: start) }
+        var full = copy map
+        if full.clear(start).size != size { panic("all but one entry were live") }
+      }
+      :clear_when_all_have_lapsed => if not map.clear(start + 24h).is_empty() {
+        panic("no entry was live")
       }
     }
   }
