@@ -238,15 +238,63 @@ pub fn ExpiringMap.remove(edit self, key: K, now: Moment) -> ignorable V? {
 // Removes all of the live entries at the same moment, and returns their keys and values in the
 // order that they were put. Entries that have lapsed are left for a sweep.
 pub fn ExpiringMap.clear(edit self, now: Moment) -> ignorable List<(K, V)> {
+  spec time = old @time(now)
+  spec listed = (old @entries).live_keys_below(old @entries.next_id, time)
+
+  // It returns what `keys` would list, with the values that `get` would find.
+  claim result.size == listed.size and every i, pair in result {
+    pair.0 == listed[i] and identical(some(pair.1), (old self).get(listed[i], now))
+  }
+
+  claim @has_removed(old self, listed, now)
+
+  // No lookup finds anything afterward, whatever its time, and no lapsed entry is lost.
+  claim every key: K, later: Moment { @found(key, later) is none }
+  claim every id: Id {
+    identical(
+      @entries.by_id.get(id),
+      if (old @entries).lives(id, time) { none } else { (old @entries).by_id.get(id) },
+    )
+  }
+
+  // Each value that leaves the map is returned, once.
+  claim every value: V {
+    (old @entries).count_of(value)
+      == @entries.count_of(value) + result.count(pair => identical(pair.1, value))
+  }
+
   @advance(now)
 
   // What's live is settled first, since taking an entry out ends those that depend on it.
   keys = @keys(now)
   var cleared = List<(K, V)>()
-  for key in keys {
+  proof entries.all_stay_lapsed(@entries, @entries, old @latest else now, time)
+  for done, key in keys {
+    invariant @has_removed(old self, keys[..done], now)
+    invariant cleared.size == done and every i, pair in cleared {
+      pair.0 == keys[i]
+        and (old self).found(keys[i], now) is some(found)
+        and identical(pair.1, (old @entries).by_id[found].value)
+    }
+
+    invariant every value: V {
+      (old @entries).count_of(value)
+        == @entries.count_of(value) + cleared.count(pair => identical(pair.1, value))
+    }
+
+    prove keys.count_of(key) == 1 and not keys[..done].has(key)
+    prove @ids.get(key) is some(id) and (old self).found(key, now) == id
     id = @ids.get(key) else panic("a live entry's key leads to it")
+    spec before = @entries
     entry = @take_out(id, @time(now))
+    proof entries.counts_differ_at(before, @entries, id, id)
     cleared.push((key, take entry.value))
+  }
+
+  prove every id: Id, later: Moment { not @entries.lives(id, @time(later)) } by {
+    if id < @entries.next_id {
+      entries.stays_lapsed(old @entries, @entries, id, time, @time(later))
+    }
   }
 
   cleared
@@ -728,6 +776,28 @@ spec fn ExpiringMap.keeps_the_rest_of(
       } else {
         id == before.entries.next_id
           or identical(@entries.by_id.get(id), before.entries.by_id.get(id))
+      }
+    }
+}
+
+// Whether this is `before` at the time `now`, without the live entries under `keys`, which all
+// ended then. All of its other entries are kept as they were, lapsed or not.
+spec fn ExpiringMap.has_removed(self, before: ExpiringMap<K, V>, keys: [K], now: Moment) -> Bool {
+  @latest == before.time(now)
+    and @handed_back == before.handed_back
+    and @entries.next_id == before.entries.next_id
+    and (every key: K {
+      @ids.get(key) == if keys.has(key) { none } else { before.ids.get(key) }
+    })
+    and every id: Id {
+      if before.entries.by_id.get(id) is some(entry)
+          and before.found(entry.key, now) == id
+          and keys.has(entry.key) {
+        not @entries.by_id.has(id)
+          and identical(@endings.get(id), some(Ending { key: entry.key, at: before.time(now) }))
+      } else {
+        identical(@entries.by_id.get(id), before.entries.by_id.get(id))
+          and identical(@endings.get(id), before.endings.get(id))
       }
     }
 }
