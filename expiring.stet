@@ -243,7 +243,9 @@ pub fn ExpiringMap.clear(edit self, now: Moment) -> ignorable List<(K, V)> {
 
   // It returns what `keys` would list, with the values that `get` would find.
   claim result.size == listed.size and every i, pair in result {
-    pair.0 == listed[i] and identical(some(pair.1), (old self).get(listed[i], now))
+    pair.0 == listed[i]
+      and (old self).found(listed[i], now) is some(id)
+      and identical(pair.1, (old @entries).by_id[id].value)
   }
 
   claim @has_removed(old self, listed, now)

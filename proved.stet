@@ -18,6 +18,7 @@ pub type Call =
   | set_value(Text, Int)
   | touch(Text)
   | remove(Text)
+  | clear
   | sweep(Size)
 
 // The times of a history needn't be in order.
@@ -111,6 +112,31 @@ pub fn never_comes_back(edit map: Subject, key: Text, now: Moment, steps: [Step]
   make_calls(edit map, steps)
   proof revives_nothing(map, lapsed)
   proof none_revived(old map, lapsed, (old map).time(now))
+}
+
+// After a clear, a lookup only ever finds an entry that was put since, whatever the times are.
+pub fn nothing_outlives_a_clear(edit map: Subject, now: Moment, steps: [Step]) {
+  claim every key: Text, later: Moment {
+    if map.found(key, later) is some(id) {
+      id >= old map.entries.next_id and any step in steps { step.call.puts(key) }
+    }
+  }
+
+  // The same as a caller sees it.
+  claim every key: Text, later: Moment {
+    if map.has(key, later) {
+      any step in steps { step.call.puts(key) }
+    }
+  }
+
+  map.clear(now)
+  spec cleared = map
+  prove every id, entry in map.entries.by_id {
+    map.found(entry.key, now) is none and not map.entries.lives(id, map.time(now))
+  }
+
+  make_calls(edit map, steps)
+  proof revives_nothing(map, cleared)
 }
 
 // A sweep at the time that the map asks for hands something back, so a loop of sweeps can't spin.
@@ -210,6 +236,7 @@ fn make_call(edit map: Subject, call: Call, now: Moment) {
     :set_value(key, value) => _ = set_value(edit map, key, value, now)
     :touch(key) => _ = map.touch(key, now)
     :remove(key) => map.remove(key, now)
+    :clear => map.clear(now)
     :sweep(limit) => _ = map.sweep(now, limit)
   }
 }
@@ -223,7 +250,8 @@ fn set_value(edit map: Subject, key: Text, value: Int, now: Moment) -> Int? {
 // The values that a caller has stored, or that the map began with, and those that have come back.
 pub data Ledger {
   stored: List<Int> = [],
-  // From a removal or a replacement. An edit through `get` counts as one value replacing another.
+  // From a removal, a clear or a replacement. An edit through `get` counts as one value replacing
+  // another.
   returned: List<Int> = [],
   handed_back: List<Int> = [],
 }
@@ -409,6 +437,7 @@ fn call_both(
     :set_value(key, value) => set_value_both(edit swept, edit full, since, key, value, now)
     :touch(key) => touch_both(edit swept, edit full, since, key, now)
     :remove(key) => remove_both(edit swept, edit full, since, key, now)
+    :clear => clear_both(edit swept, edit full, since, now)
     :sweep(limit) => {
       sweep_one(edit swept, full, edit since, limit, now)
       true
@@ -513,6 +542,18 @@ fn remove_both(
   proof still_agree(swept, full, since, now)
   proof look_alike(swept, full, now)
   is_same = swept.remove(key, now) == full.remove(key, now)
+  proof none_revived(old full, full, full.time(since))
+  is_same
+}
+
+fn clear_both(edit swept: Subject, edit full: Subject, since: Moment, now: Moment) -> Bool {
+  proved require agree(swept, full, since) and since <= now
+  claim result and agree(swept, full, since) and swept.time(now) == (old swept).time(now)
+
+  proof still_agree(swept, full, since, now)
+  proof look_alike(swept, full, now)
+  proof list_alike(swept, full, full.entries.next_id, now)
+  is_same = swept.clear(now) == full.clear(now)
   proof none_revived(old full, full, full.time(since))
   is_same
 }

@@ -25,6 +25,20 @@ test "the ledger records each way that a value can go" {
   expect live == [some(3)]
 }
 
+test "the ledger records a clear, and the sweep of what had lapsed before it" {
+  steps = [
+    Step { call: :put(lasting("lapsed", 1, 5)), now: at(0) },
+    Step { call: :put(lasting("parent", 2, 99)), now: at(0) },
+    Step { call: :put_dependent(lasting("child", 3, 99), ["parent"]), now: at(0) },
+    Step { call: :clear, now: at(5) },
+    Step { call: :put(lasting("parent", 4, 99)), now: at(6) },
+  ]
+
+  (ledger, live) = accounts_for_every_value(Subject.new(), steps, at(10), limit: 1)
+  expect ledger == Ledger { stored: [1, 2, 3, 4], returned: [2, 3], handed_back: [1] }
+  expect live == [some(4)]
+}
+
 // The laws on restarts would hold if every save failed.
 test "the restart law runs on a map with lapsed entries and gaps in its ids" {
   var map = Subject.new()

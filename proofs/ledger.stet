@@ -30,6 +30,7 @@ fn record_call(edit map: Subject, edit ledger: Ledger, call: Call, now: Moment) 
     :set_value(key, value) => record_set_value(edit map, edit ledger, key, value, now)
     :touch(key) => record_touch(edit map, ledger, key, now)
     :remove(key) => record_remove(edit map, edit ledger, key, now)
+    :clear => record_clear(edit map, edit ledger, now)
     :sweep(limit) => record_sweep(edit map, edit ledger, limit, now)
   }
 }
@@ -79,6 +80,13 @@ fn record_remove(edit map: Subject, edit ledger: Ledger, key: Text, now: Moment)
 
   if map.remove(key, now) is some(removed) { ledger.returned.push(removed) }
   proof recount(old map, map, key, now)
+}
+
+fn record_clear(edit map: Subject, edit ledger: Ledger, now: Moment) {
+  proved require is_balanced(map, ledger)
+  claim is_balanced(map, ledger)
+
+  ledger.returned.extend(map.clear(now).map(pair => pair.1))
 }
 
 fn Ledger.record(edit self, stored: Int, replaced: Int?) {

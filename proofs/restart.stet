@@ -49,6 +49,29 @@ pub fn a_restart_changes_no_answer(take original: Subject, steps: [Step], lookup
   true
 }
 
+// A map that's saved after a clear, however long after, and then restored, has only keys that were
+// put since.
+pub fn a_restart_undoes_no_clear(take map: Subject, now: Moment, steps: [Step]) -> Subject?
+    fails TooDeep {
+  claim if succeeds {
+    result is some(restored) and every key: Text, later: Moment {
+      if restored.has(key, later) {
+        any step in steps { step.call.puts(key) }
+      }
+    }
+  }
+
+  nothing_outlives_a_clear(edit map, now, steps)
+  (restored, old_ids) = try restart(map)
+  prove every key: Text, later: Moment {
+    if restored.found(key, later) is not none { map.found(key, later) is not none }
+  } by {
+    expiring.mirrors_look_alike(restored, map, old_ids, later)
+  }
+
+  restored
+}
+
 fn look_up_twins(
   restored: Subject,
   original: Subject,
@@ -89,6 +112,7 @@ fn call_twins(
       set_value_twins(edit restored, edit original, old_ids, key, value, now)
     :touch(key) => touch_twins(edit restored, edit original, old_ids, key, now)
     :remove(key) => remove_twins(edit restored, edit original, old_ids, key, now)
+    :clear => clear_twins(edit restored, edit original, old_ids, now)
     :sweep(_) => true
   }
 }
@@ -193,4 +217,13 @@ fn remove_twins(
 
   proof expiring.mirrors_look_alike(restored, original, old_ids, now)
   restored.remove(key, now) == original.remove(key, now)
+}
+
+fn clear_twins(edit restored: Subject, edit original: Subject, old_ids: [Id], now: Moment) -> Bool {
+  proved require restored.mirrors(original, old_ids)
+  claim result and restored.mirrors(original, old_ids)
+
+  proof expiring.mirrors_look_alike(restored, original, old_ids, now)
+  proof expiring.mirrors_list_alike(restored, original, old_ids, old_ids.size, restored.time(now))
+  restored.clear(now) == original.clear(now)
 }
