@@ -23,6 +23,8 @@ fn main() {
   if grants.get("session", now) is some(grant) { Console.print(grant.user) }
   grants.remove("session", now)
   for lapsed in grants.sweep(now, 9).lapsed { Console.print(lapsed.value.user) }
+  grants.put("session", Grant { user: "Bo" }, now)
+  for (key, grant) in grants.clear(now) { Console.print("{key} {grant.user}") }
 }
 """
 
@@ -35,5 +37,5 @@ with tempfile.TemporaryDirectory() as folder:
         subprocess.run(["stet", *arguments], cwd=program, check=True)
     output = subprocess.run([program / "out/main"], stdout=subprocess.PIPE, text=True, check=True)
 
-if output.stdout != "session invitation\nAnn\nCy\n":
+if output.stdout != "session invitation\nAnn\nCy\nsession Bo\n":
     sys.exit(f"the program printed {output.stdout!r}")
