@@ -34,6 +34,7 @@ demo/main.stet is a longer example, with a loop that sweeps. Build it with `stet
 | `keys(now)` | Lists the live keys, in the order that they were put. |
 | `touch(key, now)` | Starts the idle allowance again. Returns false if there's no live entry. |
 | `remove(key, now)` | Takes out a live entry and returns its value. |
+| `clear(now)` | Removes all of the live entries at the same moment, and returns a `(key, value)` for each, in the order that they were put. One that depends on another is returned with the rest, and doesn't lapse. |
 | `sweep(now, limit)` | Returns `lapsed`, which is up to `limit` entries, earliest first, and `next`, which is as for `next_sweep`. Each entry has its `key`, its `value`, the time `at` which it lapsed, and a `reason`: `:deadline`, `:idle` or `:dependency(key)`. |
 | `next_sweep(now)` | Says when a sweep will next have something to hand back, or none if nothing is set to lapse. |
 | `save()`, `ExpiringMap<K, V>.restore(snapshot)` | Turn a map into bytes, and back. See "Saving and restoring". |
@@ -42,8 +43,8 @@ demo/main.stet is a longer example, with a loop that sweeps. Build it with `stet
 - Removing or replacing an entry makes its dependents lapse. To change only a value, edit it through `get`.
 - A put or a removal can bring the next sweep forward, so ask `next_sweep` again after one.
 - A refused `put_dependent` drops its value.
-- A lapsed entry takes memory until it's swept.
-- The map's time never goes backward. It moves with each put that isn't refused, each touch and removal, and to the lapse of each entry that's handed back. An earlier time counts as the map's. A lookup doesn't move it, so if your clock steps back, an entry that a lookup took for lapsed can be found again.
+- A lapsed entry takes memory until it's swept. A clear doesn't return or drop one, so keep sweeping after a clear.
+- The map's time never goes backward. It moves with each put that isn't refused, each touch, removal and clear, and to the lapse of each entry that's handed back. An earlier time counts as the map's. A lookup doesn't move it, so if your clock steps back, an entry that a lookup took for lapsed can be found again.
 - **One call with a time in the future can hold the map's time there** until your clock catches up, even over a restart, since a snapshot keeps that time. Meanwhile nothing idles out, and an entry whose deadline is before that time lapses at once. So always pass the real time.
 
 ## Saving and restoring
@@ -82,28 +83,31 @@ fn main() {
 
 - **A snapshot holds the keys, which may be secret,** and the values, with no encryption. That includes lapsed entries, and the key of a removed entry whose dependents haven't been swept. Store it as you would the secrets themselves.
 - **A snapshot knows nothing of what came after it.** An entry that was removed later comes back, such as a session that was signed out. One that was handed back later is handed back again, so make your cleanup safe to repeat.
+- **Save again after a clear,** since a snapshot from before it brings the entries back.
 - Restoring isn't a touch, so the time that the program was down counts as idleness. It hands nothing back. What has lapsed is absent at once, and your usual sweeps hand it back with its true time and reason.
 - Keys and values are written with Stet's `bytes`, so a record of your own needs a line for `Bytes`, and a field that it skips isn't saved. A map of other values, such as connections, works as usual, but a call of `save` on it doesn't compile. `save` only fails, with `TooDeep`, for a key or a value that's nested deeper than `bytes` can read.
 - `restore` fails with a `BadSnapshot`. `:unknown_version(n)` is for a version of the format that this release can't read. `:damaged` is for a snapshot that's cut short, isn't a snapshot, has keys or values that can't be read as your types, or contradicts itself, as NOTES.md lists. Neither message shows a key or a value.
 - There's no checksum or signature, so a change that leaves a sound snapshot isn't noticed. Anyone who can write your snapshot can forge an entry.
 
 ## Costs
-A lookup takes constant time. A put, a touch or a removal takes O(log n), however many entries depend on the one it's given. A sweep takes O(log n) for each entry that it hands back. Storing or taking out an entry adds a step for each key in its own `depends_on`. `keys` sorts all that's held. Saving takes a step for each entry and dependency that's held, and restoring adds a sort of the entries, however long the chains are and whether or not a sweep is due.
+A lookup takes constant time. A put, a touch or a removal takes O(log n), however many entries depend on the one it's given. A sweep takes O(log n) for each entry that it hands back. Storing or taking out an entry adds a step for each key in its own `depends_on`. `keys` sorts all that's held, and a clear does that and then removes each live entry, however long the chains are and whether or not a sweep is due. Saving takes a step for each entry and dependency that's held, and restoring adds a sort of the entries, however long the chains are and whether or not a sweep is due.
 
 In two cases a call also walks over all that some entries depend on, directly or not. A walk visits each entry and each dependency once, however many of the keys lead to it.
 - While a sweep is due, a call walks from the key that it's given, and `put_dependent` also walks from the keys in `depends_on`. So keep up with sweeps if your chains are thousands of entries long.
 - If `put_dependent` replaces an entry that has dependents, it walks from the keys in `depends_on`, to rule out a circle.
 
-With a million Int keys, we measured about 0.03 µs for a lookup (0.2 µs with one dependency and a sweep due), 0.6 µs for a put, 1 µs for a touch, and 0.6 µs for each entry swept. Those are averages, like the costs above. At that size, a put that makes the tables grow takes about 15 ms, and a sweep in which the runtime gives memory back takes about 3 ms. Saving that map takes about 0.2 s and restoring it about 1 s, and its snapshot has about 40 bytes for each entry.
+With a million Int keys, we measured about 0.03 µs for a lookup (0.2 µs with one dependency and a sweep due), 0.6 µs for a put, 1 µs for a touch, and 0.6 µs for each entry swept. Those are averages, like the costs above. At that size, a put that makes the tables grow takes about 15 ms, and a sweep in which the runtime gives memory back takes about 3 ms. Clearing that map takes about 0.8 s, saving it about 0.2 s and restoring it about 1 s, and its snapshot has about 40 bytes for each entry.
 
 ## What's proved
-A history is any sequence of puts, edits through `get`, touches, removals and sweeps, at any times. It may start from any map, including a restored one.
+A history is any sequence of puts, edits through `get`, touches, removals, clears and sweeps, at any times. It may start from any map, including a restored one.
 
 - `get` and `has` find the entry under a key exactly when it has reached neither its deadline nor its idle limit, and everything that it depends on is live. `keys` lists exactly the keys that they find, once each, in the order that they were put.
-- Sweeps change no result. Over any history in which the time doesn't go backward, `get`, `has`, `keys` and each put, edit, touch and removal give the same answer, or the same refusal, as in a map that's never swept. That's so if it does go backward too, as long as no call's time is before the lapse of an entry that has been handed back.
+- Sweeps change no result. Over any history in which the time doesn't go backward, `get`, `has`, `keys` and each put, edit, touch, removal and clear give the same answer, or the same refusal, as in a map that's never swept. That's so if it does go backward too, as long as no call's time is before the lapse of an entry that has been handed back.
 - No history carries an entry past its deadline or past anything it depends on, or revives one that had lapsed by the map's time. That holds even if its key, or a dependency's, is put again.
-- Every value is accounted for. After any history, if you sweep with a limit above zero for as long as `next_sweep` says `now`, it stops saying so. Each value that you stored, or that the map began with, has then been returned by a removal or a replacement, or been handed back by a sweep, or is still found by `get`: just one of those, and just once. An edit counts as one value replacing another.
+- Every value is accounted for. After any history, if you sweep with a limit above zero for as long as `next_sweep` says `now`, it stops saying so. Each value that you stored, or that the map began with, has then been returned by a removal, a clear or a replacement, or been handed back by a sweep, or is still found by `get`: just one of those, and just once. An edit counts as one value replacing another.
 - No live entry is handed back, and nothing but a sweep takes out a lapsed entry, even if its key is reused.
+- A clear returns exactly the keys that `keys` would list, in that order, with the values that `get` would find. It takes out just those entries, as removed at the same moment, and moves the map's time as a removal does.
+- After a clear and any history, a lookup at any time finds only entries that were put since the clear. If you then save the map and restore it, that one too has only keys that were put since.
 - A sweep goes earliest first. Each entry comes with its own key and value, the first moment at which it had lapsed, and the reason that came then, however late the sweep is. On a tie that's the deadline, then idleness. `:dependency(key)` has the key of an entry in its own `depends_on` that ended at that moment.
 - A sweep hands back no more entries than its limit, and stops short of that only if all that's left is live.
 - `next_sweep` is exact, until the map is changed. It's never before `now`, a sweep at that time has something to hand back, and unless it's `now`, nothing lapses sooner. If it's none, nothing will lapse.
@@ -116,7 +120,7 @@ The proofs cover calls that return, so they leave out running out of memory or o
 
 ## What's only tested
 None of the costs is proved.
-- test/work.py counts the work of sweeps, lookups, touches, puts, one removal, restarts, and a `put_dependent` that lists every key, in maps of 1,000 and 32,000 entries in four shapes. It fails if the larger map takes over twice the work for each call, or for each key that's listed or saved.
+- test/work.py counts the work of sweeps, lookups, touches, puts, one removal, clears, restarts, and a `put_dependent` that lists every key, in maps of 1,000 and 32,000 entries in four shapes. It fails if the larger map takes over twice the work for each call, or for each key that's listed, cleared or saved.
 - test/scale.stet runs maps of a million entries, checks their answers, and only prints their times.
 
 tests/model.tests compares every call with a slow model that's written from the spec, which checks the claims' own definitions. Where the time goes back to before the lapse of an entry that has been handed back, only that test shows that moving the map's time is a sweep's one effect on later results. Values that can't be copied, and the messages of reasons and refusals, have example tests.
