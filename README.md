@@ -99,24 +99,28 @@ In two cases a call also walks over all that some entries depend on, directly or
 With a million Int keys, we measured about 0.03 µs for a lookup (0.2 µs with one dependency and a sweep due), 0.6 µs for a put, 1 µs for a touch, and 0.6 µs for each entry swept. Those are averages, like the costs above. At that size, a put that makes the tables grow takes about 15 ms, and a sweep in which the runtime gives memory back takes about 3 ms. Clearing that map takes about 0.8 s, saving it about 0.2 s and restoring it about 1 s, and its snapshot has about 40 bytes for each entry.
 
 ## What's proved
-A history is any sequence of puts, edits through `get`, touches, removals, clears and sweeps, at any times. It may start from any map, including a restored one.
+A history is any sequence of puts, edits through `get`, touches, removals, clears and sweeps, at any times. It may start from any map, including a restored one. Each rule goes by the map's time if that's later than the time you pass.
 
 - `get` and `has` find the entry under a key exactly when it has reached neither its deadline nor its idle limit, and everything that it depends on is live. `keys` lists exactly the keys that they find, once each, in the order that they were put.
-- Sweeps change no result. Over any history in which the time doesn't go backward, `get`, `has`, `keys` and each put, edit, touch, removal and clear give the same answer, or the same refusal, as in a map that's never swept. That's so if it does go backward too, as long as no call's time is before the lapse of an entry that has been handed back.
+- Sweeps change no result. Each lookup, put, edit, touch, removal and clear gives the same answer, or the same refusal, as in a map that's never swept. That holds as long as no call's time goes back to before the lapse of an entry that has been handed back.
 - No history carries an entry past its deadline or past anything it depends on, or revives one that had lapsed by the map's time. That holds even if its key, or a dependency's, is put again.
-- Every value is accounted for. After any history, if you sweep with a limit above zero for as long as `next_sweep` says `now`, it stops saying so. Each value that you stored, or that the map began with, has then been returned by a removal, a clear or a replacement, or been handed back by a sweep, or is still found by `get`: just one of those, and just once. An edit counts as one value replacing another.
+- If you keep sweeping at one time, with a limit above zero, `next_sweep` stops saying `now`.
+- No stored value is lost or comes back twice. After any history and those sweeps, just one of these is true of it: `get` still finds it, a sweep handed it back, or a removal, a clear or a replacement returned it. An edit counts as one value replacing another.
 - No live entry is handed back, and nothing but a sweep takes out a lapsed entry, even if its key is reused.
 - A clear returns exactly the keys that `keys` would list, in that order, with the values that `get` would find. It takes out just those entries, as removed at the same moment, and moves the map's time as a removal does.
-- After a clear and any history, a lookup at any time finds only entries that were put since the clear. If you then save the map and restore it, that one too has only keys that were put since.
+- After a clear and any history, a lookup at any time finds only entries that were put since the clear. If you then save and restore the map, lookups still find only keys that were put since. That's about lookups alone: until you've swept what had lapsed before the clear, the map and its snapshots still hold those entries, and the keys of cleared ones that they depended on.
 - A sweep goes earliest first. Each entry comes with its own key and value, the first moment at which it had lapsed, and the reason that came then, however late the sweep is. On a tie that's the deadline, then idleness. `:dependency(key)` has the key of an entry in its own `depends_on` that ended at that moment.
 - A sweep hands back no more entries than its limit, and stops short of that only if all that's left is live.
 - `next_sweep` is exact, until the map is changed. It's never before `now`, a sweep at that time has something to hand back, and unless it's `now`, nothing lapses sooner. If it's none, nothing will lapse.
-- `put_dependent` is refused exactly in the two cases above, names the first key that's at fault, and then changes nothing.
-- `restore` accepts whatever `save` returns. The restored map has the same time, and the same entries in the same order, live or lapsed, with the same keys, values, limits, last touches and dependencies. Each of them lapses at the same moment as it would have.
+- `put_dependent` is refused exactly when a key in `depends_on` isn't live, or this very call would end it. It names the first such key, and changes nothing.
+- If `save` succeeds, `restore` accepts its snapshot. The restored map has the same time, and the same entries in the same order, live or lapsed, with the same keys, values, limits, last touches and dependencies. Each of them lapses at the same moment as it would have. That `save` succeeds is only tested.
 - After a restart, any history without sweeps gets the same answers and refusals as the saved map would have given, from `next_sweep` too.
-- Whatever bytes it's given, `restore` ends without a panic, with an error or a map for which all of the above holds. Contents that can be read are refused exactly if they have one of the contradictions in NOTES.md.
+- Whatever bytes it's given, `restore` ends without a panic, with an error or a map for which all of the above holds. If it can read the entries, it refuses them exactly when they have one of the contradictions in NOTES.md.
 
-The proofs cover calls that return, so they leave out running out of memory or of ids. Some internal checks would panic at run time if an index were wrong. The claims of each call are proved for the key and value types that this folder uses (Text and Int), and the laws about whole histories and restarts, in proved.stet, for Text keys with Int values. With types of your own, `restore` also runs your code that reads them, such as a `where` or an `upgrade`, and can't stop that from panicking.
+The proofs have these limits:
+- They cover calls that return, so they leave out running out of memory or of ids. Only `restore` is proved not to panic otherwise. Other calls have internal checks that would panic if an index were wrong.
+- They're for the Text and Int keys and values that this folder uses. The rules about histories and restarts are proved for Text keys with Int values.
+- **With types of your own, the rules about restarts need each key and value to read back as it was written.** If two live keys read back as one, through a skipped field or an `upgrade`, `save` succeeds but `restore` refuses the whole snapshot as `:damaged`. `restore` also runs your code that reads them, such as a `where`, and can't stop that from panicking.
 
 ## What's only tested
 None of the costs is proved.
