@@ -41,3 +41,47 @@ hurt a user. The first two matter most. Times are in minutes.
    10, remove "b" and then clear. The sweep says that "c" lost "a", though removing "b" ended it.
 8. **A sweep with a limit of 1 can pause.** It took 42 ms and 217 ms for two entries that each
    listed a million dependencies.
+
+## 2027-01-06, at 98d6d81: one bug found
+I looked where the review above didn't, from callers that aren't committed.
+- **Values.** I saved JSON trees, raw JSON, records that contain themselves, UUIDs, sets and boxes.
+  Values with a cleanup were each closed once, through a replacement, a refusal, a clear and a sweep.
+- **Releases.** I added, versioned and rolled back a user's saved fields. The code from before
+  `clear` writes the same bytes, and gives the same answers from them, at 30 points of a random run.
+- **Forged snapshots.** Huge counts, a million levels of nesting, a repeated id and bad UTF-8 were
+  refused at once. 300,000 ids, in reverse or differing only in their high bits, restored in 0.15 s.
+- **Long runs.** Over 35 million puts with regular sweeps, as many values came back, memory stayed
+  at 13 MB, and no sweep of 100 took 0.2 ms. With 20 tasks sharing a map, times that arrived out of
+  order, clears and restarts, each of 40,000 values came back once.
+- **Targets.** The 76 tests also pass as JavaScript, as Wasm and optimized.
+
+### Bug
+**One deeply nested JSON value gets past `save`, and then no entry can be restored.**
+- **Input.** Use README.md's `load_sessions`, with `data Session { user: Text, prefs: json.Tree }`
+  and the same line for `Bytes`. Ann and Bo have ordinary sessions. Eve sends 100 `[` and then 100
+  `]`, which `json.decode<json.Tree>` accepts. The program stores that in her `prefs`, an empty
+  object, with `prefs.put("theme", sent)`, so it's 101 levels deep. It puts her session, calls
+  `io.save("sessions.bin", sessions.save())`, and restarts.
+- **Right answer.** Either all three sessions come back, or `save` fails with `TooDeep` and the last
+  good file stays. README.md gives `TooDeep` for "a value that's nested deeper than `bytes` can
+  read", and tests/restart.tests says that such a value "fails the save, and not the restore".
+- **What it did.** In a released program, `save` succeeded and the good file was replaced. Each
+  later start ended with "the snapshot is damaged". So 200 bytes from one visitor lose everyone's
+  sessions and their cleanup, with no warning. A bare `json.Tree` value does the same. Trees of up
+  to 100 levels restore, and at every depth from 101 to 399 `save` succeeded and `restore` failed.
+- **Why I count it, unlike gap 2 above.** The snapshot ticket and README.md's proofs ask only for
+  values that read back. But this is a standard type, the user wrote no `skip` or `upgrade`, and
+  depth is the one thing that README.md says `save` catches.
+
+### For the owner to decide
+I saw each of these too, and none counts as a bug. The numbers go on from the list above.
+
+9. **Lookups can be slow with no long chain.** Put 20,000 members, one entry that depends on them
+   all, and 20,000 that depend on that one. Looking up the last 20,000 takes under 1 ms, but 12 s
+   once one unrelated entry has lapsed and isn't swept. README.md describes the walk, but only
+   advises keeping up with sweeps "if your chains are thousands of entries long". These are three.
+10. **A snapshot of other types isn't always refused.** One saved with the Int value 3 restores as a
+    map of Durations, with the value 3 µs. `stet accept` had been run, and the build gave no warning.
+11. **A large map is still slow to copy after a clear.** Put a million entries and clear them.
+    Copying the empty map and putting one entry then takes 1.4 ms, against under 1 µs once it has
+    been saved and restored. That would matter in `shared_state`, which copies on each change.
