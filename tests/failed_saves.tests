@@ -1,0 +1,53 @@
+// Saves maps that couldn't be restored, and ones that only just can. Times are in minutes.
+
+import bytes { Bytes }
+import expiring { ExpiringMap, Lapsed }
+import json
+
+fn at(minutes: Int) -> Moment { Moment.epoch() + minutes * 1m }
+
+data Session is Bytes { name: Text, preferences: json.Tree }
+
+type Sessions = ExpiringMap<Text, Session>
+
+fn plain_session(name: Str) -> Session {
+  Session { name, preferences: json.decode<json.Tree>(`{}`) }
+}
+
+// Eve's theme is accepted as JSON by itself, and is one level deeper among her preferences.
+fn eves_session(brackets: Size) -> Session {
+  var session = plain_session("Eve")
+  theme = json.decode<json.Tree>("[".repeat(brackets) + "]".repeat(brackets))
+  expect session.preferences.put("theme", theme)
+  session
+}
+
+fn sessions_with(eve: Session, deadline: Moment? = none) -> Sessions {
+  var map = Sessions.new()
+  map.put("ann", plain_session("Ann"), at(0))
+  map.put("bo", plain_session("Bo"), at(0))
+  map.put("eve", eve, at(0), deadline)
+  map
+}
+
+test "JSON that's too deep to read back fails the save, until its entry is removed" {
+  var map = sessions_with(eves_session(100))
+  expect map.save() fails _
+  expect ["ann", "bo", "eve"].all(key => map.has(key, at(0)))
+  map.remove("eve", at(0))
+  expect Sessions.restore(map.save()).keys(at(0)) == ["ann", "bo"]
+}
+
+test "the deepest JSON that reads back is saved" {
+  map = Sessions.restore(sessions_with(eves_session(99)).save())
+  expect map.keys(at(0)) == ["ann", "bo", "eve"] and map.get("eve", at(0)) == eves_session(99)
+}
+
+test "a lapsed entry that can't be read back fails the save, until it's swept" {
+  var map = sessions_with(eves_session(100), deadline: at(5))
+  expect map.touch("ann", at(10))
+  expect map.save() fails _
+  expect map.sweep(at(10), 10).lapsed
+    == [Lapsed { key: "eve", value: eves_session(100), reason: :deadline, at: at(5) }]
+  expect Sessions.restore(map.save()).keys(at(10)) == ["ann", "bo"]
+}
