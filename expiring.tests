@@ -1,3 +1,7 @@
+import bytes { Bytes }
+import json
+import random
+
 fn at(seconds: Int) -> Moment { Moment.from_seconds(seconds) }
 
 fn empty() -> ExpiringMap<Text, Int> { ExpiringMap.new() }
@@ -273,3 +277,90 @@ test "a reason can be printed" {
   expect reasons.map(reason => "{reason}")
     == ["reached its deadline", "was idle for too long", "lost a dependency"]
 }
+
+// The ways in which a key or a value can fail to read back.
+type Flaw = too_deep_to_write | too_deep_to_read | refused_by_its_reader
+
+type Item { name: Int, flaw: Flaw? }
+
+type Nest = core | around(Nest)
+data WrittenItem is Bytes { name: Int, nest: Nest, tree: json.Tree, is_refused: Bool }
+
+Item is StandIn {
+  fn stand_in(self) -> WrittenItem {
+    var nest = Nest.core, tree = json.Tree.null
+    if @flaw == :too_deep_to_write {
+      for _ in 0..300 { nest = :around(nest) }
+    }
+
+    if @flaw == :too_deep_to_read {
+      for _ in 0..101 { tree = :list([tree]) }
+    }
+
+    WrittenItem { name: @name, nest, tree, is_refused: @flaw == :refused_by_its_reader }
+  }
+
+  fn from_stand_in(take written: WrittenItem) -> Item? {
+    if written.is_refused { none } else { Item { name: written.name, flaw: none } }
+  }
+}
+
+type Items = ExpiringMap<Item, Item>
+
+fn random_item(edit rng: random.Rng) -> Item {
+  Item { name: rng.below(4), flaw: Flaw.all.get(rng.below(30)) }
+}
+
+// Returns a map that may have live, lapsed and removed entries, and keys that were reused.
+fn random_items(edit rng: random.Rng) -> Items {
+  var map = Items.new()
+  for second in 0..rng.below(12) {
+    now = at(second)
+    keys = map.keys(now)
+    depends_on = keys.filter(_ => rng.below(3) == 0)
+    key = random_item(edit rng)
+    deadline: Moment? = if rng.below(3) == 0 { now + rng.below(4) * 1s } else { none }
+    match rng.below(6) {
+      0 => if rng.choice(keys) is some(live) { map.remove(live, now) }
+      1 => _ = map.sweep(now, 1)
+      else => _ = map.put_dependent(key, random_item(edit rng), now, depends_on, deadline) catch _ {
+        none
+      }
+    }
+  }
+
+  map
+}
+
+// Writes all that the map holds, and returns the bytes if `restore` accepts them.
+fn restorable_snapshot(map: Items) -> List<u8>? {
+  departed = map.dependents.departed_parents()
+  snapshot = snapshots.write(map.latest, departed, map.entries.by_id) catch _ { return none }
+  _ = Items.restore(snapshot) catch _ { return none }
+  snapshot
+}
+
+// Returns whether the save succeeded.
+fn check_save(seed: u64) -> Bool {
+  var rng = random.new(seed)
+  map = random_items(edit rng)
+  snapshot = map.save() catch _ {
+    expect restorable_snapshot(map) is none
+    return false
+  }
+
+  expect restorable_snapshot(map) == snapshot
+  true
+}
+
+test "a save succeeds exactly when its snapshot can be restored, whatever the keys and values" {
+  var saved = 0
+  for seed in 0..3000 {
+    if check_save(u64(seed)) { saved += 1 }
+  }
+
+  // Both outcomes have to be common, or this would show little.
+  expect 1000 < saved < 2000
+}
+
+test "the same holds for a map from any seed" (seed: u64) { _ = check_save(seed) }
