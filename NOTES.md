@@ -22,6 +22,7 @@
 9. After a clear, no lookup finds an entry that was put before it, even if the clock steps back, or
    I then save the map and restore it.
 10. A clear returns each entry that was live exactly once, and no later call returns it again.
+11. If a save succeeds, the same program can restore its snapshot, whatever my keys and values are.
 
 Rules 1 and 2 each have an exception if the time goes backward, which is given below.
 
@@ -64,6 +65,9 @@ Rules 1 and 2 each have an exception if the time goes backward, which is given b
 
 ### Snapshots
 - Saving leaves the map as it was, and needs no sweep. A snapshot's size goes with what's held.
+- A save fails only if `restore` would refuse its snapshot, and gives the key of any one entry at
+  fault. That may be the key of an entry that has already been removed or swept, which a snapshot
+  holds until its dependents are swept too.
 - Restoring keeps each entry's value, limits, last touch and dependencies exactly, and the order of
   the keys and the map's time. It isn't a touch, so time spent down counts as idleness.
 - Restoring hands nothing back. What had lapsed, or lapses while the program is down, is absent at

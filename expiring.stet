@@ -47,6 +47,9 @@ pub BadDependency<K> is Shown {
   }
 }
 
+// Why `save` refused a map. Its `key` is that of an entry to remove or sweep before you try again.
+pub type Unsavable<K: Owned> = snapshots.Unsavable<K>
+
 // Why `restore` refused a snapshot: `:unknown_version(version)` or `:damaged`.
 pub type BadSnapshot = snapshots.BadSnapshot
 
@@ -379,11 +382,11 @@ pub fn ExpiringMap.next_sweep(self, now: Moment) -> Moment? {
 }
 
 // Returns a snapshot of the map for `restore`, with the entries that are waiting for a sweep too.
-// It holds the keys and values unencrypted. This only fails for a key or a value of a type that
-// contains itself, and is nested too deeply to be read back.
+// It holds the keys and values unencrypted. It reads them back, and fails if `restore` would refuse
+// the snapshot.
 pub fn ExpiringMap.save<K: Key + Copy + Owned + Bytes<Anywhere>, V: Owned + Bytes<Anywhere>>(
   self,
-) -> List<u8> fails TooDeep {
+) -> List<u8> fails Unsavable<K> {
   claim if succeeds { snapshots.gives_version(result) }
 
   snapshots.write(@latest, @dependents.departed_parents(), @entries.by_id)

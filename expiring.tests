@@ -335,17 +335,26 @@ fn random_items(edit rng: random.Rng) -> Items {
 // Writes all that the map holds, and returns the bytes if `restore` accepts them.
 fn restorable_snapshot(map: Items) -> List<u8>? {
   departed = map.dependents.departed_parents()
-  snapshot = snapshots.write(map.latest, departed, map.entries.by_id) catch _ { return none }
+  snapshot = snapshots.forge(map.latest, departed, map.entries.by_id) catch _ { return none }
   _ = Items.restore(snapshot) catch _ { return none }
   snapshot
+}
+
+// Whether `key` is that of an entry, held or departed, that no snapshot of the map could have.
+fn is_at_fault(map: Items, key: Item) -> Bool {
+  map.entries.by_id.any((_, entry) => {
+    entry.key == key and (key.flaw is not none or entry.value.flaw is not none)
+  })
+    or map.dependents.departed_parents()
+      .any((_, ending) => { ending.key == key and key.flaw is not none })
 }
 
 // Returns whether the save succeeded.
 fn check_save(seed: u64) -> Bool {
   var rng = random.new(seed)
   map = random_items(edit rng)
-  snapshot = map.save() catch _ {
-    expect restorable_snapshot(map) is none
+  snapshot = map.save() catch problem {
+    expect restorable_snapshot(map) is none and is_at_fault(map, problem.key)
     return false
   }
 

@@ -4,7 +4,7 @@
 part proofs/ledger, proofs/restart
 
 import sorted
-import ./expiring { BadDependency, BadSnapshot, ExpiringMap }
+import ./expiring { BadDependency, BadSnapshot, ExpiringMap, Unsavable }
 import ./internal/entries { Id }
 import ./internal/snapshots { Contents }
 

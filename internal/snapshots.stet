@@ -28,6 +28,18 @@ pub BadSnapshot is Shown {
   }
 }
 
+// Why `save` refused a map. `key` is that of an entry that `restore` would have refused.
+pub data Unsavable<K: Owned> { key: K }
+
+pub Unsavable<K> is Shown {
+  fn text(self) -> Text {
+    "an entry can't be saved, since the snapshot couldn't be restored"
+  }
+}
+
+// The entry, held or departed, that couldn't be written or read.
+pub data AtFault { id: Id }
+
 pub data Contents<K: Owned, V: Owned> {
   latest: Moment?,
   // The entries that have left the map, and that some of those in `held` still depend on.
@@ -41,21 +53,33 @@ type Encoded = Contents<List<u8>, List<u8>>
 
 Contents<K: Bytes<For> + Owned, V: Bytes<For> + Owned> is Bytes
 
-// This takes the fields of `Contents` one by one, so that it needn't copy any value.
-pub fn write<K: Bytes<Anywhere> + Owned, V: Bytes<Anywhere> + Owned>(
+// Returns a snapshot, unless `restore` would refuse it. This takes the fields of `Contents` one by
+// one, so that it needn't copy any value.
+pub fn write<K: Key + Copy + Bytes<Anywhere> + Owned, V: Bytes<Anywhere> + Owned>(
   latest: Moment?,
   departed: Map<Id, Ending<K>>,
   held: Map<Id, Entry<K, V>>,
-) -> List<u8> fails TooDeep {
+) -> List<u8> fails Unsavable<K> {
   claim if succeeds { gives_version(result) }
 
-  framed(encode_all(latest, departed, held) else fail TooDeep {})
+  {
+    encoded = encode_all(latest, departed, held)
+
+    // The user's types decide what reads back, so the only way to know is to try.
+    _ = decode_all<K, V>(encoded)
+    framed(encoded)
+  } catch fault {
+    if held.get(fault.id) is some(entry) { fail Unsavable { key: entry.key } }
+    ending = departed.get(fault.id) else panic("the entry at fault is held or departed")
+    fail Unsavable { key: ending.key }
+  }
 }
 
 pub fn read_contents<K: Bytes<Anywhere> + Owned, V: Bytes<Anywhere> + Owned>(
   snapshot: [u8],
 ) -> Contents<K, V> fails BadSnapshot {
-  decode_all<K, V>(unframed(snapshot)) else fail :damaged
+  encoded = unframed(snapshot)
+  decode_all<K, V>(encoded) catch _ { fail :damaged }
 }
 
 fn framed(encoded: Encoded) -> List<u8> {
@@ -79,16 +103,16 @@ fn encode_all<K: Bytes<Anywhere> + Owned, V: Bytes<Anywhere> + Owned>(
   latest: Moment?,
   departed: Map<Id, Ending<K>>,
   held: Map<Id, Entry<K, V>>,
-) -> Encoded? {
-  claim if result is some(encoded) {
-    encoded.latest == latest
+) -> Encoded fails AtFault {
+  claim if succeeds {
+    result.latest == latest
       and (every id: Id {
-        encoded.departed.has(id) == departed.has(id) and encoded.held.has(id) == held.has(id)
+        result.departed.has(id) == departed.has(id) and result.held.has(id) == held.has(id)
       })
-      and (every id, ending in encoded.departed {
+      and (every id, ending in result.departed {
         ending.key == encode(departed[id].key) and ending.at == departed[id].at
       })
-      and every id, entry in encoded.held {
+      and every id, entry in result.held {
         entry.key == encode(held[id].key)
           and entry.value == encode(held[id].value)
           and entry.timer == held[id].timer
@@ -98,16 +122,14 @@ fn encode_all<K: Bytes<Anywhere> + Owned, V: Bytes<Anywhere> + Owned>(
 
   var encoded = Encoded { latest, departed: Map(), held: Map() }
   for id, ending in departed {
-    encoded.departed[id] = Ending { key: try encode(ending.key), at: ending.at }
+    key = encode(ending.key) else fail AtFault { id }
+    encoded.departed[id] = Ending { key, at: ending.at }
   }
 
   for id, entry in held {
-    encoded.held[id] = Entry {
-      key: try encode(entry.key),
-      value: try encode(entry.value),
-      timer: entry.timer,
-      parents: entry.parents,
-    }
+    key = encode(entry.key) else fail AtFault { id }
+    value = encode(entry.value) else fail AtFault { id }
+    encoded.held[id] = Entry { key, value, timer: entry.timer, parents: entry.parents }
   }
 
   encoded
@@ -115,24 +137,24 @@ fn encode_all<K: Bytes<Anywhere> + Owned, V: Bytes<Anywhere> + Owned>(
 
 fn decode_all<K: Bytes<Anywhere> + Owned, V: Bytes<Anywhere> + Owned>(
   encoded: Encoded,
-) -> Contents<K, V>? {
-  claim (result is not none)
+) -> Contents<K, V> fails AtFault {
+  claim succeeds
     == ((every _, ending in encoded.departed { bytes.try_decode<K>(ending.key) is not none })
       and every _, entry in encoded.held {
         bytes.try_decode<K>(entry.key) is not none and bytes.try_decode<V>(entry.value) is not none
       })
 
-  claim if result is some(contents) {
-    contents.latest == encoded.latest
+  claim if succeeds {
+    result.latest == encoded.latest
       and (every id: Id {
-        contents.departed.has(id) == encoded.departed.has(id)
-          and contents.held.has(id) == encoded.held.has(id)
+        result.departed.has(id) == encoded.departed.has(id)
+          and result.held.has(id) == encoded.held.has(id)
       })
-      and (every id, ending in contents.departed {
+      and (every id, ending in result.departed {
         identical(some(ending.key), bytes.try_decode<K>(encoded.departed[id].key))
           and ending.at == encoded.departed[id].at
       })
-      and every id, entry in contents.held {
+      and every id, entry in result.held {
         identical(some(entry.key), bytes.try_decode<K>(encoded.held[id].key))
           and identical(some(entry.value), bytes.try_decode<V>(encoded.held[id].value))
           and entry.timer == encoded.held[id].timer
@@ -142,22 +164,20 @@ fn decode_all<K: Bytes<Anywhere> + Owned, V: Bytes<Anywhere> + Owned>(
 
   var contents = Contents<K, V> { latest: encoded.latest, departed: Map(), held: Map() }
   for id, ending in encoded.departed {
-    contents.departed[id] = Ending { key: try bytes.try_decode<K>(ending.key), at: ending.at }
+    key = bytes.try_decode<K>(ending.key) else fail AtFault { id }
+    contents.departed[id] = Ending { key, at: ending.at }
   }
 
   for id, entry in encoded.held {
-    contents.held[id] = Entry {
-      key: try bytes.try_decode<K>(entry.key),
-      value: try bytes.try_decode<V>(entry.value),
-      timer: entry.timer,
-      parents: entry.parents,
-    }
+    key = bytes.try_decode<K>(entry.key) else fail AtFault { id }
+    value = bytes.try_decode<V>(entry.value) else fail AtFault { id }
+    contents.held[id] = Entry { key, value, timer: entry.timer, parents: entry.parents }
   }
 
   contents
 }
 
-// Returns none for a value that's nested too deeply to read back. This has no claim that it reads
+// Returns none for a value that's nested too deeply to write. This has no claim that it reads
 // back, since `stet add` would try that for any type, and fail. proofs/restart.stet shows it
 // instead.
 fn encode<T: Bytes<Anywhere>>(value: T) -> List<u8>? {

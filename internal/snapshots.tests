@@ -10,7 +10,7 @@ fn sample() -> Contents<Text, Int> {
 }
 
 fn Contents.written<K: Bytes<Anywhere> + Owned, V: Bytes<Anywhere> + Owned>(self) -> List<u8> {
-  write(@latest, @departed, @held)
+  forge(@latest, @departed, @held)
 }
 
 test "any contents read back as they were written" (contents: Contents<Text, Int?>) {

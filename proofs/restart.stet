@@ -14,7 +14,7 @@ pub fn restoring_never_crashes(snapshot: [u8]) -> Subject fails BadSnapshot {
 
 // Whatever a map saves is restored, as a map that differs only in its ids. This also returns the id
 // that each entry used to have.
-pub fn restart(map: Subject) -> (Subject, List<Id>)? fails TooDeep {
+pub fn restart(map: Subject) -> (Subject, List<Id>)? fails Unsavable<Text> {
   claim if succeeds {
     result is some((restored, old_ids)) and restored.mirrors(map, old_ids)
   }
@@ -31,7 +31,7 @@ pub fn restart(map: Subject) -> (Subject, List<Id>)? fails TooDeep {
 // lookup of any history has the same result in both. Sweeps are left out, since they may choose
 // differently among ties. They change no result, and the entries end alike (`mirrors_end_alike`).
 pub fn a_restart_changes_no_answer(take original: Subject, steps: [Step], lookup: Text) -> Bool
-    fails TooDeep {
+    fails Unsavable<Text> {
   claim if succeeds { result }
 
   restarted = restart(original) else return false
@@ -52,7 +52,7 @@ pub fn a_restart_changes_no_answer(take original: Subject, steps: [Step], lookup
 // A map that's saved after a clear, however long after, and then restored, has only keys that were
 // put since.
 pub fn a_restart_undoes_no_clear(take map: Subject, now: Moment, steps: [Step]) -> Subject?
-    fails TooDeep {
+    fails Unsavable<Text> {
   claim if succeeds {
     result is some(restored) and every key: Text, later: Moment {
       if restored.has(key, later) {

@@ -31,7 +31,7 @@ fn sample() -> Subject {
 fn restore_changed(change: fn(edit Contents<Text, Int>)) -> Subject {
   var contents = snapshots.read_contents<Text, Int>(sample().save())
   change(edit contents)
-  Subject.restore(snapshots.write(contents.latest, contents.departed, contents.held))
+  Subject.restore(snapshots.forge(contents.latest, contents.departed, contents.held))
 }
 
 // Users have these bytes on disk. If this fails, the format needs a new version.

@@ -1,7 +1,7 @@
 // Saves maps that couldn't be restored, and ones that only just can. Times are in minutes.
 
 import bytes { Bytes }
-import expiring { ExpiringMap, Lapsed }
+import expiring { ExpiringMap, Lapsed, Unsavable }
 import json
 
 fn at(minutes: Int) -> Moment { Moment.epoch() + minutes * 1m }
@@ -32,7 +32,7 @@ fn sessions_with(eve: Session, deadline: Moment? = none) -> Sessions {
 
 test "JSON that's too deep to read back fails the save, until its entry is removed" {
   var map = sessions_with(eves_session(100))
-  expect map.save() fails _
+  expect map.save() fails Unsavable { key: "eve" }
   expect ["ann", "bo", "eve"].all(key => map.has(key, at(0)))
   map.remove("eve", at(0))
   expect Sessions.restore(map.save()).keys(at(0)) == ["ann", "bo"]
@@ -46,8 +46,38 @@ test "the deepest JSON that reads back is saved" {
 test "a lapsed entry that can't be read back fails the save, until it's swept" {
   var map = sessions_with(eves_session(100), deadline: at(5))
   expect map.touch("ann", at(10))
-  expect map.save() fails _
+  expect map.save() fails Unsavable { key: "eve" }
   expect map.sweep(at(10), 10).lapsed
     == [Lapsed { key: "eve", value: eves_session(100), reason: :deadline, at: at(5) }]
   expect Sessions.restore(map.save()).keys(at(10)) == ["ann", "bo"]
+}
+
+test "the message of a failed save shows no key or value" {
+  _ = sessions_with(eves_session(100)).save() catch problem {
+    expect "{problem}" == "an entry can't be saved, since the snapshot couldn't be restored"
+    return
+  }
+
+  panic("the save succeeded")
+}
+
+// No reader accepts a blank one, though a caller can make it.
+type Login { name: Text }
+
+Login is StandIn {
+  fn stand_in(self) -> Text { @name }
+  fn from_stand_in(take name: Text) -> Login? {
+    if name == "" { none } else { Login { name } }
+  }
+}
+
+test "a removed key that can't be read back fails the save, until its dependents are swept" {
+  blank = Login { name: "" }
+  var map = ExpiringMap<Login, Int>.new()
+  map.put(blank, 1, at(0))
+  map.put_dependent(Login { name: "guest" }, 2, at(0), [blank])
+  map.remove(blank, at(0))
+  expect map.save() fails Unsavable { key: Login { name: "" } }
+  expect map.sweep(at(0), 10).lapsed.size == 1
+  expect ExpiringMap<Login, Int>.restore(map.save()).keys(at(0)).is_empty()
 }

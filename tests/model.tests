@@ -292,7 +292,7 @@ fn Model.snapshot(self) -> List<u8> {
     }
   }
 
-  snapshots.write(@clock, departed, held)
+  snapshots.forge(@clock, departed, held)
 }
 
 // Whether the state has one of the contradictions that NOTES.md lists.
