@@ -81,3 +81,43 @@ test "a removed key that can't be read back fails the save, until its dependents
   expect map.sweep(at(0), 10).lapsed.size == 1
   expect ExpiringMap<Login, Int>.restore(map.save()).keys(at(0)).is_empty()
 }
+
+data Tab { user: Text, tab: Int = 0 }
+Tab is Bytes { skip tab }
+
+type Tabs = ExpiringMap<Tab, Int>
+
+fn tab(user: Str, number: Int) -> Tab { Tab { user, tab: number } }
+
+test "two live keys that read back as one fail the save, until one is removed" {
+  var map = Tabs.new()
+  map.put(tab("ann", 1), 1, at(0))
+  map.put(tab("ann", 2), 2, at(0))
+  map.put(tab("bo", 1), 3, at(0))
+  expect map.save() fails Unsavable { key: Tab { user: "ann", tab: 1 | 2 } }
+  map.remove(tab("ann", 1), at(0))
+  map = Tabs.restore(map.save())
+  expect map.keys(at(0)) == [tab("ann", 0), tab("bo", 0)]
+  expect map.get(tab("ann", 0), at(0)) == 2 and map.get(tab("bo", 0), at(0)) == 3
+}
+
+test "a lapsed key may read back as a later one" {
+  var map = Tabs.new()
+  map.put(tab("ann", 1), 1, at(0), deadline: at(5))
+  map.put(tab("ann", 2), 2, at(0))
+  map.put(tab("bo", 1), 3, at(10))
+  map = Tabs.restore(map.save())
+  expect map.get(tab("ann", 0), at(10)) == 2
+  expect map.sweep(at(10), 10).lapsed
+    == [Lapsed { key: tab("ann", 0), value: 1, reason: :deadline, at: at(5) }]
+}
+
+test "a lapsed key that reads back as an earlier, live one fails the save, until it's swept" {
+  var map = Tabs.new()
+  map.put(tab("ann", 1), 1, at(0))
+  map.put(tab("ann", 2), 2, at(0), deadline: at(5))
+  map.put(tab("bo", 1), 3, at(10))
+  expect map.save() fails Unsavable { key: Tab { user: "ann", tab: 2 } }
+  expect map.sweep(at(10), 10).lapsed.size == 1
+  expect Tabs.restore(map.save()).get(tab("ann", 0), at(10)) == 1
+}
