@@ -281,7 +281,8 @@ test "a reason can be printed" {
 // The ways in which a key or a value can fail to read back.
 type Flaw = too_deep_to_write | too_deep_to_read | refused_by_its_reader
 
-type Item { name: Int, flaw: Flaw? }
+// `tab` isn't written, so different keys may read back as one.
+type Item { name: Int, tab: Int, flaw: Flaw? }
 
 type Nest = core | around(Nest)
 data WrittenItem is Bytes { name: Int, nest: Nest, tree: json.Tree, is_refused: Bool }
@@ -301,14 +302,14 @@ Item is StandIn {
   }
 
   fn from_stand_in(take written: WrittenItem) -> Item? {
-    if written.is_refused { none } else { Item { name: written.name, flaw: none } }
+    if written.is_refused { none } else { Item { name: written.name, tab: 0, flaw: none } }
   }
 }
 
 type Items = ExpiringMap<Item, Item>
 
 fn random_item(edit rng: random.Rng) -> Item {
-  Item { name: rng.below(4), flaw: Flaw.all.get(rng.below(30)) }
+  Item { name: rng.below(4), tab: rng.below(2), flaw: Flaw.all.get(rng.below(45)) }
 }
 
 // Returns a map that may have live, lapsed and removed entries, and keys that were reused.
@@ -340,10 +341,19 @@ fn restorable_snapshot(map: Items) -> List<u8>? {
   snapshot
 }
 
+// Whether an entry's key reads back as that of an older one that's live.
+fn clashes(map: Items, id: Id) -> Bool {
+  map.entries.by_id.any((older, entry) => {
+    older < id
+      and entry.key.name == map.entries.by_id[id].key.name
+      and map.entries.is_live(older, map.time(at(0)))
+  })
+}
+
 // Whether `key` is that of an entry, held or departed, that no snapshot of the map could have.
 fn is_at_fault(map: Items, key: Item) -> Bool {
-  map.entries.by_id.any((_, entry) => {
-    entry.key == key and (key.flaw is not none or entry.value.flaw is not none)
+  map.entries.by_id.any((id, entry) => {
+    entry.key == key and (key.flaw is not none or entry.value.flaw is not none or clashes(map, id))
   })
     or map.dependents.departed_parents()
       .any((_, ending) => { ending.key == key and key.flaw is not none })

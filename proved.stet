@@ -3,6 +3,7 @@
 
 part proofs/ledger, proofs/restart
 
+import bytes { Anywhere, Bytes }
 import sorted
 import ./expiring { BadDependency, BadSnapshot, ExpiringMap, Unsavable }
 import ./internal/entries { Id }

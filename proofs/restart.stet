@@ -12,6 +12,17 @@ pub fn restoring_never_crashes(snapshot: [u8]) -> Subject fails BadSnapshot {
   Subject.restore(snapshot)
 }
 
+// If a save succeeds, its snapshot is restored, whatever the keys and values read back as.
+pub fn what_is_saved_restores<K: Key + Copy + Owned + Bytes<Anywhere>, V: Owned + Bytes<Anywhere>>(
+  map: ExpiringMap<K, V>,
+) -> Bool {
+  claim result
+
+  snapshot = map.save() catch _ { return true }
+  _ = ExpiringMap<K, V>.restore(snapshot) catch _ { return false }
+  true
+}
+
 // Whatever a map saves is restored, as a map that differs only in its ids. This also returns the id
 // that each entry used to have.
 pub fn restart(map: Subject) -> (Subject, List<Id>)? fails Unsavable<Text> {
