@@ -67,7 +67,7 @@ Rules 1 and 2 each have an exception if the time goes backward, which is given b
 - Saving leaves the map as it was, and needs no sweep. A snapshot's size goes with what's held.
 - A save fails only if `restore` would refuse its snapshot, and gives the key of any one entry at
   fault. That may be the key of an entry that has already been removed or swept, which a snapshot
-  holds until its dependents are swept too.
+  holds until its dependents are swept too. Of two keys that read back as one, it's the later.
 - Restoring keeps each entry's value, limits, last touch and dependencies exactly, and the order of
   the keys and the map's time. It isn't a touch, so time spent down counts as idleness.
 - Restoring hands nothing back. What had lapsed, or lapses while the program is down, is absent at

@@ -423,16 +423,16 @@ fn ExpiringMap.rebuild(take contents: Contents<K, V>) -> ExpiringMap<K, V>? {
       and map.entries.next_id == old contents.departed.size + old contents.held.size
   }
 
+  count = contents.departed.size + contents.held.size
+  time = contents.latest else return if count == 0 { ExpiringMap.new() } else { none }
+  ids = contents.live_ids(time) catch _ { return none }
   Contents { latest, departed, held } = take contents
-  count = departed.size + held.size
-  time = latest else return if count == 0 { ExpiringMap.new() } else { none }
   if held.any((_, entry) => entry.timer.touched > time) { return none }
   if departed.any((_, ending) => ending.at > time) { return none }
 
   dependents = try Dependents.of(held, departed)
   entries = Entries.of(held, count)
   proof all_live_as_saved(entries, old contents, time)
-  ids = try entries.live_ids(time)
   ExpiringMap { entries, dependents, ids, latest, endings: proof_only(SpecMap.of(departed)) }
 }
 

@@ -209,52 +209,6 @@ pub fn Entries.live_keys(self, now: Moment) -> List<K> {
   keys
 }
 
-// Whether each live entry is the newest under its key.
-pub spec fn Entries.live_ones_are_newest<K: Key + Copy + Owned, V: Owned>(
-  self,
-  time: Moment,
-) -> Bool {
-  every id, entry in @by_id {
-    every newer, other in @by_id {
-      if id < newer and @lives(id, time) { other.key != entry.key }
-    }
-  }
-}
-
-// Returns the live entry under each key that has one, in one pass as `live_keys` does. Returns none
-// if a live entry has a newer one under its key, which would have replaced it. This tries every id,
-// so it's for entries that have just been renumbered.
-pub fn Entries.live_ids<K: Key + Copy + Owned, V: Owned>(self, now: Moment) -> Map<K, Id>? {
-  claim (result is none) == not @live_ones_are_newest(now)
-  claim if result is some(ids) {
-    (every key, id in ids { @lives(id, now) and @by_id[id].key == key })
-      and every id, entry in @by_id {
-        if @lives(id, now) { ids.get(entry.key) == id }
-      }
-  }
-
-  var live = Set<Id>(), ids = Map<K, Id>()
-  for id in 0..@next_id {
-    invariant every other: Id { live.has(other) == (other < id and @lives(other, now)) }
-    invariant every key, other in ids { live.has(other) and @by_id[other].key == key }
-    invariant every other in live { ids.get(@by_id[other].key) == other }
-    invariant every older in live {
-      every newer, entry in @by_id {
-        if older < newer < id { entry.key != @by_id[older].key }
-      }
-    }
-
-    entry = @by_id.get(id) else continue
-    if ids.has(entry.key) { return none }
-    if entry.timer.is_running(now) and entry.parents.all(parent => live.has(parent)) {
-      live.add(id)
-      ids[entry.key] = id
-    }
-  }
-
-  ids
-}
-
 // Returns true if an entry is live, and then has added it and its ancestors to `live`. Each is
 // visited once, however many paths lead to it, and without recursion, however long the paths are.
 // Those already in `live` aren't visited again, so one set can serve a whole list of entries. After

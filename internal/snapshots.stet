@@ -37,7 +37,7 @@ pub Unsavable<K> is Shown {
   }
 }
 
-// The entry, held or departed, that couldn't be written or read.
+// The entry, held or departed, that couldn't be written or restored.
 pub data AtFault { id: Id }
 
 pub data Contents<K: Owned, V: Owned> {
@@ -65,8 +65,9 @@ pub fn write<K: Key + Copy + Bytes<Anywhere> + Owned, V: Bytes<Anywhere> + Owned
   {
     encoded = encode_all(latest, departed, held)
 
-    // The user's types decide what reads back, so the only way to know is to try.
-    _ = decode_all<K, V>(encoded)
+    // These are the two steps of a restore that depend on how the user's types read back.
+    saved = decode_all<K, V>(encoded)
+    if latest is some(time) { _ = saved.live_ids(time) }
     framed(encoded)
   } catch fault {
     if held.get(fault.id) is some(entry) { fail Unsavable { key: entry.key } }
@@ -230,6 +231,51 @@ pub fn Contents.renumbered<K: Copy + Owned, V: Owned>(take self) -> Contents<K, 
   }
 
   Contents { latest: @latest, departed, held }
+}
+
+// Returns the live entry under each key that has one. Parents come before their children, so one
+// pass settles every entry. Fails for an entry that has the key of an older, live one, which it
+// would have replaced.
+pub fn Contents.live_ids<K: Key + Copy + Owned, V: Owned>(self, time: Moment) -> Map<K, Id>
+    fails AtFault {
+  claim succeeds == @live_ones_are_newest(time)
+  claim if succeeds {
+    (every key, id in result { @lives(id, time) and @held[id].key == key })
+      and every id, entry in @held {
+        if @lives(id, time) { result.get(entry.key) == id }
+      }
+  }
+
+  oldest_first = @held.keys().sorted()
+  prove oldest_first.strictly_sorted((a, b) => a < b)
+  prove every id: Id { oldest_first.has(id) == @held.has(id) }
+  var live = Set<Id>(), ids = Map<K, Id>()
+  spec var bound: Int = 0
+  for done, id in oldest_first {
+    invariant bound == if done == 0 { 0 } else { oldest_first[done - 1] + 1 }
+    invariant every other: Id { live.has(other) == (other < bound and @lives(other, time)) }
+    invariant every key, other in ids { live.has(other) and @held[other].key == key }
+    invariant every other in live { ids.get(@held[other].key) == other }
+    invariant every older in live {
+      every newer, entry in @held {
+        if older < newer < bound { entry.key != @held[older].key }
+      }
+    }
+
+    prove every other, _ in @held { other < bound or other >= id }
+    spec bound = id + 1
+
+    // The panic can't happen. It stands in for a guard that a user's release fails to prove.
+    prove @held.has(id)
+    entry = @held.get(id) else panic("only ids that are held are listed")
+    if ids.has(entry.key) { fail AtFault { id } }
+    if entry.timer.is_running(time) and entry.parents.all(parent => live.has(parent)) {
+      live.add(id)
+      ids[entry.key] = id
+    }
+  }
+
+  ids
 }
 
 // Returns the id of each entry, held or departed, oldest first.
