@@ -5,7 +5,7 @@ import expiring { ExpiringMap }
 type Subject = ExpiringMap<Int, Int>
 
 // How the entries depend on each other. In all but the first, they all rest on entry 0.
-pub type Shape = independent | one_parent | chain | ladder
+pub type Shape = independent | one_parent | chain | ladder | wide_group
 
 pub type Job =
   | sweep_when_all_have_lapsed
@@ -21,6 +21,11 @@ pub type Job =
   | restart_when_all_have_lapsed
   | clear_with_a_sweep_due
   | clear_when_all_have_lapsed
+  // In these, a lapsed entry is waiting, but nothing depends on it.
+  | calls_beside_a_lone_entry
+  | calls_beside_a_dependent
+  | calls_beside_a_former_parent
+  | calls_beside_a_restored_entry
 
 const start = Moment.epoch()
 const rounds = 50
@@ -34,6 +39,7 @@ const listed_keys = 64_000
 // difference between two calls.
 pub fn run(job: Job, shape: Shape, size: Size, is_run: Bool) {
   var map = filled(shape, size)
+  leave_one_waiting(edit map, job)
   if not is_run { return }
   if job is :sweep_after_a_removal { map.remove(0, start) }
   has_every_key = job is :replace_listing_every_key | :list_every_key_with_a_sweep_due
@@ -78,8 +84,49 @@ pub fn run(job: Job, shape: Shape, size: Size, is_run: Bool) {
       :clear_when_all_have_lapsed => if not map.clear(start + 24h).is_empty() {
         panic("no entry was live")
       }
+      :calls_beside_a_lone_entry | :calls_beside_a_dependent | :calls_beside_a_former_parent
+        | :calls_beside_a_restored_entry => make_each_call(edit map, size, start + 1s)
     }
   }
+}
+
+// Puts the entry that a job's calls are made beside, which lapses a second after the start.
+fn leave_one_waiting(edit map: Subject, job: Job) {
+  deadline = start + 1s
+  match job {
+    :calls_beside_a_lone_entry => map.put(-1, 0, start, deadline)
+    :calls_beside_a_dependent => map.put_dependent(-1, 0, start, [0], deadline)
+    // Its dependents leave in each of the ways that one can, after it has been touched.
+    :calls_beside_a_former_parent => {
+      map.put(-1, 0, start, deadline, idle: 1h)
+      map.put_dependent(-2, 0, start, [-1, -1])
+      map.put_dependent(-3, 0, start, [-1])
+      map.put_dependent(-4, 0, start, [-1], deadline: start)
+      _ = map.touch(-1, start)
+      map.remove(-2, start)
+      map.put(-3, 0, start)
+      expect_swept(edit map, start, 1)
+    }
+    :calls_beside_a_restored_entry => {
+      map.put(-1, 0, start, deadline)
+      map = Subject.restore(map.save())
+    }
+    else => {}
+  }
+}
+
+// Makes each call that takes a key, on the entry that has the most ancestors and on one below it.
+fn make_each_call(edit map: Subject, size: Size, now: Moment) {
+  last = size - 1
+  if map.next_sweep(now) != now { panic("an entry is waiting") }
+  if not map.has(last, now) or map.get(last, now) is none or not map.touch(last, now) {
+    panic("the last entry is live")
+  }
+
+  for _ in 0..2 { map.put_dependent(size, 0, now, [last]) }
+  map.put(size, 0, now)
+  map.put_dependent(size, 0, now, [last])
+  map.remove(size, now)
 }
 
 fn filled(shape: Shape, size: Size) -> Subject {
@@ -91,6 +138,9 @@ fn filled(shape: Shape, size: Size) -> Subject {
       :one_parent => [0]
       :chain => [key - 1]
       :ladder => [key - 1, max(key - 2, 0)]
+      :wide_group if key < size / 2 => [0]
+      :wide_group if key == size / 2 => List.filled_by(key - 1, member => member + 1)
+      :wide_group => [size / 2]
     }
 
     map.put_dependent(key, key, start, parents, deadline: start + 2h + key * 1ms)
