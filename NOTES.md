@@ -23,6 +23,7 @@
    I then save the map and restore it.
 10. A clear returns each entry that was live exactly once, and no later call returns it again.
 11. If a save succeeds, the same program can restore its snapshot, whatever my keys and values are.
+12. A lapsed entry that has no dependencies and no dependents doesn't slow calls on other entries.
 
 Rules 1 and 2 each have an exception if the time goes backward, which is given below.
 
@@ -41,8 +42,8 @@ Rules 1 and 2 each have an exception if the time goes backward, which is given b
   sweep does. Its dependents do lapse.
 - A sweep's limit counts entries, and not their dependencies. Taking out one entry that lists a
   million dependencies takes a million steps, whatever the limit is.
-- Long chains needn't stay fast while a sweep is due. A call may then walk over all that its key
-  depends on. Clearing, saving and restoring don't.
+- A call may walk over all that its key depends on only while the map holds an entry that depends
+  on one that has ended, or to rule out a circle. Clearing, saving and restoring never do.
 - A refused `put_dependent` drops its value, which closes a value such as a connection.
 - Touching an entry doesn't touch what it depends on. It does keep alive what depends on it.
 - A deadline that has passed, or an idle allowance of zero or less, is accepted. The entry lapses at

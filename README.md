@@ -91,10 +91,10 @@ fn main() {
 - There's no checksum or signature, so a change that leaves a sound snapshot isn't noticed. Anyone who can write your snapshot can forge an entry.
 
 ## Costs
-A lookup takes constant time. A put, a touch or a removal takes O(log n), however many entries depend on the one it's given. A sweep takes O(log n) for each entry that it hands back. Storing or taking out an entry adds a step for each key in its own `depends_on`. `keys` sorts all that's held, and a clear does that and then removes each live entry, however long the chains are and whether or not a sweep is due. Saving takes a step for each entry and dependency that's held, and restoring adds a sort of the entries, however long the chains are and whether or not a sweep is due.
+A lookup takes constant time. A put, a touch or a removal takes O(log n), however many entries depend on the one it's given. A sweep takes O(log n) for each entry that it hands back. Storing or taking out an entry adds a step for each key in its own `depends_on`, which takes O(log n) at worst. `keys` sorts all that's held, and a clear does that and then removes each live entry, however long the chains are and whether or not a sweep is due. Saving takes a step for each entry and dependency that's held, and restoring adds a sort of the entries, however long the chains are and whether or not a sweep is due.
 
 In two cases a call also walks over all that some entries depend on, directly or not. A walk visits each entry and each dependency once, however many of the keys lead to it.
-- While a sweep is due, a call walks from the key that it's given, and `put_dependent` also walks from the keys in `depends_on`. So keep up with sweeps if your chains are thousands of entries long.
+- While the map holds any entry that depends on one that has ended, by lapsing or being removed or replaced, a call walks from the key that it's given, and `put_dependent` also walks from the keys in `depends_on`. That cost goes with the number of ancestors, in a wide group as in a long chain, so keep up with sweeps if an entry has thousands. It applies when you put a chain again with no sweep, since replacing the first entry ends the rest, and the time then grows with the square of the chain's length. A lapsed entry that nothing depends on causes no walk.
 - If `put_dependent` replaces an entry that has dependents, it walks from the keys in `depends_on`, to rule out a circle.
 
 With a million Int keys, we measured about 0.03 µs for a lookup (0.2 µs with one dependency and a sweep due), 0.6 µs for a put, 1 µs for a touch, and 0.6 µs for each entry swept. Those are averages, like the costs above. At that size, a put that makes the tables grow takes about 15 ms, and a sweep in which the runtime gives memory back takes about 3 ms. Clearing that map takes about 0.8 s, saving it about 0.2 s and restoring it about 1 s, and its snapshot has about 40 bytes for each entry.

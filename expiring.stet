@@ -11,6 +11,7 @@ must only panic explicitly
 
 import bytes { Anywhere, Bytes }
 import ./internal/dependents { Dependents }
+import ./internal/ends { Ends }
 import ./internal/entries { Ending, Entries, Entry, Id }
 import ./internal/snapshots { Contents }
 import ./internal/timer { Timer }
@@ -62,6 +63,8 @@ pub data Sweep<K: Owned, V: Owned> { lapsed: List<Lapsed<K, V>>, next: Moment? }
 pub type ExpiringMap<K: Key + Copy + Owned, V: Owned> {
   internal readonly entries: Entries<K, V>,
   dependents: Dependents<K>,
+  // When the timer ends of each entry that has children. Only those ends can end another entry.
+  parent_ends: Ends,
   // The newest entry under each key, which may be left out if it has lapsed. A lapsed one stays in
   // `entries` even if its key is reused.
   internal readonly ids: Map<K, Id>,
@@ -95,6 +98,10 @@ pub type ExpiringMap<K: Key + Copy + Owned, V: Owned> {
     @dependents.links(parent, child)
       == (@entries.by_id.get(child) is some(entry) and entry.parents.has(parent))
   }
+  // The parents' ends are up to date, and no other entry's is among them.
+  claim every id: Id {
+    @parent_ends.by_id.get(id) == parent_end(@entries, @dependents, id)
+  }
   // A parent is either held or has departed, and it didn't depart in the future.
   claim every parent: Id, child: Id {
     if @dependents.links(parent, child) {
@@ -122,7 +129,13 @@ pub fn ExpiringMap.new() -> ExpiringMap<K, V> {
   claim result.entries.by_id.is_empty() and result.entries.next_id == 0
   claim result.handed_back.is_empty()
 
-  ExpiringMap { entries: Entries.new(), dependents: Dependents.new(), ids: Map(), latest: none }
+  ExpiringMap {
+    entries: Entries.new(),
+    dependents: Dependents.new(),
+    parent_ends: Ends.new(),
+    ids: Map(),
+    latest: none,
+  }
 }
 
 // Stores a value, which lapses at its `deadline`, or once it has gone untouched for `idle`,
@@ -220,8 +233,9 @@ pub fn ExpiringMap.touch(edit self, key: K, now: Moment) -> Bool {
 
   @advance(now)
   id = @live_id(key, now) else return false
-  spec time = @time(now)
-  @entries.touch(id, @time(now))
+  time = @time(now)
+  @entries.touch(id, time)
+  refresh(edit @parent_ends, [id], @entries, @dependents)
   proof entries.all_stay_lapsed(old @entries, @entries, time, time)
   true
 }
@@ -433,7 +447,16 @@ fn ExpiringMap.rebuild(take contents: Contents<K, V>) -> ExpiringMap<K, V>? {
   dependents = try Dependents.of(held, departed)
   entries = Entries.of(held, count)
   proof all_live_as_saved(entries, old contents, time)
-  ExpiringMap { entries, dependents, ids, latest, endings: proof_only(SpecMap.of(departed)) }
+  var parent_ends = Ends.new()
+  refresh(edit parent_ends, entries.by_id.keys(), entries, dependents)
+  ExpiringMap {
+    entries,
+    dependents,
+    parent_ends,
+    ids,
+    latest,
+    endings: proof_only(SpecMap.of(departed)),
+  }
 }
 
 // Returns the time that a call at `now` takes effect at, which never goes backward.
@@ -456,9 +479,20 @@ fn ExpiringMap.live_id(self, key: K, now: Moment) -> Id? {
 
   id = try @ids.get(key)
 
-  // While no sweep is due, every entry is live, and its ancestors needn't be visited.
+  // While no sweep is due, every entry is live.
   proof lives_until_due(self, id, now)
-  if not @is_due(now) or @entries.is_live(id, @time(now)) { id } else { none }
+  if not @is_due(now) { return id }
+
+  // Until a parent ends, an entry's ancestors needn't be visited.
+  proof lives_by_its_timer(self, id, now)
+  time = @time(now)
+  is_live = if @has_ended_parent(now) {
+    @entries.is_live(id, time)
+  } else {
+    @entries.is_running(id, time)
+  }
+
+  if is_live { id } else { none }
 }
 
 // Adds an entry in place of any live one under its key, and returns the value that it replaced.
@@ -478,6 +512,7 @@ fn ExpiringMap.store(edit self, take entry: Entry<K, V>, now: Moment) -> V? {
   id = @entries.next_id
   @ids[entry.key] = id
   @dependents.link(entry.parents, id)
+  refresh(edit @parent_ends, entry.parents, @entries, @dependents)
   @entries.add(entry)
   proof entries.all_stay_lapsed(before, @entries, time, time)
   replaced
@@ -493,10 +528,11 @@ fn ExpiringMap.parents_for(self, key: K, depends_on: [K], now: Moment) -> List<I
     every parent in result { @entries.by_id.has(parent) and @ids.get(key) != parent }
   }
 
-  // While no sweep is due, every entry is live, and only an entry with children can be an ancestor.
-  // Otherwise the parents share one walk, since they may have most of their ancestors in common.
+  // Until a parent ends, only an entry's own limits can end it, and only an entry with children can
+  // be an ancestor. Otherwise the parents share one walk, since they may have most of their
+  // ancestors in common.
   replaced = @ids.get(key)
-  must_walk = @is_due(now) or (replaced is some(id) and @dependents.has_children(id))
+  must_walk = @has_ended_parent(now) or (replaced is some(id) and @dependents.has_children(id))
   var parents = List<Id>(), lineage = Set<Id>()
   for done, parent_key in depends_on {
     invariant every earlier in depends_on[..done] { not @refuses(key, earlier, now) }
@@ -504,10 +540,14 @@ fn ExpiringMap.parents_for(self, key: K, depends_on: [K], now: Moment) -> List<I
     invariant if replaced is some(id) { not lineage.has(id) }
 
     parent = @ids.get(parent_key) else fail :absent(parent_key)
-    proof lives_until_due(self, parent, now)
-    if must_walk and not @entries.add_if_live(parent, @time(now), edit lineage) {
-      fail :absent(parent_key)
+    proof lives_by_its_timer(self, parent, now)
+    is_live = if must_walk {
+      @entries.add_if_live(parent, @time(now), edit lineage)
+    } else {
+      @entries.is_running(parent, @time(now))
     }
+
+    if not is_live { fail :absent(parent_key) }
 
     if replaced is some(id) {
       proof entries.ancestors_live(@entries, parent, id, @time(now))
@@ -530,6 +570,16 @@ fn ExpiringMap.first_lapse(self) -> Moment? {
 }
 
 fn ExpiringMap.is_due(self, now: Moment) -> Bool { @first_lapse() is some(at) and at <= @time(now) }
+
+// Returns true if the map holds an entry that depends on one that has ended.
+fn ExpiringMap.has_ended_parent(self, now: Moment) -> Bool {
+  claim result == any _, entry in @entries.by_id {
+    any parent in entry.parents { not @entries.is_running(parent, @time(now)) }
+  }
+
+  @dependents.first_orphaned_at() is not none
+    or (@parent_ends.first() is some(end) and end <= @time(now))
+}
 
 // Takes out an entry that lapses first.
 fn ExpiringMap.take_first(edit self, now: Moment) -> Lapsed<K, V> {
@@ -612,9 +662,40 @@ fn ExpiringMap.take_out(edit self, id: Id, at: Moment) -> Entry<K, V> {
   if @ids.get(entry.key) == id { @ids.swap_remove(entry.key) }
   @dependents.unlink(entry.parents, id)
   @dependents.orphan_children(id, entry.key, at)
+  @parent_ends.remove(id)
+  refresh(edit @parent_ends, entry.parents, @entries, @dependents)
   @endings = proof_only(@endings.with_entry(id, Ending { key: entry.key, at }))
   proof entries.all_stay_lapsed(old @entries, @entries, @latest else at, @latest else at)
   entry
+}
+
+// Brings `ends` up to date for entries whose timers or children may have changed.
+fn refresh<K: Copy + Owned, V: Owned>(
+  edit ends: Ends,
+  ids: [Id],
+  entries: Entries<K, V>,
+  dependents: Dependents<K>,
+) {
+  claim every id: Id {
+    ends.by_id.get(id)
+      == if ids.has(id) { parent_end(entries, dependents, id) } else { (old ends).by_id.get(id) }
+  }
+
+  for id in ids {
+    if parent_end(entries, dependents, id) is some(end) {
+      ends.put(id, end)
+    } else {
+      ends.remove(id)
+    }
+  }
+}
+
+fn parent_end<K: Copy + Owned, V: Owned>(
+  entries: Entries<K, V>,
+  dependents: Dependents<K>,
+  id: Id,
+) -> Moment? {
+  if dependents.has_children(id) { entries.end_of(id) } else { none }
 }
 
 // The claims above are written in terms of these definitions, which are never compiled.

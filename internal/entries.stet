@@ -166,6 +166,14 @@ pub fn Entries.first_end(self) -> (Moment, Id)? {
   @by_end.first()?.key
 }
 
+// Returns when an entry's own timer ends, if it's held and that has an end.
+pub fn Entries.end_of(self, id: Id) -> Moment? { (try @by_id.get(id)).timer.end() }
+
+// Returns true if an entry is held and has reached neither of its own limits.
+pub fn Entries.is_running(self, id: Id, now: Moment) -> Bool {
+  @by_id.get(id) is some(entry) and entry.timer.is_running(now)
+}
+
 pub fn Entries.value(self, id: Id) -> edit V? { (try @by_id.get(id)).value }
 
 // An entry is live while its own timer and those of all its ancestors are running. That's worked

@@ -49,6 +49,23 @@ proof fn lives_until_due<K: Key + Copy + Owned, V: Owned>(
   }
 }
 
+// Until a parent ends, an entry is live for as long as its own timer runs.
+proof fn lives_by_its_timer<K: Key + Copy + Owned, V: Owned>(
+  map: ExpiringMap<K, V>,
+  id: Id,
+  now: Moment,
+) {
+  claim map.has_ended_parent(now)
+    or map.entries.lives(id, map.time(now)) == map.entries.is_running(id, map.time(now))
+  decreases id
+
+  if map.has_ended_parent(now) { return }
+  entry = map.entries.by_id.get(id) else return
+  prove every parent in entry.parents { map.entries.lives(parent, map.time(now)) } by {
+    lives_by_its_timer(map, parent, now)
+  }
+}
+
 // A sweep is only due if some entry has lapsed.
 proof fn has_lapsed_when_due<K: Key + Copy + Owned, V: Owned>(map: ExpiringMap<K, V>, now: Moment) {
   require map.is_due(now)

@@ -85,10 +85,11 @@ fn family(label: Str, parents_of: fn(Int) -> List<Int>) {
   timed("{label}, sweep", () => drain(edit map, at(15), count))
 }
 
-// With a sweep due, each lookup has to visit the entry's ancestors.
+// With a lapsed parent waiting, each lookup has to visit the entry's ancestors.
 fn overdue_lookups() {
   var map = ExpiringMap<Int, Int>.new()
   map.put(0, 0, at(0), deadline: at(1))
+  map.put_dependent(-1, 0, at(0), [0])
   map.put(1, 1, at(0))
   for key in 2..count { map.put_dependent(key, key, at(0), [1]) }
   timed(
@@ -98,6 +99,22 @@ fn overdue_lookups() {
   timed(
     "overdue, look up with one parent",
     () => for key in 2..count { expect_live(map, key, at(1), true) },
+  )
+}
+
+// A lapsed entry that nothing depends on makes no call walk.
+fn chain_beside_a_lapsed_entry() {
+  var map = ExpiringMap<Int, Int>.new()
+  map.put(-1, 0, at(0), deadline: at(1))
+  map.put(0, 0, at(2))
+  timed(
+    "beside a lapsed entry, put",
+    () => for key in 1..count { map.put_dependent(key, key, at(2), [key - 1], idle: 1h) },
+  )
+  timed("beside a lapsed entry, touch", () => for key in 0..count { _ = map.touch(key, at(3)) })
+  timed(
+    "beside a lapsed entry, look up",
+    () => for key in 0..count { expect_live(map, key, at(3), true) },
   )
 }
 
@@ -144,6 +161,7 @@ fn main() {
   listed_chain()
   many_parents()
   overdue_lookups()
+  chain_beside_a_lapsed_entry()
   orphans()
   independent_entries()
   family("one parent", _ => [0])

@@ -66,10 +66,15 @@ pub fn run(job: Job, shape: Shape, size: Size, is_run: Bool) {
       }
       :list_every_key_with_a_sweep_due => {
         map.put(size + 1, 0, start, deadline: start)
+        leave_an_orphan(edit map)
         map.put_dependent(size, 0, start, List.filled_by(size, key => key))
       }
       :restart_with_a_sweep_due => {
-        if round == 0 { map.put(size, 0, start, deadline: start) }
+        if round == 0 {
+          map.put(size, 0, start, deadline: start)
+          leave_an_orphan(edit map)
+        }
+
         map = Subject.restore(map.save())
       }
       :restart_when_all_have_lapsed => {
@@ -77,7 +82,11 @@ pub fn run(job: Job, shape: Shape, size: Size, is_run: Bool) {
         map = Subject.restore(map.save())
       }
       :clear_with_a_sweep_due => {
-        if round == 0 { map.put(size, 0, start, deadline: start) }
+        if round == 0 {
+          map.put(size, 0, start, deadline: start)
+          leave_an_orphan(edit map)
+        }
+
         var full = copy map
         if full.clear(start).size != size { panic("all but one entry were live") }
       }
@@ -88,6 +97,13 @@ pub fn run(job: Job, shape: Shape, size: Size, is_run: Bool) {
         | :calls_beside_a_restored_entry => make_each_call(edit map, size, start + 1s)
     }
   }
+}
+
+// Leaves an entry that depends on one that has ended, so that a lookup would walk.
+fn leave_an_orphan(edit map: Subject) {
+  map.put(-1, 0, start)
+  map.put_dependent(-2, 0, start, [-1])
+  map.remove(-1, start)
 }
 
 // Puts the entry that a job's calls are made beside, which lapses a second after the start.
