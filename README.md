@@ -88,6 +88,7 @@ fn main() {
 - Keys and values are written with Stet's `bytes`, so a record of your own needs a line for `Bytes`, and a field that it skips isn't saved. A map of other values, such as connections, works as usual, but a call of `save` on it doesn't compile.
 - **`save` fails if your program couldn't restore the snapshot,** so you never replace a good one with it. That happens if a key or a value can't be read back, such as a `json.Tree` that's over 100 levels deep, or if a live entry's key and a later one's read back as one, as through a skipped field. An entry that's waiting for a sweep counts too. The failure is an `Unsavable`, whose `key` is that of one entry at fault, and whose message shows no key or value. Sweep all that's due and save again, and if you get the same key, remove it. The sweep comes first, since the fault may be in a lapsed entry whose key you've reused.
 - `restore` fails with a `BadSnapshot`. `:unknown_version(n)` is for a version of the format that this release can't read. `:damaged` is for a snapshot that's cut short, isn't a snapshot, has keys or values that can't be read as your types, or contradicts itself, as NOTES.md lists. Neither message shows a key or a value.
+- **A snapshot doesn't record the types of its keys and values.** `restore` accepts whatever can be read as the types that you ask for, with no warning. A snapshot that's saved with the Int 3 restores, in a map of Durations, as 3 µs.
 - There's no checksum or signature, so a change that leaves a sound snapshot isn't noticed. Anyone who can write your snapshot can forge an entry.
 
 ## Costs

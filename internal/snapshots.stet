@@ -16,7 +16,8 @@ const version = 1
 pub type BadSnapshot =
   // The snapshot gives this version of the format, which this release can't read.
   | unknown_version(Int)
-  // It's cut short, isn't a snapshot, holds other types of keys or values, or contradicts itself.
+  // It's cut short, isn't a snapshot, has keys or values that can't be read as the types asked for,
+  // or contradicts itself.
   | damaged
 
 pub BadSnapshot is Shown {

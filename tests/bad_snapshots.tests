@@ -60,9 +60,15 @@ test "a later version is told apart from damage" {
   expect Subject.restore(snapshot) fails :unknown_version(2)
 }
 
-test "a snapshot of other types of keys or values is damaged" {
+test "a snapshot whose keys or values can't be read as the types asked for is damaged" {
   expect ExpiringMap<Int, Int>.restore(sample().save()) fails :damaged
   expect ExpiringMap<Text, Text>.restore(sample().save()) fails :damaged
+}
+
+test "a snapshot doesn't record its types, so what can be read as another type is accepted" {
+  var map = Subject.new()
+  map.put("n", 3, at(0))
+  expect ExpiringMap<Text, Duration>.restore(map.save()).get("n", at(0)) == 3us
 }
 
 test "a circle of dependencies is damaged" {
