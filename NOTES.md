@@ -1,9 +1,7 @@
 # Notes
 
 ## Open questions about the spec
-- Should a clear also take out the entries that have lapsed and are waiting for a sweep? Its ticket
-  says that it "empties the map", but has it return only the live entries. Dropping the rest would
-  break rule 4, so they stay, and sweeps hand them back.
+None.
 
 ## Rules that must always hold
 1. A lookup finds my entry until the moment that it lapses, and never from then on.
