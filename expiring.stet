@@ -510,6 +510,10 @@ fn ExpiringMap.store(edit self, take entry: Entry<K, V>, now: Moment) -> V? {
   spec time = @time(now)
   spec before = @entries
   id = @entries.next_id
+  prove not @dependents.has_children(id) by {
+    if @dependents.has_children(id) { dependents.has_a_child(@dependents, id) }
+  }
+
   @ids[entry.key] = id
   @dependents.link(entry.parents, id)
   refresh(edit @parent_ends, entry.parents, @entries, @dependents)
@@ -575,6 +579,18 @@ fn ExpiringMap.is_due(self, now: Moment) -> Bool { @first_lapse() is some(at) an
 fn ExpiringMap.has_ended_parent(self, now: Moment) -> Bool {
   claim result == any _, entry in @entries.by_id {
     any parent in entry.parents { not @entries.is_running(parent, @time(now)) }
+  }
+
+  prove every parent, _ in @parent_ends.by_id {
+    any _, entry in @entries.by_id { entry.parents.has(parent) }
+  } by {
+    dependents.has_a_child(@dependents, parent)
+  }
+
+  prove if @dependents.first_orphan() is some(orphan) {
+    @entries.by_id.get(orphan.id) is some(entry)
+      and entry.parents.has(orphan.parent)
+      and not @entries.is_running(orphan.parent, @time(now))
   }
 
   @dependents.first_orphaned_at() is not none

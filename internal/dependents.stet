@@ -137,6 +137,9 @@ pub fn Dependents.link(edit self, parents: [Id], child: Id) {
 
   claim every p: Id { @departure(p) == (old self).departure(p) }
   claim @keeps_keys(old self)
+  claim every p: Id {
+    parents.has(p) or @has_children(p) == (old self).has_children(p)
+  }
 
   for parent in parents { @link_one(parent, child) }
 }
@@ -148,6 +151,9 @@ fn Dependents.link_one(edit self, parent: Id, child: Id) {
 
   claim every p: Id { @departure(p) == (old self).departure(p) }
   claim @keeps_keys(old self)
+  claim every p: Id {
+    p == parent or @has_children(p) == (old self).has_children(p)
+  }
 
   @groups.get_or_insert(parent, Group { children: Set(), orphaned_at: none }).children.add(child)
 }
@@ -163,6 +169,9 @@ pub fn Dependents.unlink(edit self, parents: [Id], child: Id) {
   }
 
   claim @keeps_keys(old self)
+  claim every p: Id {
+    parents.has(p) or @has_children(p) == (old self).has_children(p)
+  }
 
   for done, parent in parents {
     invariant every p: Id, c: Id {
@@ -174,6 +183,9 @@ pub fn Dependents.unlink(edit self, parents: [Id], child: Id) {
     }
 
     invariant @keeps_keys(old self)
+    invariant every p: Id {
+      parents.has(p) or @has_children(p) == (old self).has_children(p)
+    }
 
     @unlink_one(parent, child)
   }
@@ -189,6 +201,9 @@ fn Dependents.unlink_one(edit self, parent: Id, child: Id) {
   }
 
   claim @keeps_keys(old self)
+  claim every p: Id {
+    p == parent or @has_children(p) == (old self).has_children(p)
+  }
 
   edit group = @groups.get(parent) else return
   group.children.swap_remove(child)
@@ -208,6 +223,7 @@ pub proof fn has_a_child<K: Copy + Owned>(dependents: Dependents<K>, parent: Id)
 pub fn Dependents.orphan_children(edit self, parent: Id, key: K, at: Moment) {
   proved require @departure(parent) is none
   claim every p: Id, c: Id { @links(p, c) == (old self).links(p, c) }
+  claim every p: Id { @has_children(p) == (old self).has_children(p) }
   claim every p: Id {
     @departure(p)
       == if p == parent and @has_children(p) { some(at) } else { (old self).departure(p) }

@@ -60,7 +60,8 @@ pub fn Ends.first(self) -> Moment? {
   @earliest.first()
 }
 
-fn above(at: Int) -> Int { (at - 1) / 2 }
+// The top is its own answer, since division rounds toward 0.
+fn above(at: Size) -> Size { (at - 1) / 2 }
 
 // Works out the earliest time at a position again, if there is one, and then at each above it until
 // one stays the same.
