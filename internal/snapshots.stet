@@ -62,6 +62,13 @@ pub fn write<K: Key + Copy + Bytes<Anywhere> + Owned, V: Bytes<Anywhere> + Owned
   held: Map<Id, Entry<K, V>>,
 ) -> List<u8> fails Unsavable<K> {
   claim if succeeds { gives_version(result) }
+  claim if succeeds {
+    read_contents<K, V>(result).has_the_shape_of(latest, departed, held)
+  }
+
+  claim if succeeds and latest is some(time) {
+    read_contents<K, V>(result).live_ones_are_newest(time)
+  }
 
   {
     encoded = encode_all(latest, departed, held)
@@ -69,7 +76,11 @@ pub fn write<K: Key + Copy + Bytes<Anywhere> + Owned, V: Bytes<Anywhere> + Owned
     // These are the two steps of a restore that depend on how the user's types read back.
     saved = decode_all<K, V>(encoded)
     if latest is some(time) { _ = saved.live_ids(time) }
-    framed(encoded)
+    snapshot = framed(encoded)
+    prove read_contents<K, V>(snapshot).has_the_shape_of(latest, departed, held)
+    prove read_contents<K, V>(snapshot).holds_the_same_as(saved)
+    proof copies_clash_alike(saved)
+    snapshot
   } catch fault {
     if held.get(fault.id) is some(entry) { fail Unsavable { key: entry.key } }
     ending = departed.get(fault.id) else panic("the entry at fault is held or departed")
@@ -85,6 +96,9 @@ pub fn read_contents<K: Bytes<Anywhere> + Owned, V: Bytes<Anywhere> + Owned>(
 }
 
 fn framed(encoded: Encoded) -> List<u8> {
+  claim gives_version(result)
+  claim bytes.is_copy(some(unframed(result)), encoded)
+
   var snapshot = copy signature.bytes
   bytes.encode_to(version, edit snapshot)
   bytes.encode_to(encoded, edit snapshot)

@@ -19,6 +19,10 @@ pub fn what_is_saved_restores<K: Key + Copy + Owned + Bytes<Anywhere>, V: Owned 
   claim result
 
   snapshot = map.save() catch _ { return true }
+  saved = snapshots.read_contents<K, V>(snapshot) catch _ { return false }
+  prove map.has_the_shape_of(saved)
+  prove if saved.latest is some(time) { saved.live_ones_are_newest(time) }
+  proof expiring.shape_is_sound(map, saved)
   _ = ExpiringMap<K, V>.restore(snapshot) catch _ { return false }
   true
 }

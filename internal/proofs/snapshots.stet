@@ -9,6 +9,23 @@ pub spec fn gives_version(snapshot: [u8]) -> Bool {
 
 pub spec fn Contents.has(self, id: Id) -> Bool { @held.has(id) or @departed.has(id) }
 
+// Whether these are the contents that are given, apart from their keys and values.
+pub spec fn Contents.has_the_shape_of(
+  self,
+  latest: Moment?,
+  departed: Map<Id, Ending<K>>,
+  held: Map<Id, Entry<K, V>>,
+) -> Bool {
+  @latest == latest
+    and (every id: Id {
+      @departed.has(id) == departed.has(id) and @held.has(id) == held.has(id)
+    })
+    and (every id, ending in @departed { ending.at == departed[id].at })
+    and every id, entry in @held {
+      entry.timer == held[id].timer and entry.parents == held[id].parents
+    }
+}
+
 // Whether no entry is both held and departed, and each parent is an older entry.
 pub spec fn Contents.is_ordered(self) -> Bool {
   every id, entry in @held {
@@ -181,5 +198,42 @@ proof fn renumbering_keeps_life<K: Copy + Owned, V: Owned>(
     after.lives(parent, time) == before.lives(old_ids[parent], time)
   } by {
     renumbering_keeps_life(after, before, old_ids, parent, time)
+  }
+}
+
+spec fn Contents.holds_the_same_as(self, other: Contents<K, V>) -> Bool {
+  every id: Id { identical(@held.get(id), other.held.get(id)) }
+}
+
+// A save checks its entries before it frames them, and a restore checks a copy of those.
+proof fn copies_clash_alike<K: Key + Copy + Owned, V: Owned>(original: Contents<K, V>) {
+  claim every copied: Contents<K, V>, time: Moment {
+    if copied.holds_the_same_as(original) {
+      copied.live_ones_are_newest(time) == original.live_ones_are_newest(time)
+    }
+  } by {
+    if copied.holds_the_same_as(original) {
+      prove every id: Id { copied.lives(id, time) == original.lives(id, time) } by {
+        copies_live_alike(copied, original, id, time)
+      }
+    }
+  }
+}
+
+proof fn copies_live_alike<K: Copy + Owned, V: Owned>(
+  copied: Contents<K, V>,
+  original: Contents<K, V>,
+  id: Id,
+  time: Moment,
+) {
+  require copied.holds_the_same_as(original)
+  claim copied.lives(id, time) == original.lives(id, time)
+  decreases id
+
+  entry = copied.held.get(id) else return
+  prove every parent in entry.parents {
+    parent >= id or copied.lives(parent, time) == original.lives(parent, time)
+  } by {
+    if parent < id { copies_live_alike(copied, original, parent, time) }
   }
 }
