@@ -9,9 +9,23 @@ import sys
 import tempfile
 
 MAIN = """import bytes { Bytes }
+import json
 import local/expiring { ExpiringMap }
 
 data Grant is Bytes { user: Text }
+
+// Neither these keys nor a json.Tree is sure to read back as it was written.
+data Tab { user: Text, tab: Int = 0 }
+Tab is Bytes { skip tab }
+
+fn save_two_tabs(now: Moment) {
+  var tabs = ExpiringMap<Tab, json.Tree>.new()
+  for tab in 1..=2 { tabs.put(Tab { user: "Di", tab }, :null, now) }
+  _ = tabs.save() catch problem {
+    Console.print("tab {problem.key.tab}")
+    return
+  }
+}
 
 fn main() {
   now = Clock.now()
@@ -25,6 +39,7 @@ fn main() {
   for lapsed in grants.sweep(now, 9).lapsed { Console.print(lapsed.value.user) }
   grants.put("session", Grant { user: "Bo" }, now)
   for (key, grant) in grants.clear(now) { Console.print("{key} {grant.user}") }
+  save_two_tabs(now)
 }
 """
 
@@ -37,5 +52,5 @@ with tempfile.TemporaryDirectory() as folder:
         subprocess.run(["stet", *arguments], cwd=program, check=True)
     output = subprocess.run([program / "out/main"], stdout=subprocess.PIPE, text=True, check=True)
 
-if output.stdout != "session invitation\nAnn\nCy\nsession Bo\n":
+if output.stdout != "session invitation\nAnn\nCy\nsession Bo\ntab 2\n":
     sys.exit(f"the program printed {output.stdout!r}")
