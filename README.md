@@ -37,7 +37,7 @@ demo/main.stet is a longer example, with a loop that sweeps. Build it with `stet
 | `clear(now)` | Removes all of the live entries at the same moment, and returns a `(key, value)` for each, in the order that they were put. One that depends on another is returned with the rest, and doesn't lapse. |
 | `sweep(now, limit)` | Returns `lapsed`, which is up to `limit` entries, earliest first, and `next`, which is as for `next_sweep`. Each entry has its `key`, its `value`, the time `at` which it lapsed, and a `reason`: `:deadline`, `:idle` or `:dependency(key)`. |
 | `next_sweep(now)` | Says when a sweep will next have something to hand back, or none if nothing is set to lapse. |
-| `save()`, `ExpiringMap<K, V>.restore(snapshot)` | Turn a map into bytes, and back. See "Saving and restoring". |
+| `save()`, `ExpiringMap<K, V>.restore(snapshot)` | Turn a map into bytes, and back. `save` fails, with an entry's key, if the bytes couldn't be restored. See "Saving and restoring". |
 
 - An entry has lapsed at its deadline, and not just after it.
 - Removing or replacing an entry makes its dependents lapse. To change only a value, edit it through `get`.
@@ -77,7 +77,7 @@ fn main() {
     sessions.put("token", Session { user: "Ann" }, Clock.now(), idle: 30m)
   }
 
-  io.save("sessions.bin", sessions.save())
+  io.save("sessions.bin", sessions.save())  // If `save` fails, the last good file stays.
 }
 ```
 
@@ -87,18 +87,19 @@ fn main() {
 - Restoring isn't a touch, so the time that the program was down counts as idleness. It hands nothing back. What has lapsed is absent at once, and your usual sweeps hand it back with its true time and reason.
 - Keys and values are written with Stet's `bytes`, so a record of your own needs a line for `Bytes`, and a field that it skips isn't saved. A map of other values, such as connections, works as usual, but a call of `save` on it doesn't compile.
 - **`save` fails if your program couldn't restore the snapshot,** so you never replace a good one with it. That happens if a key or a value can't be read back, such as a `json.Tree` that's over 100 levels deep, or if a live entry's key and a later one's read back as one, as through a skipped field. An entry that's waiting for a sweep counts too. The failure is an `Unsavable`, whose `key` is that of one entry at fault, and whose message shows no key or value. Sweep all that's due and save again, and if you get the same key, remove it. The sweep comes first, since the fault may be in a lapsed entry whose key you've reused.
+- **A save can't know how a later release of your program will read its keys** and values. If an `upgrade` or a newly skipped field makes two keys read back as one, that release may refuse the whole snapshot as `:damaged`.
 - `restore` fails with a `BadSnapshot`. `:unknown_version(n)` is for a version of the format that this release can't read. `:damaged` is for a snapshot that's cut short, isn't a snapshot, has keys or values that can't be read as your types, or contradicts itself, as NOTES.md lists. Neither message shows a key or a value.
 - **A snapshot doesn't record the types of its keys and values.** `restore` accepts whatever can be read as the types that you ask for, with no warning. A snapshot that's saved with the Int 3 restores, in a map of Durations, as 3 µs.
 - There's no checksum or signature, so a change that leaves a sound snapshot isn't noticed. Anyone who can write your snapshot can forge an entry.
 
 ## Costs
-A lookup takes constant time. A put, a touch or a removal takes O(log n), however many entries depend on the one it's given. A sweep takes O(log n) for each entry that it hands back. Storing or taking out an entry adds a step for each key in its own `depends_on`, which takes O(log n) at worst. `keys` sorts all that's held, and a clear does that and then removes each live entry, however long the chains are and whether or not a sweep is due. Saving takes a step for each entry and dependency that's held, and restoring adds a sort of the entries, however long the chains are and whether or not a sweep is due.
+A lookup takes constant time. A put, a touch or a removal takes O(log n), however many entries depend on the one it's given. A sweep takes O(log n) for each entry that it hands back. Storing or taking out an entry adds a step for each key in its own `depends_on`, which takes O(log n) at worst. `keys` sorts all that's held, and a clear does that and then removes each live entry, however long the chains are and whether or not a sweep is due. Saving and restoring each take a step for each entry and dependency that's held, and a sort of the entries, however long the chains are and whether or not a sweep is due. A save reads back every key and value, so for a moment it holds a second copy of them.
 
 In two cases a call also walks over all that some entries depend on, directly or not. A walk visits each entry and each dependency once, however many of the keys lead to it.
 - While the map holds any entry that depends on one that has ended, by lapsing or being removed or replaced, a call walks from the key that it's given, and `put_dependent` also walks from the keys in `depends_on`. That cost goes with the number of ancestors, in a wide group as in a long chain, so keep up with sweeps if an entry has thousands. It applies when you put a chain again with no sweep, since replacing the first entry ends the rest, and the time then grows with the square of the chain's length. A lapsed entry that nothing depends on causes no walk.
 - If `put_dependent` replaces an entry that has dependents, it walks from the keys in `depends_on`, to rule out a circle.
 
-With a million Int keys, we measured about 0.03 µs for a lookup (0.2 µs with one dependency and a sweep due), 0.6 µs for a put, 1 µs for a touch, and 0.6 µs for each entry swept. Those are averages, like the costs above. At that size, a put that makes the tables grow takes about 15 ms, and a sweep in which the runtime gives memory back takes about 3 ms. Clearing that map takes about 0.8 s, saving it about 0.2 s and restoring it about 1 s, and its snapshot has about 40 bytes for each entry.
+With a million Int keys, we measured about 0.03 µs for a lookup (0.2 µs if it walks over one dependency), 0.6 µs for a put, 1 µs for a touch, and 0.6 µs for each entry swept. Those are averages, like the costs above. At that size, a put that makes the tables grow takes about 15 ms, and a sweep in which the runtime gives memory back takes about 3 ms. Clearing that map takes about 0.8 s, saving it about 0.7 s and restoring it about 1 s, and its snapshot has about 40 bytes for each entry.
 
 ## What's proved
 A history is any sequence of puts, edits through `get`, touches, removals, clears and sweeps, at any times. It may start from any map, including a restored one. Each rule goes by the map's time if that's later than the time you pass.
@@ -115,22 +116,25 @@ A history is any sequence of puts, edits through `get`, touches, removals, clear
 - A sweep hands back no more entries than its limit, and stops short of that only if all that's left is live.
 - `next_sweep` is exact, until the map is changed. It's never before `now`, a sweep at that time has something to hand back, and unless it's `now`, nothing lapses sooner. If it's none, nothing will lapse.
 - `put_dependent` is refused exactly when a key in `depends_on` isn't live, or this very call would end it. It names the first such key, and changes nothing.
-- If `save` succeeds, `restore` accepts its snapshot. The restored map has the same time, and the same entries in the same order, live or lapsed, with the same keys, values, limits, last touches and dependencies. Each of them lapses at the same moment as it would have. That `save` succeeds is only tested.
+- If `save` succeeds, `restore` accepts its snapshot, whatever the types of the keys and values. `save` checks on every call that they read back and that no two keys clash, and the proof is that nothing else can go wrong.
+- The restored map has the same time, and the same entries in the same order, live or lapsed, with the same keys, values, limits, last touches and dependencies. Each of them lapses at the same moment as it would have.
 - After a restart, any history without sweeps gets the same answers and refusals as the saved map would have given, from `next_sweep` too.
 - Whatever bytes it's given, `restore` ends without a panic, with an error or a map for which all of the above holds. If it can read the entries, it refuses them exactly when they have one of the contradictions in NOTES.md.
 
 The proofs have these limits:
 - They cover calls that return, so they leave out running out of memory or of ids. Only `restore` is proved not to panic otherwise. Other calls have internal checks that would panic if an index were wrong.
-- They're for the Text and Int keys and values that this folder uses. The rules about histories and restarts are proved for Text keys with Int values.
-- **With types of your own, the rules about restarts need each key and value to read back as it was written.** If two live keys read back as one, through a skipped field or an `upgrade`, `save` succeeds but `restore` refuses the whole snapshot as `:damaged`. `restore` also runs your code that reads them, such as a `where`, and can't stop that from panicking.
+- They're for the Text and Int keys and values that this folder uses. The rules about histories and restarts are proved for Text keys with Int values, except that a snapshot is accepted, which is proved for any types.
+- **With types of your own, a restored map is only the same as the saved one if each key and value reads back as it was written.** `save` and `restore` also run your code that reads them, such as a `where`, and can't stop that from panicking.
 
 ## What's only tested
-None of the costs is proved.
-- test/work.py counts the work of sweeps, lookups, touches, puts, one removal, clears, restarts, and a `put_dependent` that lists every key, in maps of 1,000 and 32,000 entries in four shapes. It fails if the larger map takes over twice the work for each call, or for each key that's listed, cleared or saved.
+None of the costs is proved. The map's test for whether it holds an entry that depends on one that has ended is proved exact, but that calls walk only then is tested.
+- test/work.py counts the work of sweeps, lookups, touches, puts, one removal, clears, restarts, and a `put_dependent` that lists every key, in maps of 1,000 and 32,000 entries in five shapes. It also counts each call that takes a key while a lapsed entry with no dependents is waiting. It fails if the larger map takes over twice the work for each call, or for each key that's listed, cleared or saved.
 - test/scale.stet runs maps of a million entries, checks their answers, and only prints their times.
 
 tests/model.tests compares every call with a slow model that's written from the spec, which checks the claims' own definitions. Where the time goes back to before the lapse of an entry that has been handed back, only that test shows that moving the map's time is a sweep's one effect on later results. Values that can't be copied, and the messages of reasons and refusals, have example tests.
 
-That a restored map's sweeps match the saved map's one for one, apart from ties, is only tested. The model test restarts the map at random points, and also starts from forged snapshots. Example tests cover a snapshot's size, other types of keys and values, when `save` fails, which error bytes that can't be read get, and that the bytes of version 1 don't change.
+That a restored map's sweeps match the saved map's one for one, apart from ties, is only tested. The model test restarts the map at random points, and also starts from forged snapshots. Example tests cover a snapshot's size, other types of keys and values, which error bytes that can't be read get, and that the bytes of version 1 don't change.
 
-slow/install.py adds the package to a new program, and releases and runs that. It takes about a minute, so `stet test --scripts` leaves it out.
+That `save` fails only when `restore` would, and that the key it gives is at fault, is only tested, on drawn maps whose keys and values may not read back, or may clash.
+
+slow/install.py adds the package to a new program, and releases and runs that. It takes a minute or two, so `stet test --scripts` leaves it out.

@@ -1,7 +1,7 @@
 #!/usr/bin/env python3
 # Adds the package to a new program that makes every call, and releases and runs that. A user's
 # `stet add` and `stet release` check things that this folder's own proofs and tests don't.
-# It takes about a minute, so run it by hand, from the top of the package.
+# It takes a minute or two, so run it by hand, from the top of the package.
 
 import pathlib
 import subprocess
