@@ -174,18 +174,12 @@ pub fn Dependents.unlink(edit self, parents: [Id], child: Id) {
   }
 
   for done, parent in parents {
+    // Just the links to the parents that are done have gone.
     invariant every p: Id, c: Id {
       @links(p, c) == ((old self).links(p, c) and not (c == child and parents[..done].has(p)))
     }
 
-    invariant every p: Id {
-      @departure(p) == if @has_children(p) { (old self).departure(p) } else { none }
-    }
-
     invariant @keeps_keys(old self)
-    invariant every p: Id {
-      parents.has(p) or @has_children(p) == (old self).has_children(p)
-    }
 
     @unlink_one(parent, child)
   }

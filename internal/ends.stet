@@ -107,7 +107,6 @@ proof fn none_is_before_the_top(ends: Ends, at: Int) {
 
   if at == 0 { return }
   none_is_before_the_top(ends, above(at))
-  prove is_settled(ends.by_id, ends.earliest, above(at))
 }
 
 proof fn is_someones_time(ends: Ends, at: Int) {
@@ -118,7 +117,6 @@ proof fn is_someones_time(ends: Ends, at: Int) {
   decreases ends.earliest.size - at
 
   if not (0 <= at < ends.earliest.size) { return }
-  prove is_settled(ends.by_id, ends.earliest, at)
   if 2 * at + 1 < ends.earliest.size { is_someones_time(ends, 2 * at + 1) }
   if 2 * at + 2 < ends.earliest.size { is_someones_time(ends, 2 * at + 2) }
 }

@@ -213,27 +213,7 @@ proof fn copies_clash_alike<K: Key + Copy + Owned, V: Owned>(original: Contents<
     }
   } by {
     if copied.holds_the_same_as(original) {
-      prove every id: Id { copied.lives(id, time) == original.lives(id, time) } by {
-        copies_live_alike(copied, original, id, time)
-      }
+      prove every id: Id { copied.lives(id, time) == original.lives(id, time) }
     }
-  }
-}
-
-proof fn copies_live_alike<K: Copy + Owned, V: Owned>(
-  copied: Contents<K, V>,
-  original: Contents<K, V>,
-  id: Id,
-  time: Moment,
-) {
-  require copied.holds_the_same_as(original)
-  claim copied.lives(id, time) == original.lives(id, time)
-  decreases id
-
-  entry = copied.held.get(id) else return
-  prove every parent in entry.parents {
-    parent >= id or copied.lives(parent, time) == original.lives(parent, time)
-  } by {
-    if parent < id { copies_live_alike(copied, original, parent, time) }
   }
 }
