@@ -63,6 +63,15 @@ test "a lookup or a refused put doesn't keep an earlier time from finding an ent
   expect map.touch("session", at(9)) and map.has("session", at(18))
 }
 
+test "a touch that finds nothing still moves the map's time" {
+  var map = empty()
+  map.put("a", 1, at(0), deadline: at(10))
+  expect not map.touch("nobody", at(10))
+  expect not map.has("a", at(5)) and map.next_sweep(at(5)) == at(5)
+  expect map.sweep(at(5), 10).lapsed
+    == [Lapsed { key: "a", value: 1, reason: :deadline, at: at(10) }]
+}
+
 fn keys_of(sweep: Sweep<Text, Int>) -> List<Text> { sweep.lapsed.map(lapsed => lapsed.key) }
 
 test "a sweep hands back the earliest entries, up to its limit, and says when to sweep next" {
@@ -221,6 +230,38 @@ test "a put with a bad dependency changes nothing" {
   expect map.put_dependent("part", 9, at(5), depends_on: ["part"]) fails :circular("part")
   expect map.put_dependent("session", 9, at(5), depends_on: ["part"]) fails :circular("part")
   expect map.get("part", at(9)) == 3 and map.next_sweep(at(9)) == at(10)
+}
+
+test "a dependent put with no dependencies replaces an entry, as a plain put does" {
+  var map = empty()
+  map.put("a", 1, at(0))
+  expect map.put_dependent("a", 2, at(1), depends_on: [], deadline: at(5)) == 1
+  expect map.get("a", at(4)) == 2 and not map.has("a", at(5))
+  expect map.sweep(at(9), 10)
+    == Sweep { lapsed: [Lapsed { key: "a", value: 2, reason: :deadline, at: at(5) }], next: none }
+}
+
+test "of a circular key and an absent one, a refusal names whichever is listed first" {
+  var map = empty()
+  map.put("a", 1, at(0))
+  map.put_dependent("c", 2, at(0), ["a"])
+  expect map.put_dependent("a", 3, at(1), ["c", "nobody"]) fails :circular("c")
+  expect map.put_dependent("a", 3, at(1), ["nobody", "c"]) fails :absent("nobody")
+  expect map.get("a", at(1)) == 1 and map.get("c", at(1)) == 2
+}
+
+test "the message of a circular dependency doesn't give away the key" {
+  problem: BadDependency<Text> = :circular("c")
+  expect "{problem}" == "an entry can't depend on the one that it replaces, directly or not"
+}
+
+test "an entry that idles out just as its dependency ends is handed back as idle" {
+  var map = empty()
+  map.put("p", 1, at(0), deadline: at(10))
+  map.put_dependent("c", 2, at(0), ["p"], idle: 6s)
+  expect map.touch("c", at(4))
+  expect reasons_of(map.sweep(at(20), 10)).sorted_by(lapsed => lapsed.0)
+    == [("c", :idle, at(10)), ("p", :deadline, at(10))]
 }
 
 test "an entry with several reasons is handed back once, with the earliest" {

@@ -52,6 +52,18 @@ test "a lapsed entry that can't be read back fails the save, until it's swept" {
   expect Sessions.restore(map.save()).keys(at(10)) == ["ann", "bo"]
 }
 
+test "a lapsed entry that can't be read back fails the save even if its key has been reused" {
+  var deep = json.Tree.null
+  for _ in 0..101 { deep = :list([deep]) }
+  var map = ExpiringMap<Text, json.Tree>.new()
+  map.put("eve", deep, at(0), deadline: at(5))
+  map.put("eve", :null, at(10))
+  expect map.save() fails Unsavable { key: "eve" }
+  expect map.sweep(at(10), 10).lapsed
+    == [Lapsed { key: "eve", value: deep, reason: :deadline, at: at(5) }]
+  expect ExpiringMap<Text, json.Tree>.restore(map.save()).get("eve", at(10)) == json.Tree.null
+}
+
 test "the message of a failed save shows no key or value" {
   _ = sessions_with(eves_session(100)).save() catch problem {
     expect "{problem}" == "an entry can't be saved, since the snapshot couldn't be restored"
@@ -99,6 +111,15 @@ test "two live keys that read back as one fail the save, until one is removed" {
   map = Tabs.restore(map.save())
   expect map.keys(at(0)) == [tab("ann", 0), tab("bo", 0)]
   expect map.get(tab("ann", 0), at(0)) == 2 and map.get(tab("bo", 0), at(0)) == 3
+}
+
+test "of two keys that read back as one, a failed save gives the one that was put later" {
+  var map = Tabs.new()
+  map.put(tab("ann", 1), 1, at(0))
+  map.put(tab("ann", 2), 2, at(0))
+  expect map.save() fails Unsavable { key: Tab { user: "ann", tab: 2 } }
+  map.put(tab("ann", 1), 3, at(0))
+  expect map.save() fails Unsavable { key: Tab { user: "ann", tab: 1 } }
 }
 
 test "a lapsed key may read back as a later one" {

@@ -73,6 +73,18 @@ test "a restart keeps the order of the keys and edited values, and circles are s
   expect map.keys(at(2)) == ["b", "e"]
 }
 
+test "a snapshot brings back what was swept or cleared after it was saved" {
+  var map = Subject.new()
+  map.put("s", 1, at(0))
+  map.put("x", 2, at(0), deadline: at(5))
+  snapshot = map.save()
+  lapsed = Lapsed<Text, Int> { key: "x", value: 2, reason: :deadline, at: at(5) }
+  expect map.sweep(at(6), 10).lapsed == [lapsed]
+  expect map.clear(at(7)) == [("s", 1)]
+  map = Subject.restore(snapshot)
+  expect map.get("s", at(8)) == 1 and map.sweep(at(8), 10).lapsed == [lapsed]
+}
+
 test "a restart keeps the map's time" {
   var map = Subject.new()
   map.put("x", 1, at(0), deadline: at(10))
