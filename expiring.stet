@@ -13,7 +13,7 @@ import bytes { Anywhere, Bytes }
 import ./internal/dependents { Dependents }
 import ./internal/ends { Ends }
 import ./internal/entries { Ending, Entries, Entry, Id }
-import ./internal/snapshots { Contents }
+import ./internal/snapshots { Checked, Contents }
 import ./internal/timer { Timer }
 
 // Why an entry lapsed. `dependency` has the key of an entry that it depended on, which lapsed or
@@ -423,30 +423,23 @@ fn ExpiringMap.from_contents(take saved: Contents<K, V>) -> ExpiringMap<K, V>? {
     }
   }
 
-  contents = try saved.renumbered()
-  proof snapshots.renumbering_keeps_soundness(contents, old saved, (old saved).ids())
-  ExpiringMap.rebuild(contents)
+  checked = saved.checked() catch _ { return none }
+  ExpiringMap.rebuild(checked)
 }
 
-// Returns the map that holds `contents`, which have been renumbered, or none if no map could.
-fn ExpiringMap.rebuild(take contents: Contents<K, V>) -> ExpiringMap<K, V>? {
-  proved require contents.is_ordered() and contents.is_compact()
-  claim (result is not none) == (old contents).is_sound()
-  claim if result is some(map) {
-    map.holds(old contents)
-      and map.entries.next_id == old contents.departed.size + old contents.held.size
-  }
+// Returns the map that holds a snapshot's contents, with its indexes built afresh.
+fn ExpiringMap.rebuild(take checked: Checked<K, V>) -> ExpiringMap<K, V> {
+  spec saved = old checked.contents
 
-  count = contents.departed.size + contents.held.size
-  time = contents.latest else return if count == 0 { ExpiringMap.new() } else { none }
-  ids = contents.live_ids(time) catch _ { return none }
+  proved require checked.is_valid()
+  claim result.holds(saved) and result.entries.next_id == saved.departed.size + saved.held.size
+
+  Checked { contents, live_ids: ids } = take checked
   Contents { latest, departed, held } = take contents
-  if held.any((_, entry) => entry.timer.touched > time) { return none }
-  if departed.any((_, ending) => ending.at > time) { return none }
-
-  dependents = try Dependents.of(held, departed)
+  count = departed.size + held.size
+  dependents = Dependents.of(held, departed)
   entries = Entries.of(held, count)
-  proof all_live_as_saved(entries, old contents, time)
+  proof all_live_as_saved(entries, saved, latest else Moment.epoch())
   var parent_ends = Ends.new()
   refresh(edit parent_ends, entries.by_id.keys(), entries, dependents)
   ExpiringMap {

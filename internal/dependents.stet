@@ -62,20 +62,19 @@ pub fn Dependents.new() -> Dependents<K> {
 }
 
 // Returns the links that `held` names, given how each parent that has left ended.
-// Returns none if one of those has no children, since it would have been forgotten.
 pub fn Dependents.of<K: Copy + Owned, V: Owned>(
   held: Map<Id, Entry<K, V>>,
   departed: Map<Id, Ending<K>>,
-) -> Dependents<K>? {
-  claim (result is not none) == every parent, _ in departed {
+) -> Dependents<K> {
+  proved require every parent, _ in departed {
     any _, entry in held { entry.parents.has(parent) }
   }
 
-  claim if result is some(made) {
-    (every p: Id, c: Id {
-      made.links(p, c) == (held.get(c) is some(entry) and entry.parents.has(p))
-    }) and every p: Id { made.records(p, departed.get(p)) }
+  claim every p: Id, c: Id {
+    result.links(p, c) == (held.get(c) is some(entry) and entry.parents.has(p))
   }
+
+  claim every p: Id { result.records(p, departed.get(p)) }
 
   var dependents = Dependents<K>.new()
   for id, entry in held {
@@ -96,12 +95,7 @@ pub fn Dependents.of<K: Copy + Owned, V: Owned>(
       dependents.records(p, if _rest.has(p) { none } else { departed.get(p) })
     }
 
-    invariant every p, _ in departed {
-      _rest.has(p) or any _, entry in held { entry.parents.has(p) }
-    }
-
-    if not dependents.has_children(parent) { return none }
-    proof has_a_child(dependents, parent)
+    prove dependents.has_children(parent)
     dependents.orphan_children(parent, ending.key, ending.at)
   }
 

@@ -1,10 +1,11 @@
-// Writes what a map holds as bytes, and reads it back. The map builds its indexes afresh.
+// Writes what a map holds as bytes, and reads it back. snapshot_checks.stet then looks for
+// contradictions in what was read, and the map builds its indexes afresh.
 //
 // A snapshot is `signature`, followed by the version and an `Encoded`, in Stet's binary format.
 // Every version has to begin with those first two. The fields of Contents, Entry, Ending and Timer
 // are all part of the format.
 
-part proofs/snapshots
+part snapshot_checks, proofs/snapshots
 
 import bytes { Anywhere, Bytes }
 import ./entries { Ending, Entry, Id }
@@ -70,22 +71,38 @@ pub fn write<K: Key + Copy + Bytes<Anywhere> + Owned, V: Bytes<Anywhere> + Owned
     read_contents<K, V>(result).live_ones_are_newest(time)
   }
 
-  {
-    encoded = encode_all(latest, departed, held)
-
-    // These are the two steps of a restore that depend on how the user's types read back.
-    saved = decode_all<K, V>(encoded)
-    if latest is some(time) { _ = saved.live_ids(time) }
-    snapshot = framed(encoded)
-    prove read_contents<K, V>(snapshot).has_the_shape_of(latest, departed, held)
-    prove read_contents<K, V>(snapshot).holds_the_same_as(saved)
-    proof copies_clash_alike(saved)
-    snapshot
-  } catch fault {
-    if held.get(fault.id) is some(entry) { fail Unsavable { key: entry.key } }
-    ending = departed.get(fault.id) else panic("the entry at fault is held or departed")
-    fail Unsavable { key: ending.key }
+  encoded = encode_restorable(latest, departed, held) catch fault {
+    fail Unsavable { key: key_at_fault(fault, departed, held) }
   }
+
+  snapshot = framed(encoded)
+  spec saved = decode_all<K, V>(encoded)
+  prove read_contents<K, V>(snapshot).has_the_shape_of(latest, departed, held)
+  prove read_contents<K, V>(snapshot).holds_the_same_as(saved)
+  proof copies_clash_alike(saved)
+  snapshot
+}
+
+// Encodes the entries, and then takes the two steps of a restore that depend on how the user's
+// types read back. A map's own entries pass the other checks (`saves_sound_contents`).
+fn encode_restorable<K: Key + Copy + Bytes<Anywhere> + Owned, V: Bytes<Anywhere> + Owned>(
+  latest: Moment?,
+  departed: Map<Id, Ending<K>>,
+  held: Map<Id, Entry<K, V>>,
+) -> Encoded fails AtFault {
+  encoded = encode_all(latest, departed, held)
+  _ = decode_all<K, V>(encoded).check_live_ones_are_newest()
+  encoded
+}
+
+fn key_at_fault<K: Copy + Owned, V: Owned>(
+  fault: AtFault,
+  departed: Map<Id, Ending<K>>,
+  held: Map<Id, Entry<K, V>>,
+) -> K {
+  if held.get(fault.id) is some(entry) { return entry.key }
+  ending = departed.get(fault.id) else panic("the entry at fault is held or departed")
+  ending.key
 }
 
 pub fn read_contents<K: Bytes<Anywhere> + Owned, V: Bytes<Anywhere> + Owned>(
@@ -203,17 +220,17 @@ fn encode<T: Bytes<Anywhere>>(value: T) -> List<u8>? {
 }
 
 // Returns the same entries in the same order, numbered from 0, so that no snapshot can make a map
-// run out of ids. Returns none if an entry is both held and departed, or has a parent that isn't an
-// older entry. That rules out circles.
-pub fn Contents.renumbered<K: Copy + Owned, V: Owned>(take self) -> Contents<K, V>? {
-  claim (result is not none) == (old self).is_ordered()
-  claim if result is some(new) {
-    new.is_ordered() and new.is_compact() and new.is_renumbered(old self, (old self).ids())
-  }
+// run out of ids.
+fn Contents.renumbered<K: Copy + Owned, V: Owned>(take self) -> Contents<K, V> {
+  proved require @is_ordered()
+  claim result.is_ordered() and result.is_compact()
+  claim result.is_renumbered(old self, (old self).ids())
 
-  if @departed.any((id, _) => @held.has(id)) { return none }
   var departed = Map<Id, Ending<K>>(), held = Map<Id, Entry<K, V>>(), new_ids = Map<Id, Id>()
   ids = @ids()
+  departed.reserve(@departed.size)
+  held.reserve(@held.size)
+  new_ids.reserve(ids.size)
   for new_id, id in ids {
     invariant every other: Id {
       identical(@held.get(other), if new_ids.has(other) { none } else { (old @held).get(other) })
@@ -222,6 +239,7 @@ pub fn Contents.renumbered<K: Copy + Owned, V: Owned>(take self) -> Contents<K, 
     invariant every other, n in new_ids { n < new_id and ids[n] == other }
     invariant every n in 0..new_id { new_ids.get(ids[n]) == n }
     invariant departed.size + held.size == new_id
+    invariant every n in 0..new_id { held.has(n) != departed.has(n) }
     invariant every n: Id {
       if n >= new_id { not held.has(n) and not departed.has(n) }
     }
@@ -236,7 +254,7 @@ pub fn Contents.renumbered<K: Copy + Owned, V: Owned>(take self) -> Contents<K, 
     }
 
     if @held.swap_remove(id) is some(entry) {
-      parents = try translated(entry.parents, new_ids)
+      parents = translated(entry.parents, new_ids)
       held[new_id] = Entry { ..entry, parents }
     } else {
       departed[new_id] = @departed[id]
@@ -248,51 +266,6 @@ pub fn Contents.renumbered<K: Copy + Owned, V: Owned>(take self) -> Contents<K, 
   Contents { latest: @latest, departed, held }
 }
 
-// Returns the live entry under each key that has one. Parents come before their children, so one
-// pass settles every entry. Fails for an entry that has the key of an older, live one, which it
-// would have replaced.
-pub fn Contents.live_ids<K: Key + Copy + Owned, V: Owned>(self, time: Moment) -> Map<K, Id>
-    fails AtFault {
-  claim succeeds == @live_ones_are_newest(time)
-  claim if succeeds {
-    (every key, id in result { @lives(id, time) and @held[id].key == key })
-      and every id, entry in @held {
-        if @lives(id, time) { result.get(entry.key) == id }
-      }
-  }
-
-  oldest_first = @held.keys().sorted()
-  prove oldest_first.strictly_sorted((a, b) => a < b)
-  prove every id: Id { oldest_first.has(id) == @held.has(id) }
-  var live = Set<Id>(), ids = Map<K, Id>()
-  spec var bound: Int = 0
-  for done, id in oldest_first {
-    invariant bound == if done == 0 { 0 } else { oldest_first[done - 1] + 1 }
-    invariant every other: Id { live.has(other) == (other < bound and @lives(other, time)) }
-    invariant every key, other in ids { live.has(other) and @held[other].key == key }
-    invariant every other in live { ids.get(@held[other].key) == other }
-    invariant every older in live {
-      every newer, entry in @held {
-        if older < newer < bound { entry.key != @held[older].key }
-      }
-    }
-
-    prove every other, _ in @held { other < bound or other >= id }
-    spec bound = id + 1
-
-    // The panic can't happen. It stands in for a guard that a user's release fails to prove.
-    prove @held.has(id)
-    entry = @held.get(id) else panic("only ids that are held are listed")
-    if ids.has(entry.key) { fail AtFault { id } }
-    if entry.timer.is_running(time) and entry.parents.all(parent => live.has(parent)) {
-      live.add(id)
-      ids[entry.key] = id
-    }
-  }
-
-  ids
-}
-
 // Returns the id of each entry, held or departed, oldest first.
 pub fn Contents.ids(self) -> List<Id> {
   claim result.size == @departed.size + @held.size
@@ -302,13 +275,14 @@ pub fn Contents.ids(self) -> List<Id> {
   (@departed.keys() + @held.keys()).sorted()
 }
 
-fn translated(ids: [Id], new_ids: Map<Id, Id>) -> List<Id>? {
-  claim (result is not none) == every id in ids { new_ids.has(id) }
-  claim if result is some(new) {
-    new.size == ids.size and every i, id in ids { new_ids.get(id) == new[i] }
-  }
+fn translated(ids: [Id], new_ids: Map<Id, Id>) -> List<Id> {
+  proved require every id in ids { new_ids.has(id) }
+  claim result.size == ids.size and every i, id in ids { new_ids.get(id) == result[i] }
 
   var new = List<Id>()
-  for id in ids { new.push(try new_ids.get(id)) }
+  for id in ids {
+    new.push(new_ids.get(id) else panic("a parent is renumbered before its child"))
+  }
+
   new
 }

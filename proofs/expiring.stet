@@ -218,38 +218,17 @@ proof fn lives_as_saved<K: Key + Copy + Owned, V: Owned>(
   }
 }
 
-// What a map saves never contradicts itself.
-internal proof fn holds_sound_contents<K: Key + Copy + Owned, V: Owned>(
+// However keys and values read back, only a clash of keys can make what a map saves contradict
+// itself.
+internal proof fn saves_sound_contents<K: Key + Copy + Owned, V: Owned>(
   map: ExpiringMap<K, V>,
   contents: Contents<K, V>,
 ) {
-  require map.holds(contents)
-  claim contents.is_sound()
-
-  time = map.latest else return
-  all_live_as_saved(map.entries, contents, time)
-  prove every id, _ in contents.departed {
-    any _, entry in contents.held { entry.parents.has(id) }
-  } by {
-    dependents.has_a_child(map.dependents, id)
-  }
-}
-
-// Whether `contents` are what a snapshot of this map should hold, apart from their keys and values.
-internal spec fn ExpiringMap.has_the_shape_of(self, contents: Contents<K, V>) -> Bool {
-  @latest == contents.latest and every id: Id {
-    @entries.by_id.get(id)?.timer == contents.held.get(id)?.timer
-      and (if @entries.by_id.get(id) is some(entry) { entry.parents == contents.held[id].parents })
-      and @dependents.departure(id) == contents.departed.get(id)?.at
-  }
-}
-
-// However keys and values read back, only a clash of keys can make a snapshot contradict itself.
-internal proof fn shape_is_sound<K: Key + Copy + Owned, V: Owned>(
-  map: ExpiringMap<K, V>,
-  contents: Contents<K, V>,
-) {
-  require map.has_the_shape_of(contents)
+  require contents.has_the_shape_of(
+    map.latest,
+    map.dependents.departed_parents(),
+    map.entries.by_id,
+  )
   require if contents.latest is some(time) { contents.live_ones_are_newest(time) }
   claim contents.is_sound()
 

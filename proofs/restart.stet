@@ -20,9 +20,8 @@ pub fn what_is_saved_restores<K: Key + Copy + Owned + Bytes<Anywhere>, V: Owned 
 
   snapshot = map.save() catch _ { return true }
   saved = snapshots.read_contents<K, V>(snapshot) catch _ { return false }
-  prove map.has_the_shape_of(saved)
   prove if saved.latest is some(time) { saved.live_ones_are_newest(time) }
-  proof expiring.shape_is_sound(map, saved)
+  proof expiring.saves_sound_contents(map, saved)
   _ = ExpiringMap<K, V>.restore(snapshot) catch _ { return false }
   true
 }
@@ -37,7 +36,7 @@ pub fn restart(map: Subject) -> (Subject, List<Id>)? fails Unsavable<Text> {
   snapshot = map.save()
   saved = snapshots.read_contents<Text, Int>(snapshot) catch _ { return none }
   prove map.holds(saved)
-  proof expiring.holds_sound_contents(map, saved)
+  proof expiring.saves_sound_contents(map, saved)
   restored = Subject.restore(snapshot) catch _ { return none }
   (restored, saved.ids())
 }

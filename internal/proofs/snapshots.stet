@@ -70,6 +70,20 @@ pub spec fn Contents.live_ones_are_newest<K: Key + Owned, V: Owned>(self, time: 
   }
 }
 
+// Whether `ids` has just the entries that are live at the map's time, each under its own key.
+pub spec fn Contents.has_live_ids<K: Key + Owned, V: Owned>(self, ids: Map<K, Id>) -> Bool {
+  time = @latest else return ids.is_empty()
+  (every key, id in ids { @lives(id, time) and @held[id].key == key })
+    and every id, entry in @held {
+      if @lives(id, time) { ids.get(entry.key) == id }
+    }
+}
+
+// Whether a map can be built from this.
+pub spec fn Checked.is_valid(self) -> Bool {
+  @contents.is_sound() and @contents.is_compact() and @contents.has_live_ids(@live_ids)
+}
+
 // Whether the ids have no gaps.
 pub spec fn Contents.is_compact(self) -> Bool {
   every id: Id { @has(id) == (id < @departed.size + @held.size) }
@@ -108,7 +122,7 @@ pub spec fn is_renumbered_entry<K: Owned, V: Owned>(
     and every i, parent in entry.parents { old_ids.get(parent) == earlier.parents[i] }
 }
 
-pub proof fn renumbering_keeps_soundness<K: Key + Copy + Owned, V: Owned>(
+proof fn renumbering_keeps_soundness<K: Key + Copy + Owned, V: Owned>(
   after: Contents<K, V>,
   before: Contents<K, V>,
   old_ids: [Id],
