@@ -11,8 +11,8 @@ must only panic explicitly
 
 import bytes { Anywhere, Bytes }
 import ./internal/dependents { Dependents }
-import ./internal/ends { Ends }
-import ./internal/entries { Ending, Entries, Entry, Id }
+import ./internal/time_table { TimeTable }
+import ./internal/entries { Departure, Entries, Entry, Id }
 import ./internal/snapshots { Checked, Contents }
 import ./internal/timer { Timer }
 
@@ -64,7 +64,7 @@ pub type ExpiringMap<K: Key + Copy + Owned, V: Owned> {
   internal readonly entries: Entries<K, V>,
   dependents: Dependents<K>,
   // When the timer ends of each entry that has children. Only those ends can end another entry.
-  parent_ends: Ends,
+  parent_timers: TimeTable,
   // The newest entry under each key, which may be left out if it has lapsed. A lapsed one stays in
   // `entries` even if its key is reused.
   internal readonly ids: Map<K, Id>,
@@ -74,7 +74,7 @@ pub type ExpiringMap<K: Key + Copy + Owned, V: Owned> {
   // Every entry that a sweep has ever handed back. Only proofs see this, so it takes no memory.
   internal readonly handed_back: ProofOnly<List<Id>> = proof_only([]),
   // How each entry that has left the map ended. This too is only for proofs.
-  endings: ProofOnly<SpecMap<Id, Ending<K>>> = proof_only(SpecMap<Id, Ending<K>>()),
+  departures: ProofOnly<SpecMap<Id, Departure<K>>> = proof_only(SpecMap<Id, Departure<K>>()),
 }
   // No entry is handed back twice.
   claim every id in @handed_back { id < @entries.next_id and not @entries.by_id.has(id) }
@@ -100,16 +100,16 @@ pub type ExpiringMap<K: Key + Copy + Owned, V: Owned> {
   }
   // The parents' ends are up to date, and no other entry's is among them.
   claim every id: Id {
-    @parent_ends.by_id.get(id) == parent_end(@entries, @dependents, id)
+    @parent_timers.by_id.get(id) == parent_end(@entries, @dependents, id)
   }
   // A parent is either held or has departed, and it didn't depart in the future.
   claim every parent: Id, child: Id {
     if @dependents.links(parent, child) {
-      @entries.by_id.has(parent) or @dependents.departure(parent) is not none
+      @entries.by_id.has(parent) or @dependents.departed_at(parent) is not none
     }
   }
   claim every parent: Id {
-    if @dependents.departure(parent) is some(at) {
+    if @dependents.departed_at(parent) is some(at) {
       parent < @entries.next_id
         and not @entries.by_id.has(parent)
         and @latest is some(latest)
@@ -118,10 +118,10 @@ pub type ExpiringMap<K: Key + Copy + Owned, V: Owned> {
   }
   // What's kept about a departed parent is true.
   claim every parent: Id {
-    if @dependents.departure(parent) is some(at) {
-      @endings.get(parent) is some(ending)
-        and ending.at == at
-        and @dependents.departed_key(parent) == ending.key
+    if @dependents.departed_at(parent) is some(at) {
+      @departures.get(parent) is some(departure)
+        and departure.at == at
+        and @dependents.departed_key(parent) == departure.key
     }
   }
 
@@ -132,7 +132,7 @@ pub fn ExpiringMap.new() -> ExpiringMap<K, V> {
   ExpiringMap {
     entries: Entries.new(),
     dependents: Dependents.new(),
-    parent_ends: Ends.new(),
+    parent_timers: TimeTable.new(),
     ids: Map(),
     latest: none,
   }
@@ -229,13 +229,13 @@ pub fn ExpiringMap.touch(edit self, key: K, now: Moment) -> Bool {
   }
 
   claim identical(@ids, old @ids) and @latest == old @time(now) and @handed_back == old @handed_back
-  claim identical(@endings, old @endings)
+  claim identical(@departures, old @departures)
 
   @advance(now)
   id = @live_id(key, now) else return false
   time = @time(now)
   @entries.touch(id, time)
-  refresh(edit @parent_ends, [id], @entries, @dependents)
+  refresh(edit @parent_timers, [id], @entries, @dependents)
   proof entries.all_stay_lapsed(old @entries, @entries, time, time)
   true
 }
@@ -440,15 +440,15 @@ fn ExpiringMap.rebuild(take checked: Checked<K, V>) -> ExpiringMap<K, V> {
   dependents = Dependents.of(held, departed)
   entries = Entries.of(held, count)
   proof all_live_as_saved(entries, saved, latest else Moment.epoch())
-  var parent_ends = Ends.new()
-  refresh(edit parent_ends, entries.by_id.keys(), entries, dependents)
+  var parent_timers = TimeTable.new()
+  refresh(edit parent_timers, entries.by_id.keys(), entries, dependents)
   ExpiringMap {
     entries,
     dependents,
-    parent_ends,
+    parent_timers,
     ids,
     latest,
-    endings: proof_only(SpecMap.of(departed)),
+    departures: proof_only(SpecMap.of(departed)),
   }
 }
 
@@ -509,7 +509,7 @@ fn ExpiringMap.store(edit self, take entry: Entry<K, V>, now: Moment) -> V? {
 
   @ids[entry.key] = id
   @dependents.link(entry.parents, id)
-  refresh(edit @parent_ends, entry.parents, @entries, @dependents)
+  refresh(edit @parent_timers, entry.parents, @entries, @dependents)
   @entries.add(entry)
   proof entries.all_stay_lapsed(before, @entries, time, time)
   replaced
@@ -574,7 +574,7 @@ fn ExpiringMap.has_ended_parent(self, now: Moment) -> Bool {
     any parent in entry.parents { not @entries.is_running(parent, @time(now)) }
   }
 
-  prove every parent, _ in @parent_ends.by_id {
+  prove every parent, _ in @parent_timers.by_id {
     any _, entry in @entries.by_id { entry.parents.has(parent) }
   } by {
     dependents.has_a_child(@dependents, parent)
@@ -587,7 +587,7 @@ fn ExpiringMap.has_ended_parent(self, now: Moment) -> Bool {
   }
 
   @dependents.first_orphaned_at() is not none
-    or (@parent_ends.first() is some(end) and end <= @time(now))
+    or (@parent_timers.first() is some(end) and end <= @time(now))
 }
 
 // Takes out an entry that lapses first.
@@ -665,22 +665,22 @@ fn ExpiringMap.take_out(edit self, id: Id, at: Moment) -> Entry<K, V> {
   }
 
   claim @latest == old @latest and @handed_back == old @handed_back
-  claim identical(@endings, (old @endings).with_entry(id, Ending { key: result.key, at }))
+  claim identical(@departures, (old @departures).with_entry(id, Departure { key: result.key, at }))
 
   entry = @entries.remove(id)
   if @ids.get(entry.key) == id { @ids.swap_remove(entry.key) }
   @dependents.unlink(entry.parents, id)
   @dependents.orphan_children(id, entry.key, at)
-  @parent_ends.remove(id)
-  refresh(edit @parent_ends, entry.parents, @entries, @dependents)
-  @endings = proof_only(@endings.with_entry(id, Ending { key: entry.key, at }))
+  @parent_timers.remove(id)
+  refresh(edit @parent_timers, entry.parents, @entries, @dependents)
+  @departures = proof_only(@departures.with_entry(id, Departure { key: entry.key, at }))
   proof entries.all_stay_lapsed(old @entries, @entries, @latest else at, @latest else at)
   entry
 }
 
 // Brings `ends` up to date for entries whose timers or children may have changed.
 fn refresh<K: Copy + Owned, V: Owned>(
-  edit ends: Ends,
+  edit ends: TimeTable,
   ids: [Id],
   entries: Entries<K, V>,
   dependents: Dependents<K>,
@@ -731,7 +731,7 @@ internal spec fn ExpiringMap.mirrors(self, original: ExpiringMap<K, V>, old_ids:
           original.entries.by_id.get(id),
           old_ids,
         )
-        and (@entries.by_id.has(n) or identical(@endings.get(n), original.endings.get(id)))
+        and (@entries.by_id.has(n) or identical(@departures.get(n), original.departures.get(id)))
     }
 }
 
@@ -766,7 +766,8 @@ internal spec fn ExpiringMap.refusal(
 spec fn ExpiringMap.has_ended(self, id: Id, time: Moment) -> Bool {
   decreases id
 
-  entry = @entries.by_id.get(id) else return @endings.get(id) is some(ending) and ending.at <= time
+  entry = @entries.by_id.get(id)
+    else return @departures.get(id) is some(departure) and departure.at <= time
   not entry.timer.allows(time)
     or any parent in entry.parents { parent < id and @has_ended(parent, time) }
 }
@@ -784,7 +785,7 @@ spec fn ExpiringMap.lasts_until(self, at: Moment) -> Bool {
 }
 
 spec fn ExpiringMap.key_of(self, id: Id) -> K? {
-  if @entries.by_id.get(id) is some(entry) { some(entry.key) } else { @endings.get(id)?.key }
+  if @entries.by_id.get(id) is some(entry) { some(entry.key) } else { @departures.get(id)?.key }
 }
 
 // Whether `reason` is the first of those that ended `entry` at `at`.
@@ -860,9 +861,9 @@ spec fn ExpiringMap.keeps_the_rest_of(
 ) -> Bool {
   @latest == before.time(now)
     and @handed_back == before.handed_back
-    and identical(@endings, match before.found(key, now) {
-      some(id) => before.endings.with_entry(id, Ending { key, at: before.time(now) })
-      none => before.endings
+    and identical(@departures, match before.found(key, now) {
+      some(id) => before.departures.with_entry(id, Departure { key, at: before.time(now) })
+      none => before.departures
     })
     and (every other: K { other == key or @ids.get(other) == before.ids.get(other) })
     and every id: Id {
@@ -889,10 +890,13 @@ spec fn ExpiringMap.has_removed(self, before: ExpiringMap<K, V>, keys: [K], now:
           and before.found(entry.key, now) == id
           and keys.has(entry.key) {
         not @entries.by_id.has(id)
-          and identical(@endings.get(id), some(Ending { key: entry.key, at: before.time(now) }))
+          and identical(
+            @departures.get(id),
+            some(Departure { key: entry.key, at: before.time(now) }),
+          )
       } else {
         identical(@entries.by_id.get(id), before.entries.by_id.get(id))
-          and identical(@endings.get(id), before.endings.get(id))
+          and identical(@departures.get(id), before.departures.get(id))
       }
     }
 }

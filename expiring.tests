@@ -397,7 +397,7 @@ fn is_at_fault(map: Items, key: Item) -> Bool {
     entry.key == key and (key.flaw is not none or entry.value.flaw is not none or clashes(map, id))
   })
     or map.dependents.departed_parents()
-      .any((_, ending) => { ending.key == key and key.flaw is not none })
+      .any((_, departure) => { departure.key == key and key.flaw is not none })
 }
 
 // Returns whether the save succeeded.

@@ -3,7 +3,7 @@
 // as quickly as any other, and sweeps then take them one at a time.
 
 import sorted { SortedMap }
-import ./entries { Ending, Entry, Id }
+import ./entries { Departure, Entry, Id }
 
 // An entry that lapsed at `at`, because its parent ended then.
 pub data Orphan<K: Owned> { id: Id, at: Moment, parent: Id, parent_key: K }
@@ -30,24 +30,24 @@ pub spec fn Dependents.links(self, parent: Id, child: Id) -> Bool {
 }
 
 // When a parent ended, if it has left the map and still has children.
-pub spec fn Dependents.departure(self, parent: Id) -> Moment? {
+pub spec fn Dependents.departed_at(self, parent: Id) -> Moment? {
   if @groups.get(parent) is some(group) { group.orphaned_at } else { none }
 }
 
 // The key that such a parent had.
 pub spec fn Dependents.departed_key(self, parent: Id) -> K? {
-  if @departure(parent) is some(at) { @departed.get((at, parent)) } else { none }
+  if @departed_at(parent) is some(at) { @departed.get((at, parent)) } else { none }
 }
 
-// Whether `ending` is what's kept about a parent's departure, or none if nothing is.
-pub spec fn Dependents.records(self, parent: Id, ending: Ending<K>?) -> Bool {
-  @departure(parent) == ending?.at and identical(@departed_key(parent), ending?.key)
+// Whether `departure` is what's kept about a parent's departure, or none if nothing is.
+pub spec fn Dependents.records(self, parent: Id, departure: Departure<K>?) -> Bool {
+  @departed_at(parent) == departure?.at and identical(@departed_key(parent), departure?.key)
 }
 
 // Whether each parent that had departed in `before`, and is still here, has the same key.
 pub spec fn Dependents.keeps_keys(self, before: Dependents<K>) -> Bool {
   every p: Id {
-    if @departure(p) is not none and before.departure(p) is not none {
+    if @departed_at(p) is not none and before.departed_at(p) is not none {
       identical(@departed_key(p), before.departed_key(p))
     }
   }
@@ -55,7 +55,7 @@ pub spec fn Dependents.keeps_keys(self, before: Dependents<K>) -> Bool {
 
 pub fn Dependents.new() -> Dependents<K> {
   claim every parent: Id, child: Id {
-    not result.links(parent, child) and result.departure(parent) is none
+    not result.links(parent, child) and result.departed_at(parent) is none
   }
 
   Dependents { groups: Map(), departed: SortedMap.new() }
@@ -64,7 +64,7 @@ pub fn Dependents.new() -> Dependents<K> {
 // Returns the links that `held` names, given how each parent that has left ended.
 pub fn Dependents.of<K: Copy + Owned, V: Owned>(
   held: Map<Id, Entry<K, V>>,
-  departed: Map<Id, Ending<K>>,
+  departed: Map<Id, Departure<K>>,
 ) -> Dependents<K> {
   proved require every parent, _ in departed {
     any _, entry in held { entry.parents.has(parent) }
@@ -86,7 +86,7 @@ pub fn Dependents.of<K: Copy + Owned, V: Owned>(
     dependents.link(entry.parents, id)
   }
 
-  for parent, ending in departed {
+  for parent, departure in departed {
     invariant every p: Id, c: Id {
       dependents.links(p, c) == (held.get(c) is some(child) and child.parents.has(p))
     }
@@ -96,31 +96,31 @@ pub fn Dependents.of<K: Copy + Owned, V: Owned>(
     }
 
     prove dependents.has_children(parent)
-    dependents.orphan_children(parent, ending.key, ending.at)
+    dependents.orphan_children(parent, departure.key, departure.at)
   }
 
   dependents
 }
 
 // Returns how each parent ended that has left the map and still has children.
-pub fn Dependents.departed_parents(self) -> Map<Id, Ending<K>> {
+pub fn Dependents.departed_parents(self) -> Map<Id, Departure<K>> {
   claim every parent: Id { @records(parent, result.get(parent)) }
 
-  var endings = Map<Id, Ending<K>>()
+  var departures = Map<Id, Departure<K>>()
   spec var done = 0
   for item in @departed.iter() {
     invariant 0 <= done <= @departed.entries().size
       and identical(_rest.entries(), @departed.entries()[done..])
-    invariant every parent, ending in endings { @records(parent, ending) }
-    invariant every earlier in @departed.entries()[..done] { endings.has(earlier.key.1) }
+    invariant every parent, departure in departures { @records(parent, departure) }
+    invariant every earlier in @departed.entries()[..done] { departures.has(earlier.key.1) }
 
     prove identical(item, @departed.entries()[done])
     spec done += 1
     (at, parent) = item.key
-    endings[parent] = Ending { key: item.value, at }
+    departures[parent] = Departure { key: item.value, at }
   }
 
-  endings
+  departures
 }
 
 // Records that `child` depends on each of `parents`.
@@ -129,7 +129,7 @@ pub fn Dependents.link(edit self, parents: [Id], child: Id) {
     @links(p, c) == ((old self).links(p, c) or (c == child and parents.has(p)))
   }
 
-  claim every p: Id { @departure(p) == (old self).departure(p) }
+  claim every p: Id { @departed_at(p) == (old self).departed_at(p) }
   claim @keeps_keys(old self)
   claim every p: Id {
     parents.has(p) or @has_children(p) == (old self).has_children(p)
@@ -143,7 +143,7 @@ fn Dependents.link_one(edit self, parent: Id, child: Id) {
     @links(p, c) == ((old self).links(p, c) or (c == child and p == parent))
   }
 
-  claim every p: Id { @departure(p) == (old self).departure(p) }
+  claim every p: Id { @departed_at(p) == (old self).departed_at(p) }
   claim @keeps_keys(old self)
   claim every p: Id {
     p == parent or @has_children(p) == (old self).has_children(p)
@@ -159,7 +159,7 @@ pub fn Dependents.unlink(edit self, parents: [Id], child: Id) {
   }
 
   claim every p: Id {
-    @departure(p) == if @has_children(p) { (old self).departure(p) } else { none }
+    @departed_at(p) == if @has_children(p) { (old self).departed_at(p) } else { none }
   }
 
   claim @keeps_keys(old self)
@@ -185,7 +185,7 @@ fn Dependents.unlink_one(edit self, parent: Id, child: Id) {
   }
 
   claim every p: Id {
-    @departure(p) == if @has_children(p) { (old self).departure(p) } else { none }
+    @departed_at(p) == if @has_children(p) { (old self).departed_at(p) } else { none }
   }
 
   claim @keeps_keys(old self)
@@ -209,12 +209,12 @@ pub proof fn has_a_child<K: Copy + Owned>(dependents: Dependents<K>, parent: Id)
 
 // Records that a parent ended at `at` and has left the map.
 pub fn Dependents.orphan_children(edit self, parent: Id, key: K, at: Moment) {
-  proved require @departure(parent) is none
+  proved require @departed_at(parent) is none
   claim every p: Id, c: Id { @links(p, c) == (old self).links(p, c) }
   claim every p: Id { @has_children(p) == (old self).has_children(p) }
   claim every p: Id {
-    @departure(p)
-      == if p == parent and @has_children(p) { some(at) } else { (old self).departure(p) }
+    @departed_at(p)
+      == if p == parent and @has_children(p) { some(at) } else { (old self).departed_at(p) }
   }
 
   claim @keeps_keys(old self)
@@ -228,7 +228,7 @@ pub fn Dependents.orphan_children(edit self, parent: Id, key: K, at: Moment) {
 // Returns when the earliest orphans lapsed.
 pub fn Dependents.first_orphaned_at(self) -> Moment? {
   claim every parent: Id {
-    if @departure(parent) is some(at) { result is some(first) and first <= at }
+    if @departed_at(parent) is some(at) { result is some(first) and first <= at }
   }
 
   (try @departed.first()).key.0
@@ -238,7 +238,7 @@ pub fn Dependents.first_orphaned_at(self) -> Moment? {
 pub fn Dependents.first_orphan(self) -> Orphan<K>? {
   claim if result is some(orphan) {
     @links(orphan.parent, orphan.id)
-      and @departure(orphan.parent) == orphan.at
+      and @departed_at(orphan.parent) == orphan.at
       and identical(@departed_key(orphan.parent), some(orphan.parent_key))
       and @first_orphaned_at() == orphan.at
   } else {

@@ -13,22 +13,22 @@ pub type Id = Size
 pub data Entry<K: Owned, V: Owned> { key: K, value: V, timer: Timer, parents: List<Id> }
 
 // The key of an entry that has left the map, and when it lapsed or was removed or replaced.
-pub data Ending<K: Owned> { key: K, at: Moment }
+pub data Departure<K: Owned> { key: K, at: Moment }
 
 pub type Entries<K: Copy + Owned, V: Owned> {
   pub readonly by_id: Map<Id, Entry<K, V>>,
   // The entries whose timers have an end, in the order of those ends.
-  by_end: SortedMap<(Moment, Id), ()>,
+  timer_queue: SortedMap<(Moment, Id), ()>,
   pub readonly next_id: Id,
 }
   claim every id, entry in @by_id {
     id < @next_id and every parent in entry.parents { parent < id }
   }
-  claim @by_end.is_valid()
+  claim @timer_queue.is_valid()
   claim every id, entry in @by_id {
-    if entry.timer.end() is some(end) { @by_end.has((end, id)) }
+    if entry.timer.end() is some(end) { @timer_queue.has((end, id)) }
   }
-  claim every item in @by_end.entries() {
+  claim every item in @timer_queue.entries() {
     @by_id.get(item.key.1) is some(entry) and entry.timer.end() == item.key.0
   }
 
@@ -95,7 +95,7 @@ pub spec fn Entries.has_touched(self, before: Entries<K, V>, id: Id, now: Moment
 pub fn Entries.new() -> Entries<K, V> {
   claim result.by_id.is_empty() and result.next_id == 0
 
-  Entries { by_id: Map(), by_end: SortedMap.new(), next_id: 0 }
+  Entries { by_id: Map(), timer_queue: SortedMap.new(), next_id: 0 }
 }
 
 // Returns the entries of `by_id`, under the same ids.
@@ -106,21 +106,21 @@ pub fn Entries.of(take by_id: Map<Id, Entry<K, V>>, next_id: Id) -> Entries<K, V
 
   claim identical(result.by_id, old by_id) and result.next_id == next_id
 
-  var by_end = SortedMap<(Moment, Id), ()>.new()
+  var timer_queue = SortedMap<(Moment, Id), ()>.new()
   for id, entry in by_id {
-    invariant by_end.is_valid()
+    invariant timer_queue.is_valid()
     invariant every done, earlier in by_id {
-      if not _rest.has(done) and earlier.timer.end() is some(end) { by_end.has((end, done)) }
+      if not _rest.has(done) and earlier.timer.end() is some(end) { timer_queue.has((end, done)) }
     }
 
-    invariant every item in by_end.entries() {
+    invariant every item in timer_queue.entries() {
       by_id.get(item.key.1) is some(earlier) and earlier.timer.end() == item.key.0
     }
 
-    if entry.timer.end() is some(end) { _ = by_end.put((end, id), ()) }
+    if entry.timer.end() is some(end) { _ = timer_queue.put((end, id), ()) }
   }
 
-  Entries { by_id, by_end, next_id }
+  Entries { by_id, timer_queue, next_id }
 }
 
 // Adds an entry, whose id is `next_id`.
@@ -132,7 +132,7 @@ pub fn Entries.add(edit self, take entry: Entry<K, V>) {
 
   id = @next_id
   @next_id += 1
-  if entry.timer.end() is some(end) { _ = @by_end.put((end, id), ()) }
+  if entry.timer.end() is some(end) { _ = @timer_queue.put((end, id), ()) }
   @by_id[id] = entry
 }
 
@@ -141,9 +141,9 @@ pub fn Entries.touch(edit self, id: Id, now: Moment) {
   claim @has_touched(old self, id, now)
 
   edit entry = @by_id.get(id) else panic("only an entry that's held is touched")
-  if entry.timer.end() is some(end) { _ = @by_end.remove((end, id)) }
+  if entry.timer.end() is some(end) { _ = @timer_queue.remove((end, id)) }
   entry.timer.touched = now
-  if entry.timer.end() is some(end) { _ = @by_end.put((end, id), ()) }
+  if entry.timer.end() is some(end) { _ = @timer_queue.put((end, id), ()) }
 }
 
 pub fn Entries.remove(edit self, id: Id) -> Entry<K, V> {
@@ -152,7 +152,7 @@ pub fn Entries.remove(edit self, id: Id) -> Entry<K, V> {
   claim @differs_only_at(old self, id) and @next_id == old @next_id
 
   entry = @by_id.swap_remove(id) else panic("only an entry that's held is removed")
-  if entry.timer.end() is some(end) { _ = @by_end.remove((end, id)) }
+  if entry.timer.end() is some(end) { _ = @timer_queue.remove((end, id)) }
   entry
 }
 
@@ -163,7 +163,7 @@ pub fn Entries.first_end(self) -> (Moment, Id)? {
     if entry.timer.end() is some(end) { result is some((first, _)) and first <= end }
   }
 
-  @by_end.first()?.key
+  @timer_queue.first()?.key
 }
 
 // Returns when an entry's own timer ends, if it's held and that has an end.

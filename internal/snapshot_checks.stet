@@ -86,8 +86,8 @@ fn Contents.check_nothing_is_in_the_future(self) fails AtFault {
     if not @has_reached(entry.timer.touched) { fail AtFault { id } }
   }
 
-  for id, ending in @departed {
-    if not @has_reached(ending.at) { fail AtFault { id } }
+  for id, departure in @departed {
+    if not @has_reached(departure.at) { fail AtFault { id } }
   }
 }
 

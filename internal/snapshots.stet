@@ -2,13 +2,13 @@
 // contradictions in what was read, and the map builds its indexes afresh.
 //
 // A snapshot is `signature`, followed by the version and an `Encoded`, in Stet's binary format.
-// Every version has to begin with those first two. The fields of Contents, Entry, Ending and Timer
-// are all part of the format.
+// Every version has to begin with those first two. The fields of Contents, Entry, Departure and
+// Timer are all part of the format.
 
 part snapshot_checks, proofs/snapshots
 
 import bytes { Anywhere, Bytes }
-import ./entries { Ending, Entry, Id }
+import ./entries { Departure, Entry, Id }
 
 const signature = "expiring map"
 const version = 1
@@ -45,7 +45,7 @@ pub data AtFault { id: Id }
 pub data Contents<K: Owned, V: Owned> {
   latest: Moment?,
   // The entries that have left the map, and that some of those in `held` still depend on.
-  departed: Map<Id, Ending<K>>,
+  departed: Map<Id, Departure<K>>,
   held: Map<Id, Entry<K, V>>,
 }
 
@@ -59,7 +59,7 @@ Contents<K: Bytes<For> + Owned, V: Bytes<For> + Owned> is Bytes
 // one, so that it needn't copy any value.
 pub fn write<K: Key + Copy + Bytes<Anywhere> + Owned, V: Bytes<Anywhere> + Owned>(
   latest: Moment?,
-  departed: Map<Id, Ending<K>>,
+  departed: Map<Id, Departure<K>>,
   held: Map<Id, Entry<K, V>>,
 ) -> List<u8> fails Unsavable<K> {
   claim if succeeds { gives_version(result) }
@@ -87,7 +87,7 @@ pub fn write<K: Key + Copy + Bytes<Anywhere> + Owned, V: Bytes<Anywhere> + Owned
 // types read back. A map's own entries pass the other checks (`saves_sound_contents`).
 fn encode_restorable<K: Key + Copy + Bytes<Anywhere> + Owned, V: Bytes<Anywhere> + Owned>(
   latest: Moment?,
-  departed: Map<Id, Ending<K>>,
+  departed: Map<Id, Departure<K>>,
   held: Map<Id, Entry<K, V>>,
 ) -> Encoded fails AtFault {
   encoded = encode_all(latest, departed, held)
@@ -97,12 +97,12 @@ fn encode_restorable<K: Key + Copy + Bytes<Anywhere> + Owned, V: Bytes<Anywhere>
 
 fn key_at_fault<K: Copy + Owned, V: Owned>(
   fault: AtFault,
-  departed: Map<Id, Ending<K>>,
+  departed: Map<Id, Departure<K>>,
   held: Map<Id, Entry<K, V>>,
 ) -> K {
   if held.get(fault.id) is some(entry) { return entry.key }
-  ending = departed.get(fault.id) else panic("the entry at fault is held or departed")
-  ending.key
+  departure = departed.get(fault.id) else panic("the entry at fault is held or departed")
+  departure.key
 }
 
 pub fn read_contents<K: Bytes<Anywhere> + Owned, V: Bytes<Anywhere> + Owned>(
@@ -134,7 +134,7 @@ fn unframed(snapshot: [u8]) -> Encoded fails BadSnapshot {
 
 fn encode_all<K: Bytes<Anywhere> + Owned, V: Bytes<Anywhere> + Owned>(
   latest: Moment?,
-  departed: Map<Id, Ending<K>>,
+  departed: Map<Id, Departure<K>>,
   held: Map<Id, Entry<K, V>>,
 ) -> Encoded fails AtFault {
   claim if succeeds {
@@ -142,8 +142,8 @@ fn encode_all<K: Bytes<Anywhere> + Owned, V: Bytes<Anywhere> + Owned>(
       and (every id: Id {
         result.departed.has(id) == departed.has(id) and result.held.has(id) == held.has(id)
       })
-      and (every id, ending in result.departed {
-        ending.key == encode(departed[id].key) and ending.at == departed[id].at
+      and (every id, departure in result.departed {
+        departure.key == encode(departed[id].key) and departure.at == departed[id].at
       })
       and every id, entry in result.held {
         entry.key == encode(held[id].key)
@@ -154,9 +154,9 @@ fn encode_all<K: Bytes<Anywhere> + Owned, V: Bytes<Anywhere> + Owned>(
   }
 
   var encoded = Encoded { latest, departed: Map(), held: Map() }
-  for id, ending in departed {
-    key = encode(ending.key) else fail AtFault { id }
-    encoded.departed[id] = Ending { key, at: ending.at }
+  for id, departure in departed {
+    key = encode(departure.key) else fail AtFault { id }
+    encoded.departed[id] = Departure { key, at: departure.at }
   }
 
   for id, entry in held {
@@ -172,7 +172,7 @@ fn decode_all<K: Bytes<Anywhere> + Owned, V: Bytes<Anywhere> + Owned>(
   encoded: Encoded,
 ) -> Contents<K, V> fails AtFault {
   claim succeeds
-    == ((every _, ending in encoded.departed { bytes.try_decode<K>(ending.key) is not none })
+    == ((every _, departure in encoded.departed { bytes.try_decode<K>(departure.key) is not none })
       and every _, entry in encoded.held {
         bytes.try_decode<K>(entry.key) is not none and bytes.try_decode<V>(entry.value) is not none
       })
@@ -183,9 +183,9 @@ fn decode_all<K: Bytes<Anywhere> + Owned, V: Bytes<Anywhere> + Owned>(
         result.departed.has(id) == encoded.departed.has(id)
           and result.held.has(id) == encoded.held.has(id)
       })
-      and (every id, ending in result.departed {
-        identical(some(ending.key), bytes.try_decode<K>(encoded.departed[id].key))
-          and ending.at == encoded.departed[id].at
+      and (every id, departure in result.departed {
+        identical(some(departure.key), bytes.try_decode<K>(encoded.departed[id].key))
+          and departure.at == encoded.departed[id].at
       })
       and every id, entry in result.held {
         identical(some(entry.key), bytes.try_decode<K>(encoded.held[id].key))
@@ -196,9 +196,9 @@ fn decode_all<K: Bytes<Anywhere> + Owned, V: Bytes<Anywhere> + Owned>(
   }
 
   var contents = Contents<K, V> { latest: encoded.latest, departed: Map(), held: Map() }
-  for id, ending in encoded.departed {
-    key = bytes.try_decode<K>(ending.key) else fail AtFault { id }
-    contents.departed[id] = Ending { key, at: ending.at }
+  for id, departure in encoded.departed {
+    key = bytes.try_decode<K>(departure.key) else fail AtFault { id }
+    contents.departed[id] = Departure { key, at: departure.at }
   }
 
   for id, entry in encoded.held {
@@ -226,7 +226,7 @@ fn Contents.renumbered<K: Copy + Owned, V: Owned>(take self) -> Contents<K, V> {
   claim result.is_ordered() and result.is_compact()
   claim result.is_renumbered(old self, (old self).ids())
 
-  var departed = Map<Id, Ending<K>>(), held = Map<Id, Entry<K, V>>(), new_ids = Map<Id, Id>()
+  var departed = Map<Id, Departure<K>>(), held = Map<Id, Entry<K, V>>(), new_ids = Map<Id, Id>()
   ids = @ids()
   departed.reserve(@departed.size)
   held.reserve(@held.size)

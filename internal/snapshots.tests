@@ -4,7 +4,7 @@ fn sample() -> Contents<Text, Int> {
   timer = Timer { deadline: Moment.from_seconds(9), idle: 1s + 1us, touched: Moment.epoch() }
   Contents {
     latest: Moment.from_seconds(5),
-    departed: Map.of_pairs([(3, Ending { key: "gone", at: Moment.from_seconds(4) })]),
+    departed: Map.of_pairs([(3, Departure { key: "gone", at: Moment.from_seconds(4) })]),
     held: Map.of_pairs([(7, Entry { key: "held", value: -1, timer, parents: [3] })]),
   }
 }

@@ -145,11 +145,11 @@ proof fn stays_ended<K: Key + Copy + Owned, V: Owned>(
 spec fn ExpiringMap.records_true_ends(self, before: ExpiringMap<K, V>) -> Bool {
   every id: Id {
     (identical(@entries.by_id.get(id), before.entries.by_id.get(id))
-        and identical(@endings.get(id), before.endings.get(id)))
+        and identical(@departures.get(id), before.departures.get(id)))
       or (not @entries.by_id.has(id)
-        and @endings.get(id) is some(ending)
-        and before.key_of(id) == ending.key
-        and before.ends_at(id, ending.at))
+        and @departures.get(id) is some(departure)
+        and before.key_of(id) == departure.key
+        and before.ends_at(id, departure.at))
   }
 }
 
@@ -181,8 +181,8 @@ proof fn keeps_end<K: Key + Copy + Owned, V: Owned>(
     } by {
       keeps_end(before, after, parent, time)
     }
-  } else if after.endings.get(id) is some(ending) {
-    stays_ended(before, id, ending.at, time)
+  } else if after.departures.get(id) is some(departure) {
+    stays_ended(before, id, departure.at, time)
   }
 }
 

@@ -2,7 +2,7 @@
 
 import codec
 import expiring { BadSnapshot, ExpiringMap }
-import ../internal/entries { Ending }
+import ../internal/entries { Departure }
 import ../internal/snapshots { Contents }
 
 type Subject = ExpiringMap<Text, Int>
@@ -94,8 +94,8 @@ test "a touch or a removal after the map's time is damaged" {
 }
 
 test "an entry that's recorded as gone is damaged if it's held, or nothing depends on it" {
-  ending = Ending { key: "s", at: at(20) }
-  expect restore_changed(saved => saved.departed[each(session, unused)] = ending) fails :damaged
+  departure = Departure { key: "s", at: at(20) }
+  expect restore_changed(saved => saved.departed[each(session, unused)] = departure) fails :damaged
 }
 
 test "a snapshot can't make the map run out of ids" {

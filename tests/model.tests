@@ -4,7 +4,7 @@
 import bytes { Bytes }
 import expiring { BadDependency, ExpiringMap }
 import random
-import ../internal/entries { Ending, Entry, Id }
+import ../internal/entries { Departure, Entry, Id }
 import ../internal/snapshots
 import ../internal/timer { Timer }
 
@@ -243,7 +243,7 @@ fn check_busy_run(seed: u64) {
   // A restart builds the indexes afresh, which could hide one that had gone wrong.
   check_steps(steps.filter(step => step is not :restart))
 
-  // So could a clear, by ending entries before their limits come.
+  // So could a clear, by departure entries before their limits come.
   check_steps(steps.filter(step => step is not :restart | :clear))
 }
 
@@ -278,10 +278,10 @@ fn forged_model(edit rng: random.Rng) -> Model {
 
 // The ids have gaps, and are written out of order, as a real map's may be.
 fn Model.snapshot(self) -> List<u8> {
-  var departed = Map<Id, Ending<Name>>(), held = Map<Id, Entry<Name, Value>>()
+  var departed = Map<Id, Departure<Name>>(), held = Map<Id, Entry<Name, Value>>()
   for position, record in reverse @records {
     if record.removed_at is some(at) {
-      departed[3 * position] = Ending { key: record.key, at }
+      departed[3 * position] = Departure { key: record.key, at }
     } else {
       held[3 * position] = Entry {
         key: record.key,

@@ -13,14 +13,14 @@ pub spec fn Contents.has(self, id: Id) -> Bool { @held.has(id) or @departed.has(
 pub spec fn Contents.has_the_shape_of(
   self,
   latest: Moment?,
-  departed: Map<Id, Ending<K>>,
+  departed: Map<Id, Departure<K>>,
   held: Map<Id, Entry<K, V>>,
 ) -> Bool {
   @latest == latest
     and (every id: Id {
       @departed.has(id) == departed.has(id) and @held.has(id) == held.has(id)
     })
-    and (every id, ending in @departed { ending.at == departed[id].at })
+    and (every id, departure in @departed { departure.at == departed[id].at })
     and every id, entry in @held {
       entry.timer == held[id].timer and entry.parents == held[id].parents
     }
@@ -59,7 +59,7 @@ pub spec fn Contents.needs_each_departed(self) -> Bool {
 
 pub spec fn Contents.has_nothing_after(self, time: Moment) -> Bool {
   (every _, entry in @held { entry.timer.touched <= time })
-    and every _, ending in @departed { ending.at <= time }
+    and every _, departure in @departed { departure.at <= time }
 }
 
 pub spec fn Contents.live_ones_are_newest<K: Key + Owned, V: Owned>(self, time: Moment) -> Bool {
@@ -169,8 +169,8 @@ proof fn renumbering_keeps_times<K: Copy + Owned, V: Owned>(
   require after.is_renumbered(before, old_ids) and after.is_compact()
   claim after.has_nothing_after(time) == before.has_nothing_after(time)
 
-  prove every n, ending in after.departed {
-    n < old_ids.size and before.departed.get(old_ids[n])?.at == ending.at
+  prove every n, departure in after.departed {
+    n < old_ids.size and before.departed.get(old_ids[n])?.at == departure.at
   }
 
   prove every n, entry in after.held {

@@ -3,7 +3,7 @@
 
 import ./entries { Id }
 
-pub type Ends {
+pub type TimeTable {
   pub readonly by_id: Map<Id, Moment>,
   // The positions in `by_id` form a tree, in which 2n + 1 and 2n + 2 are below n. This has the
   // earliest time at or below each position.
@@ -12,28 +12,28 @@ pub type Ends {
   claim @earliest.size == @by_id.size
   claim every at in 0..@earliest.size { is_settled(@by_id, @earliest, at) }
 
-pub fn Ends.new() -> Ends {
+pub fn TimeTable.new() -> TimeTable {
   claim result.by_id.is_empty()
 
-  Ends { by_id: Map(), earliest: [] }
+  TimeTable { by_id: Map(), earliest: [] }
 }
 
-pub fn Ends.put(edit self, id: Id, end: Moment) {
+pub fn TimeTable.put(edit self, id: Id, time: Moment) {
   claim every other: Id {
-    @by_id.get(other) == if other == id { some(end) } else { (old @by_id).get(other) }
+    @by_id.get(other) == if other == id { some(time) } else { (old @by_id).get(other) }
   }
 
-  at = @by_id.position_or_insert(id, end)
+  at = @by_id.position_or_insert(id, time)
   if at < @earliest.size {
-    @by_id.value_at(at) = end
+    @by_id.value_at(at) = time
     settle(@by_id, edit @earliest, at)
   } else {
-    @earliest.push(end)
+    @earliest.push(time)
     settle(@by_id, edit @earliest, above(at))
   }
 }
 
-pub fn Ends.remove(edit self, id: Id) {
+pub fn TimeTable.remove(edit self, id: Id) {
   claim every other: Id {
     @by_id.get(other) == if other == id { none } else { (old @by_id).get(other) }
   }
@@ -46,10 +46,10 @@ pub fn Ends.remove(edit self, id: Id) {
   settle(@by_id, edit @earliest, above(@earliest.size))
 }
 
-pub fn Ends.first(self) -> Moment? {
-  claim every _, end in @by_id { result is some(first) and first <= end }
+pub fn TimeTable.first(self) -> Moment? {
+  claim every _, time in @by_id { result is some(first) and first <= time }
   claim if result is some(first) {
-    any _, end in @by_id { end == first }
+    any _, time in @by_id { time == first }
   }
 
   prove every at in 0..@earliest.size { @earliest[0] <= @by_id.value_at(at) } by {
@@ -100,23 +100,23 @@ spec fn is_settled(by_id: Map<Id, Moment>, earliest: [Moment], at: Int) -> Bool 
       or earliest.get(2 * at + 2) == time)
 }
 
-proof fn none_is_before_the_top(ends: Ends, at: Int) {
-  require 0 <= at < ends.earliest.size
-  claim ends.earliest[0] <= ends.earliest[at]
+proof fn none_is_before_the_top(times: TimeTable, at: Int) {
+  require 0 <= at < times.earliest.size
+  claim times.earliest[0] <= times.earliest[at]
   decreases at
 
   if at == 0 { return }
-  none_is_before_the_top(ends, above(at))
+  none_is_before_the_top(times, above(at))
 }
 
-proof fn is_someones_time(ends: Ends, at: Int) {
-  claim if ends.earliest.get(at) is some(time) {
-    any _, end in ends.by_id { end == time }
+proof fn is_someones_time(times: TimeTable, at: Int) {
+  claim if times.earliest.get(at) is some(time) {
+    any _, own in times.by_id { own == time }
   }
 
-  decreases ends.earliest.size - at
+  decreases times.earliest.size - at
 
-  if not (0 <= at < ends.earliest.size) { return }
-  if 2 * at + 1 < ends.earliest.size { is_someones_time(ends, 2 * at + 1) }
-  if 2 * at + 2 < ends.earliest.size { is_someones_time(ends, 2 * at + 2) }
+  if not (0 <= at < times.earliest.size) { return }
+  if 2 * at + 1 < times.earliest.size { is_someones_time(times, 2 * at + 1) }
+  if 2 * at + 2 < times.earliest.size { is_someones_time(times, 2 * at + 2) }
 }
