@@ -11,7 +11,6 @@ must only panic explicitly
 
 import bytes { Anywhere, Bytes }
 import ./internal/dependents { Dependents }
-import ./internal/time_table { TimeTable }
 import ./internal/entries { Departure, Entries, Entry, Id }
 import ./internal/snapshots { Checked, Contents }
 import ./internal/timer { Timer }
@@ -63,8 +62,6 @@ pub data Sweep<K: Owned, V: Owned> { lapsed: List<Lapsed<K, V>>, next: Moment? }
 pub type ExpiringMap<K: Key + Copy + Owned, V: Owned> {
   internal readonly entries: Entries<K, V>,
   dependents: Dependents<K>,
-  // When the timer ends of each entry that has children. Only those ends can end another entry.
-  parent_timers: TimeTable,
   // The newest entry under each key, which may be left out if it has lapsed. A lapsed one stays in
   // `entries` even if its key is reused.
   internal readonly ids: Map<K, Id>,
@@ -98,10 +95,7 @@ pub type ExpiringMap<K: Key + Copy + Owned, V: Owned> {
     @dependents.links(parent, child)
       == (@entries.by_id.get(child) is some(entry) and entry.parents.has(parent))
   }
-  // The parents' ends are up to date, and no other entry's is among them.
-  claim every id: Id {
-    @parent_timers.by_id.get(id) == parent_end(@entries, @dependents, id)
-  }
+  claim @dependents.has_the_timers_of(@entries)
   // A parent is either held or has departed, and it didn't depart in the future.
   claim every parent: Id, child: Id {
     if @dependents.links(parent, child) {
@@ -129,13 +123,7 @@ pub fn ExpiringMap.new() -> ExpiringMap<K, V> {
   claim result.entries.by_id.is_empty() and result.entries.next_id == 0
   claim result.handed_back.is_empty()
 
-  ExpiringMap {
-    entries: Entries.new(),
-    dependents: Dependents.new(),
-    parent_timers: TimeTable.new(),
-    ids: Map(),
-    latest: none,
-  }
+  ExpiringMap { entries: Entries.new(), dependents: Dependents.new(), ids: Map(), latest: none }
 }
 
 // Stores a value, which lapses at its `deadline`, or once it has gone untouched for `idle`,
@@ -235,7 +223,7 @@ pub fn ExpiringMap.touch(edit self, key: K, now: Moment) -> Bool {
   id = @live_id(key, now) else return false
   time = @time(now)
   @entries.touch(id, time)
-  refresh(edit @parent_timers, [id], @entries, @dependents)
+  @dependents.follow_touch(id, @entries)
   proof entries.all_stay_lapsed(old @entries, @entries, time, time)
   true
 }
@@ -437,19 +425,10 @@ fn ExpiringMap.rebuild(take checked: Checked<K, V>) -> ExpiringMap<K, V> {
   Checked { contents, live_ids: ids } = take checked
   Contents { latest, departed, held } = take contents
   count = departed.size + held.size
-  dependents = Dependents.of(held, departed)
   entries = Entries.of(held, count)
+  dependents = Dependents.of(entries, departed)
   proof all_live_as_saved(entries, saved, latest else Moment.epoch())
-  var parent_timers = TimeTable.new()
-  refresh(edit parent_timers, entries.by_id.keys(), entries, dependents)
-  ExpiringMap {
-    entries,
-    dependents,
-    parent_timers,
-    ids,
-    latest,
-    departures: proof_only(SpecMap.of(departed)),
-  }
+  ExpiringMap { entries, dependents, ids, latest, departures: proof_only(SpecMap.of(departed)) }
 }
 
 // Returns the time that a call at `now` takes effect at, which never goes backward.
@@ -508,8 +487,7 @@ fn ExpiringMap.store(edit self, take entry: Entry<K, V>, now: Moment) -> V? {
   }
 
   @ids[entry.key] = id
-  @dependents.link(entry.parents, id)
-  refresh(edit @parent_timers, entry.parents, @entries, @dependents)
+  @dependents.link(entry.parents, id, @entries)
   @entries.add(entry)
   proof entries.all_stay_lapsed(before, @entries, time, time)
   replaced
@@ -574,8 +552,10 @@ fn ExpiringMap.has_ended_parent(self, now: Moment) -> Bool {
     any parent in entry.parents { not @entries.is_running(parent, @time(now)) }
   }
 
-  prove every parent, _ in @parent_timers.by_id {
-    any _, entry in @entries.by_id { entry.parents.has(parent) }
+  prove every parent: Id {
+    if @dependents.timer_end(parent) is not none {
+      any _, entry in @entries.by_id { entry.parents.has(parent) }
+    }
   } by {
     dependents.has_a_child(@dependents, parent)
   }
@@ -586,8 +566,7 @@ fn ExpiringMap.has_ended_parent(self, now: Moment) -> Bool {
       and not @entries.is_running(orphan.parent, @time(now))
   }
 
-  @dependents.first_orphaned_at() is not none
-    or (@parent_timers.first() is some(end) and end <= @time(now))
+  @dependents.has_ended_parent(@time(now))
 }
 
 // Takes out an entry that lapses first.
@@ -671,40 +650,9 @@ fn ExpiringMap.take_out(edit self, id: Id, at: Moment) -> Entry<K, V> {
   if @ids.get(entry.key) == id { @ids.swap_remove(entry.key) }
   @dependents.unlink(entry.parents, id)
   @dependents.orphan_children(id, entry.key, at)
-  @parent_timers.remove(id)
-  refresh(edit @parent_timers, entry.parents, @entries, @dependents)
   @departures = proof_only(@departures.with_entry(id, Departure { key: entry.key, at }))
   proof entries.all_stay_lapsed(old @entries, @entries, @latest else at, @latest else at)
   entry
-}
-
-// Brings `ends` up to date for entries whose timers or children may have changed.
-fn refresh<K: Copy + Owned, V: Owned>(
-  edit ends: TimeTable,
-  ids: [Id],
-  entries: Entries<K, V>,
-  dependents: Dependents<K>,
-) {
-  claim every id: Id {
-    ends.by_id.get(id)
-      == if ids.has(id) { parent_end(entries, dependents, id) } else { (old ends).by_id.get(id) }
-  }
-
-  for id in ids {
-    if parent_end(entries, dependents, id) is some(end) {
-      ends.put(id, end)
-    } else {
-      ends.remove(id)
-    }
-  }
-}
-
-fn parent_end<K: Copy + Owned, V: Owned>(
-  entries: Entries<K, V>,
-  dependents: Dependents<K>,
-  id: Id,
-) -> Moment? {
-  if dependents.has_children(id) { entries.end_of(id) } else { none }
 }
 
 // The claims above are written in terms of these definitions, which are never compiled.

@@ -3,7 +3,8 @@
 // as quickly as any other, and sweeps then take them one at a time.
 
 import sorted { SortedMap }
-import ./entries { Departure, Entry, Id }
+import ./entries { Departure, Entries, Id }
+import ./time_table { TimeTable }
 
 // An entry that lapsed at `at`, because its parent ended then.
 pub data Orphan<K: Owned> { id: Id, at: Moment, parent: Id, parent_key: K }
@@ -15,7 +16,10 @@ pub type Dependents<K: Copy + Owned> {
   groups: Map<Id, Group>,
   // The key of each parent that has left and still has children, in the order that they ended.
   departed: SortedMap<(Moment, Id), K>,
+  // When the timer ends of each parent that hasn't left. No other timer can end a second entry.
+  parent_timers: TimeTable,
 }
+  claim every parent, _ in @parent_timers.by_id { @groups.has(parent) }
   claim every _, group in @groups { not group.children.is_empty() }
   claim @departed.is_valid()
   claim every parent, group in @groups {
@@ -27,6 +31,19 @@ pub type Dependents<K: Copy + Owned> {
 
 pub spec fn Dependents.links(self, parent: Id, child: Id) -> Bool {
   @groups.get(parent) is some(group) and group.children.has(child)
+}
+
+// When a parent's timer ends, if it's still in the map and its timer has an end.
+pub spec fn Dependents.timer_end(self, parent: Id) -> Moment? { @parent_timers.by_id.get(parent) }
+
+// Whether the parents' timers are up to date, and no other entry's is among them.
+pub spec fn Dependents.has_the_timers_of<K: Copy + Owned, V: Owned>(
+  self,
+  entries: Entries<K, V>,
+) -> Bool {
+  every p: Id {
+    @timer_end(p) == if @has_children(p) { entries.end_of(p) } else { none }
+  }
 }
 
 // When a parent ended, if it has left the map and still has children.
@@ -58,42 +75,47 @@ pub fn Dependents.new() -> Dependents<K> {
     not result.links(parent, child) and result.departed_at(parent) is none
   }
 
-  Dependents { groups: Map(), departed: SortedMap.new() }
+  Dependents { groups: Map(), departed: SortedMap.new(), parent_timers: TimeTable.new() }
 }
 
-// Returns the links that `held` names, given how each parent that has left ended.
+// Returns the links that `entries` name, given how each parent that has left ended.
 pub fn Dependents.of<K: Copy + Owned, V: Owned>(
-  held: Map<Id, Entry<K, V>>,
+  entries: Entries<K, V>,
   departed: Map<Id, Departure<K>>,
 ) -> Dependents<K> {
   proved require every parent, _ in departed {
-    any _, entry in held { entry.parents.has(parent) }
+    not entries.by_id.has(parent) and any _, entry in entries.by_id { entry.parents.has(parent) }
   }
 
   claim every p: Id, c: Id {
-    result.links(p, c) == (held.get(c) is some(entry) and entry.parents.has(p))
+    result.links(p, c) == (entries.by_id.get(c) is some(entry) and entry.parents.has(p))
   }
 
   claim every p: Id { result.records(p, departed.get(p)) }
+  claim result.has_the_timers_of(entries)
 
   var dependents = Dependents<K>.new()
-  for id, entry in held {
+  for id, entry in entries.by_id {
     invariant every p: Id, c: Id {
       dependents.links(p, c)
-        == (not _rest.has(c) and held.get(c) is some(child) and child.parents.has(p))
+        == (not _rest.has(c) and entries.by_id.get(c) is some(child) and child.parents.has(p))
     }
 
-    dependents.link(entry.parents, id)
+    invariant dependents.has_the_timers_of(entries)
+
+    dependents.link(entry.parents, id, entries)
   }
 
   for parent, departure in departed {
     invariant every p: Id, c: Id {
-      dependents.links(p, c) == (held.get(c) is some(child) and child.parents.has(p))
+      dependents.links(p, c) == (entries.by_id.get(c) is some(child) and child.parents.has(p))
     }
 
     invariant every p: Id {
       dependents.records(p, if _rest.has(p) { none } else { departed.get(p) })
     }
+
+    invariant dependents.has_the_timers_of(entries)
 
     prove dependents.has_children(parent)
     dependents.orphan_children(parent, departure.key, departure.at)
@@ -123,8 +145,15 @@ pub fn Dependents.departed_parents(self) -> Map<Id, Departure<K>> {
   departures
 }
 
-// Records that `child` depends on each of `parents`.
-pub fn Dependents.link(edit self, parents: [Id], child: Id) {
+// Records that `child` depends on each of `parents`, whose timers are in `entries`.
+pub fn Dependents.link<K: Copy + Owned, V: Owned>(
+  edit self,
+  parents: [Id],
+  child: Id,
+  entries: Entries<K, V>,
+) {
+  proved require @has_the_timers_of(entries)
+  claim @has_the_timers_of(entries)
   claim every p: Id, c: Id {
     @links(p, c) == ((old self).links(p, c) or (c == child and parents.has(p)))
   }
@@ -135,10 +164,17 @@ pub fn Dependents.link(edit self, parents: [Id], child: Id) {
     parents.has(p) or @has_children(p) == (old self).has_children(p)
   }
 
-  for parent in parents { @link_one(parent, child) }
+  for parent in parents { @link_one(parent, child, entries) }
 }
 
-fn Dependents.link_one(edit self, parent: Id, child: Id) {
+fn Dependents.link_one<K: Copy + Owned, V: Owned>(
+  edit self,
+  parent: Id,
+  child: Id,
+  entries: Entries<K, V>,
+) {
+  proved require @has_the_timers_of(entries)
+  claim @has_the_timers_of(entries)
   claim every p: Id, c: Id {
     @links(p, c) == ((old self).links(p, c) or (c == child and p == parent))
   }
@@ -149,7 +185,10 @@ fn Dependents.link_one(edit self, parent: Id, child: Id) {
     p == parent or @has_children(p) == (old self).has_children(p)
   }
 
-  @groups.get_or_insert(parent, Group { children: Set(), orphaned_at: none }).children.add(child)
+  edit group = @groups.get_or_insert(parent, Group { children: Set(), orphaned_at: none })
+  is_first_child = group.children.is_empty()
+  group.children.add(child)
+  if is_first_child and entries.end_of(parent) is some(end) { @parent_timers.put(parent, end) }
 }
 
 // Undoes `link`, and forgets a parent that has no children left.
@@ -160,6 +199,10 @@ pub fn Dependents.unlink(edit self, parents: [Id], child: Id) {
 
   claim every p: Id {
     @departed_at(p) == if @has_children(p) { (old self).departed_at(p) } else { none }
+  }
+
+  claim every p: Id {
+    @timer_end(p) == if @has_children(p) { (old self).timer_end(p) } else { none }
   }
 
   claim @keeps_keys(old self)
@@ -188,6 +231,10 @@ fn Dependents.unlink_one(edit self, parent: Id, child: Id) {
     @departed_at(p) == if @has_children(p) { (old self).departed_at(p) } else { none }
   }
 
+  claim every p: Id {
+    @timer_end(p) == if @has_children(p) { (old self).timer_end(p) } else { none }
+  }
+
   claim @keeps_keys(old self)
   claim every p: Id {
     p == parent or @has_children(p) == (old self).has_children(p)
@@ -198,6 +245,26 @@ fn Dependents.unlink_one(edit self, parent: Id, child: Id) {
   if not group.children.is_empty() { return }
   if group.orphaned_at is some(at) { _ = @departed.remove((at, parent)) }
   @groups.swap_remove(parent)
+  @parent_timers.remove(parent)
+}
+
+// Records the new end of an entry's timer, if that entry is a parent.
+pub fn Dependents.follow_touch<K: Copy + Owned, V: Owned>(
+  edit self,
+  id: Id,
+  entries: Entries<K, V>,
+) {
+  claim identical(self, Dependents { ..old self, parent_timers: @parent_timers })
+  claim every p: Id {
+    @timer_end(p)
+      == if p == id and @has_children(p) { entries.end_of(p) } else { (old self).timer_end(p) }
+  }
+
+  if not @has_children(id) { return }
+  match entries.end_of(id) {
+    some(end) => @parent_timers.put(id, end)
+    none => @parent_timers.remove(id)
+  }
 }
 
 pub fn Dependents.has_children(self, parent: Id) -> Bool { @groups.has(parent) }
@@ -219,10 +286,19 @@ pub fn Dependents.orphan_children(edit self, parent: Id, key: K, at: Moment) {
 
   claim @keeps_keys(old self)
   claim if @has_children(parent) { identical(@departed_key(parent), some(key)) }
+  claim every p: Id {
+    @timer_end(p) == if p == parent { none } else { (old self).timer_end(p) }
+  }
 
   edit group = @groups.get(parent) else return
   group.orphaned_at = at
   _ = @departed.put((at, parent), key)
+  @parent_timers.remove(parent)
+}
+
+// Returns true if some parent has left the map, or its timer has ended by `time`.
+pub fn Dependents.has_ended_parent(self, time: Moment) -> Bool {
+  @first_orphaned_at() is not none or (@parent_timers.first() is some(end) and end <= time)
 }
 
 // Returns when the earliest orphans lapsed.
