@@ -455,16 +455,42 @@ fn ExpiringMap.live_id(self, key: K, now: Moment) -> Id? {
   proof lives_until_due(self, id, now)
   if not @is_due(now) { return id }
 
-  // Until a parent ends, an entry's ancestors needn't be visited.
-  proof lives_by_its_timer(self, id, now)
-  time = @time(now)
-  is_live = if @has_ended_parent(now) {
-    @entries.is_live(id, time)
-  } else {
-    @entries.is_running(id, time)
+  var walk = @walk_if_needed(now)
+  if @is_live(id, now, edit walk) { id } else { none }
+}
+
+// The entries that a call has visited on its way over some ancestors. It's none in a call that
+// needn't walk, and can go by each entry's own timer.
+type Walk = Set<Id>?
+
+// Until a parent ends, only an entry's own timer can end it. A call that replaces an entry also has
+// to rule out a circle, but only an entry with children can be an ancestor.
+fn ExpiringMap.walk_if_needed(self, now: Moment, replaced: Id? = none) -> Walk {
+  claim match result {
+    some(visited) => visited.is_empty()
+    none =>
+      not @has_ended_parent(now) and not (replaced is some(id) and @dependents.has_children(id))
   }
 
-  if is_live { id } else { none }
+  is_needed = @has_ended_parent(now) or (replaced is some(id) and @dependents.has_children(id))
+  if is_needed { Set<Id>() } else { none }
+}
+
+// An entry is live while its own timer and those of all its ancestors are running. That's worked
+// out on each call, so a touch or a removal has nothing to pass on to an entry's descendants.
+fn ExpiringMap.is_live(self, id: Id, now: Moment, edit walk: Walk) -> Bool {
+  proved require @can_go_by(walk, now)
+  claim result == @entries.lives(id, @time(now)) and (walk is none) == (old walk is none)
+  claim if result { @can_go_by(walk, now) }
+  claim if result and walk is some(visited) and old walk is some(earlier) {
+    every other: Id {
+      visited.has(other) == (earlier.has(other) or @entries.rests_on(id, other))
+    }
+  }
+
+  if edit walk is some(visited) { return @entries.add_if_live(id, @time(now), edit visited) }
+  proof lives_by_its_timer(self, id, now)
+  @entries.is_running(id, @time(now))
 }
 
 // Adds an entry in place of any live one under its key, and returns the value that it replaced.
@@ -503,31 +529,23 @@ fn ExpiringMap.parents_for(self, key: K, depends_on: [K], now: Moment) -> List<I
     every parent in result { @entries.by_id.has(parent) and @ids.get(key) != parent }
   }
 
-  // Until a parent ends, only an entry's own limits can end it, and only an entry with children can
-  // be an ancestor. Otherwise the parents share one walk, since they may have most of their
-  // ancestors in common.
+  // The parents share one walk, since they may have most of their ancestors in common.
   replaced = @ids.get(key)
-  must_walk = @has_ended_parent(now) or (replaced is some(id) and @dependents.has_children(id))
-  var parents = List<Id>(), lineage = Set<Id>()
+  var parents = List<Id>(), walk = @walk_if_needed(now, replaced)
   for done, parent_key in depends_on {
     invariant every earlier in depends_on[..done] { not @refuses(key, earlier, now) }
-    invariant @entries.is_live_lineage(lineage, @time(now))
-    invariant if replaced is some(id) { not lineage.has(id) }
-
-    parent = @ids.get(parent_key) else fail :absent(parent_key)
-    proof lives_by_its_timer(self, parent, now)
-    is_live = if must_walk {
-      @entries.add_if_live(parent, @time(now), edit lineage)
-    } else {
-      @entries.is_running(parent, @time(now))
+    invariant @can_go_by(walk, now)
+    invariant if replaced is some(id) {
+      if walk is some(visited) { not visited.has(id) } else { not @dependents.has_children(id) }
     }
 
-    if not is_live { fail :absent(parent_key) }
+    parent = @ids.get(parent_key) else fail :absent(parent_key)
+    if not @is_live(parent, now, edit walk) { fail :absent(parent_key) }
 
     if replaced is some(id) {
       proof entries.ancestors_live(@entries, parent, id, @time(now))
       proof ancestors_have_children(self, parent, id)
-      if parent == id or lineage.has(id) { fail :circular(parent_key) }
+      if parent == id or (walk is some(visited) and visited.has(id)) { fail :circular(parent_key) }
     }
 
     prove not @refuses(key, parent_key, now)
@@ -686,6 +704,15 @@ internal spec fn ExpiringMap.mirrors(self, original: ExpiringMap<K, V>, old_ids:
 // The entry that a lookup should find: the newest under its key, if that's live.
 internal spec fn ExpiringMap.found(self, key: K, now: Moment) -> Id? {
   if @ids.get(key) is some(id) and @entries.lives(id, @time(now)) { some(id) } else { none }
+}
+
+// Whether a call can tell what's live from `walk`: it has visited only live entries, with all of
+// their ancestors, or else no walk is needed.
+spec fn ExpiringMap.can_go_by(self, walk: Walk, now: Moment) -> Bool {
+  match walk {
+    some(visited) => @entries.is_live_lineage(visited, @time(now))
+    none => not @has_ended_parent(now)
+  }
 }
 
 spec fn ExpiringMap.finds_each(self, keys: [K], ids: [Id], now: Moment) -> Bool {

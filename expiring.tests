@@ -385,9 +385,10 @@ fn restorable_snapshot(map: Items) -> List<u8>? {
 // Whether an entry's key reads back as that of an older one that's live.
 fn clashes(map: Items, id: Id) -> Bool {
   map.entries.by_id.any((older, entry) => {
+    var visited = Set<Id>()
     older < id
       and entry.key.name == map.entries.by_id[id].key.name
-      and map.entries.is_live(older, map.time(at(0)))
+      and map.entries.add_if_live(older, map.time(at(0)), edit visited)
   })
 }
 

@@ -176,15 +176,6 @@ pub fn Entries.is_running(self, id: Id, now: Moment) -> Bool {
 
 pub fn Entries.value(self, id: Id) -> edit V? { (try @by_id.get(id)).value }
 
-// An entry is live while its own timer and those of all its ancestors are running. That's worked
-// out on each lookup, so a touch or a removal has nothing to pass on to an entry's descendants.
-pub fn Entries.is_live(self, id: Id, now: Moment) -> Bool {
-  claim result == @lives(id, now)
-
-  var live = Set<Id>()
-  @add_if_live(id, now, edit live)
-}
-
 // Returns the keys of the live entries, oldest first. Parents come before their children in that
 // order, so one pass settles every entry.
 pub fn Entries.live_keys(self, now: Moment) -> List<K> {
