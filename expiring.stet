@@ -5,6 +5,7 @@
 
 pub module
 
+part parts/definitions, parts/finding, parts/restoring, parts/sweeping, parts/upkeep
 part proofs/expiring, proofs/mirrors
 
 must only panic explicitly
@@ -400,485 +401,4 @@ pub fn ExpiringMap.restore<K: Key + Copy + Owned + Bytes<Anywhere>, V: Owned + B
   snapshot: [u8],
 ) -> ExpiringMap<K, V> fails BadSnapshot {
   ExpiringMap.from_contents(snapshots.read_contents<K, V>(snapshot)) else fail :damaged
-}
-
-// Returns a map with the entries of `saved`, or none if they contradict each other.
-fn ExpiringMap.from_contents(take saved: Contents<K, V>) -> ExpiringMap<K, V>? {
-  claim (result is not none) == (old saved).is_sound()
-  claim if result is some(map) {
-    every original: ExpiringMap<K, V> {
-      if original.holds(old saved) { map.mirrors(original, (old saved).ids()) }
-    }
-  }
-
-  checked = saved.checked() catch _ { return none }
-  ExpiringMap.rebuild(checked)
-}
-
-// Returns the map that holds a snapshot's contents, with its indexes built afresh.
-fn ExpiringMap.rebuild(take checked: Checked<K, V>) -> ExpiringMap<K, V> {
-  spec saved = old checked.contents
-
-  proved require checked.is_valid()
-  claim result.holds(saved) and result.entries.next_id == saved.departed.size + saved.held.size
-
-  Checked { contents, live_ids: ids } = take checked
-  Contents { latest, departed, held } = take contents
-  count = departed.size + held.size
-  entries = Entries.of(held, count)
-  dependents = Dependents.of(entries, departed)
-  proof all_live_as_saved(entries, saved, latest else Moment.epoch())
-  ExpiringMap { entries, dependents, ids, latest, departures: proof_only(SpecMap.of(departed)) }
-}
-
-// Returns the time that a call at `now` takes effect at, which never goes backward.
-internal fn ExpiringMap.time(self, now: Moment) -> Moment {
-  claim if @latest is some(latest) and latest > now { result == latest } else { result == now }
-
-  max(now, @latest else now)
-}
-
-fn ExpiringMap.advance(edit self, now: Moment) {
-  claim identical(self, ExpiringMap { ..old self, latest: old @time(now) })
-  claim @has_the_ends_of(old self)
-
-  proof entries.all_stay_lapsed(@entries, @entries, @latest else now, @time(now))
-  @latest = @time(now)
-}
-
-fn ExpiringMap.live_id(self, key: K, now: Moment) -> Id? {
-  claim result == @found(key, now)
-
-  id = try @ids.get(key)
-
-  // While no sweep is due, every entry is live.
-  proof lives_until_due(self, id, now)
-  if not @is_due(now) { return id }
-
-  var walk = @walk_if_needed(now)
-  if @is_live(id, now, edit walk) { id } else { none }
-}
-
-// The entries that a call has visited on its way over some ancestors. It's none in a call that
-// needn't walk, and can go by each entry's own timer.
-type Walk = Set<Id>?
-
-// Until a parent ends, only an entry's own timer can end it. A call that replaces an entry also has
-// to rule out a circle, but only an entry with children can be an ancestor.
-fn ExpiringMap.walk_if_needed(self, now: Moment, replaced: Id? = none) -> Walk {
-  claim match result {
-    some(visited) => visited.is_empty()
-    none =>
-      not @has_ended_parent(now) and not (replaced is some(id) and @dependents.has_children(id))
-  }
-
-  is_needed = @has_ended_parent(now) or (replaced is some(id) and @dependents.has_children(id))
-  if is_needed { Set<Id>() } else { none }
-}
-
-// An entry is live while its own timer and those of all its ancestors are running. That's worked
-// out on each call, so a touch or a removal has nothing to pass on to an entry's descendants.
-fn ExpiringMap.is_live(self, id: Id, now: Moment, edit walk: Walk) -> Bool {
-  proved require @can_go_by(walk, now)
-  claim result == @entries.lives(id, @time(now)) and (walk is none) == (old walk is none)
-  claim if result { @can_go_by(walk, now) }
-  claim if result and walk is some(visited) and old walk is some(earlier) {
-    every other: Id {
-      visited.has(other) == (earlier.has(other) or @entries.rests_on(id, other))
-    }
-  }
-
-  if edit walk is some(visited) { return @entries.add_if_live(id, @time(now), edit visited) }
-  proof lives_by_its_timer(self, id, now)
-  @entries.is_running(id, @time(now))
-}
-
-// Adds an entry in place of any live one under its key, and returns the value that it replaced.
-fn ExpiringMap.store(edit self, take entry: Entry<K, V>, now: Moment) -> V? {
-  proved require entry.timer.touched == @time(now)
-  proved require every parent in entry.parents {
-    @entries.by_id.has(parent) and @ids.get(entry.key) != parent
-  }
-
-  claim identical(result, (old self).get(old entry.key, now))
-    and @has_stored(old self, old entry.key, now)
-  claim identical(@entries.by_id.get(old @entries.next_id), some(old entry))
-
-  replaced = @remove(entry.key, now)
-  spec time = @time(now)
-  spec before = @entries
-  id = @entries.next_id
-  prove not @dependents.has_children(id) by {
-    if @dependents.has_children(id) { dependents.has_a_child(@dependents, id) }
-  }
-
-  @ids[entry.key] = id
-  @dependents.link(entry.parents, id, @entries)
-  @entries.add(entry)
-  proof entries.all_stay_lapsed(before, @entries, time, time)
-  replaced
-}
-
-// Returns the entries that a new one under `key` would depend on.
-fn ExpiringMap.parents_for(self, key: K, depends_on: [K], now: Moment) -> List<Id>
-    fails BadDependency<K> {
-  claim if succeeds { @finds_each(depends_on, result, now) }
-  claim fails == any parent_key in depends_on { @refuses(key, parent_key, now) }
-  claim if fails problem { @refusal(key, depends_on, now) == problem }
-  claim if succeeds {
-    every parent in result { @entries.by_id.has(parent) and @ids.get(key) != parent }
-  }
-
-  // The parents share one walk, since they may have most of their ancestors in common.
-  replaced = @ids.get(key)
-  var parents = List<Id>(), walk = @walk_if_needed(now, replaced)
-  for done, parent_key in depends_on {
-    invariant every earlier in depends_on[..done] { not @refuses(key, earlier, now) }
-    invariant @can_go_by(walk, now)
-    invariant if replaced is some(id) {
-      if walk is some(visited) { not visited.has(id) } else { not @dependents.has_children(id) }
-    }
-
-    parent = @ids.get(parent_key) else fail :absent(parent_key)
-    if not @is_live(parent, now, edit walk) { fail :absent(parent_key) }
-
-    if replaced is some(id) {
-      proof entries.ancestors_live(@entries, parent, id, @time(now))
-      proof ancestors_have_children(self, parent, id)
-      if parent == id or (walk is some(visited) and visited.has(id)) { fail :circular(parent_key) }
-    }
-
-    prove not @refuses(key, parent_key, now)
-    parents.push(parent)
-  }
-
-  parents
-}
-
-// Returns the earliest time at which an entry that's held lapses.
-fn ExpiringMap.first_lapse(self) -> Moment? {
-  orphaned_at = @dependents.first_orphaned_at()
-  (end, _) = @entries.first_end() else return orphaned_at
-  min(end, orphaned_at else end)
-}
-
-fn ExpiringMap.is_due(self, now: Moment) -> Bool { @first_lapse() is some(at) and at <= @time(now) }
-
-// Returns true if the map holds an entry that depends on one that has ended.
-fn ExpiringMap.has_ended_parent(self, now: Moment) -> Bool {
-  claim result == any _, entry in @entries.by_id {
-    any parent in entry.parents { not @entries.is_running(parent, @time(now)) }
-  }
-
-  prove every parent: Id {
-    if @dependents.timer_end(parent) is not none {
-      any _, entry in @entries.by_id { entry.parents.has(parent) }
-    }
-  } by {
-    dependents.has_a_child(@dependents, parent)
-  }
-
-  prove if @dependents.first_orphan() is some(orphan) {
-    @entries.by_id.get(orphan.id) is some(entry)
-      and entry.parents.has(orphan.parent)
-      and not @entries.is_running(orphan.parent, @time(now))
-  }
-
-  @dependents.has_ended_parent(@time(now))
-}
-
-// Takes out an entry that lapses first.
-fn ExpiringMap.take_first(edit self, now: Moment) -> Lapsed<K, V> {
-  proved require @is_due(now)
-  claim @latest == (old self).time(result.at) and @handed_back.size == old @handed_back.size + 1
-  claim @is_swept_from(old self) and @has_the_ends_of(old self)
-  claim (old self).lasts_until(result.at)
-  claim every held: V {
-    (old @entries).count_of(held)
-      == @entries.count_of(held) + if identical(result.value, held) { 1 } else { 0 }
-  }
-
-  claim (old self).is_reported_by(@handed_back[old @handed_back.size], result, old @time(now))
-
-  (id, at, reason) = @first_to_lapse(now)
-
-  // The map's time moves only as far as this lapse. If it moved to `now`, a sweep would change what
-  // a call with an earlier time finds among the entries that are left.
-  @advance(at)
-  proof is_live_until_it_ends(self, id, at)
-  Entry { key, value, .. } = @take_out(id, at)
-  @handed_back = proof_only(@handed_back + [id])
-  prove every other: Id, later: Moment {
-    @entries.lives(other, @time(later)) == (old @entries).lives(other, @time(later))
-  } by {
-    entries.stays_lapsed(old @entries, old @entries, id, @time(at), @time(later))
-    entries.dropping_lapsed_changes_nothing(old @entries, @entries, other, @time(later))
-  }
-
-  proof keeps_all_ends(old self, self)
-  proof entries.counts_differ_at(old @entries, @entries, id, id)
-  Lapsed { key, value, reason, at }
-}
-
-// Picks an entry that lapses first, and says when and why. Going in order of time means that each
-// entry is reached by its earliest reason, however late the sweep is. On a tie, timers go first.
-fn ExpiringMap.first_to_lapse(self, now: Moment) -> (Id, Moment, Reason<K>) {
-  proved require @is_due(now)
-  claim @entries.by_id.get(result.0) is some(entry) and result.1 <= @time(now) and match result.2 {
-    :deadline => entry.timer.deadline == result.1
-    :idle => entry.timer.idle is some(idle) and entry.timer.touched + idle == result.1
-    :dependency(_) => any parent in entry.parents { not @entries.by_id.has(parent) }
-  }
-
-  claim @ends_at(result.0, result.1) and @lasts_until(result.1)
-  claim @is_first_reason(@entries.by_id[result.0], result.2, result.1)
-
-  prove every id: Id, time: Moment {
-    if @entries.by_id.has(id) and @has_ended(id, time) {
-      @first_lapse() is some(first) and first <= time
-    }
-  } by {
-    if @entries.by_id.has(id) { none_ends_early(self, id, time) }
-  }
-
-  if @entries.first_end() is some((at, id)) and at == @first_lapse() {
-    // The panic can't happen. It stands in for a guard that a user's release fails to prove.
-    prove @entries.by_id.has(id)
-    entry = @entries.by_id.get(id) else panic("only an entry that's held has a timer")
-    return (id, at, if entry.timer.deadline == at { :deadline } else { :idle })
-  }
-
-  orphan = @dependents.first_orphan() else panic("something is due")
-  (orphan.id, orphan.at, :dependency(orphan.parent_key))
-}
-
-// Takes an entry that ended at `at` out of the map and all of its indexes.
-fn ExpiringMap.take_out(edit self, id: Id, at: Moment) -> Entry<K, V> {
-  proved require @entries.by_id.has(id) and @latest is some(latest) and at <= latest
-  claim identical(some(result), (old @entries).by_id.get(id)) and not @entries.by_id.has(id)
-  claim @entries.differs_only_at(old @entries, id) and @entries.next_id == old @entries.next_id
-  claim every key: K {
-    @ids.get(key) == if (old @ids).get(key) == id { none } else { (old @ids).get(key) }
-  }
-
-  claim @latest == old @latest and @handed_back == old @handed_back
-  claim identical(@departures, (old @departures).with_entry(id, Departure { key: result.key, at }))
-
-  entry = @entries.remove(id)
-  if @ids.get(entry.key) == id { @ids.swap_remove(entry.key) }
-  @dependents.unlink(entry.parents, id)
-  @dependents.orphan_children(id, entry.key, at)
-  @departures = proof_only(@departures.with_entry(id, Departure { key: entry.key, at }))
-  proof entries.all_stay_lapsed(old @entries, @entries, @latest else at, @latest else at)
-  entry
-}
-
-// The claims above are written in terms of these definitions, which are never compiled.
-
-// Whether `contents` are what a snapshot of this map should hold.
-internal spec fn ExpiringMap.holds(self, contents: Contents<K, V>) -> Bool {
-  @latest == contents.latest and every id: Id {
-    identical(@entries.by_id.get(id), contents.held.get(id))
-      and @dependents.records(id, contents.departed.get(id))
-  }
-}
-
-// Whether this map is `original` with other ids in the same order, where `n` was `old_ids[n]`. It
-// has the same time and entries, and knows the same of each parent that has left.
-internal spec fn ExpiringMap.mirrors(self, original: ExpiringMap<K, V>, old_ids: [Id]) -> Bool {
-  @latest == original.latest
-    and @entries.next_id == old_ids.size
-    and snapshots.is_ascending(old_ids)
-    and (every id, _ in original.entries.by_id { old_ids.has(id) })
-    and every n, id in old_ids {
-      id < original.entries.next_id
-        and snapshots.is_renumbered_entry(
-          @entries.by_id.get(n),
-          original.entries.by_id.get(id),
-          old_ids,
-        )
-        and (@entries.by_id.has(n) or identical(@departures.get(n), original.departures.get(id)))
-    }
-}
-
-// The entry that a lookup should find: the newest under its key, if that's live.
-internal spec fn ExpiringMap.found(self, key: K, now: Moment) -> Id? {
-  if @ids.get(key) is some(id) and @entries.lives(id, @time(now)) { some(id) } else { none }
-}
-
-// Whether a call can tell what's live from `walk`: it has visited only live entries, with all of
-// their ancestors, or else no walk is needed.
-spec fn ExpiringMap.can_go_by(self, walk: Walk, now: Moment) -> Bool {
-  match walk {
-    some(visited) => @entries.is_live_lineage(visited, @time(now))
-    none => not @has_ended_parent(now)
-  }
-}
-
-spec fn ExpiringMap.finds_each(self, keys: [K], ids: [Id], now: Moment) -> Bool {
-  ids.size == keys.size and every i, key in keys { @found(key, now) == ids[i] }
-}
-
-// Whether a new entry under `key` can't depend on `parent_key`.
-internal spec fn ExpiringMap.refuses(self, key: K, parent_key: K, now: Moment) -> Bool {
-  parent = @found(parent_key, now) else return true
-  @found(key, now) is some(replaced) and @entries.rests_on(parent, replaced)
-}
-
-// A refusal names the first key in `depends_on` that's at fault.
-internal spec fn ExpiringMap.refusal(
-  self,
-  key: K,
-  depends_on: [K],
-  now: Moment,
-) -> BadDependency<K>? {
-  at_fault = depends_on[try depends_on.find_where(parent_key => @refuses(key, parent_key, now))]
-  if @found(at_fault, now) is none { :absent(at_fault) } else { :circular(at_fault) }
-}
-
-// Whether the entry `id` has ended by `time`, which may be in the past: it has reached one of its
-// own limits, or has left the map, or something that it depends on has ended.
-spec fn ExpiringMap.has_ended(self, id: Id, time: Moment) -> Bool {
-  decreases id
-
-  entry = @entries.by_id.get(id)
-    else return @departures.get(id) is some(departure) and departure.at <= time
-  not entry.timer.allows(time)
-    or any parent in entry.parents { parent < id and @has_ended(parent, time) }
-}
-
-// Whether `at` is the first moment by which the entry `id` has ended.
-spec fn ExpiringMap.ends_at(self, id: Id, at: Moment) -> Bool {
-  @has_ended(id, at) and every earlier: Moment { earlier >= at or not @has_ended(id, earlier) }
-}
-
-// Whether no entry that's held ends before `at`.
-spec fn ExpiringMap.lasts_until(self, at: Moment) -> Bool {
-  every id: Id, earlier: Moment {
-    if @entries.by_id.has(id) and earlier < at { not @has_ended(id, earlier) }
-  }
-}
-
-spec fn ExpiringMap.key_of(self, id: Id) -> K? {
-  if @entries.by_id.get(id) is some(entry) { some(entry.key) } else { @departures.get(id)?.key }
-}
-
-// Whether `reason` is the first of those that ended `entry` at `at`.
-spec fn ExpiringMap.is_first_reason(
-  self,
-  entry: Entry<K, V>,
-  reason: Reason<K>,
-  at: Moment,
-) -> Bool {
-  match reason {
-    :deadline => entry.timer.deadline == at
-    :idle => entry.timer.idle is some(idle)
-      and entry.timer.touched + idle == at
-      and entry.timer.deadline != at
-    :dependency(key) => entry.timer.allows(at)
-      and any parent in entry.parents { @key_of(parent) == key and @has_ended(parent, at) }
-  }
-}
-
-// Whether `lapsed` is a true report of the entry `id`, which isn't live at `now`.
-spec fn ExpiringMap.is_reported_by(self, id: Id, lapsed: Lapsed<K, V>, now: Moment) -> Bool {
-  @entries.by_id.get(id) is some(entry)
-    and not @entries.lives(id, now)
-    and lapsed.key == entry.key
-    and identical(lapsed.value, entry.value)
-    and lapsed.at <= now
-    and @ends_at(id, lapsed.at)
-    and @is_first_reason(entry, lapsed.reason, lapsed.at)
-    and if lapsed.reason is :dependency(_) {
-      any parent in entry.parents { not @entries.lives(parent, now) }
-    }
-}
-
-// Whether each entry, held or not, has the same key and the same end as in `before`.
-spec fn ExpiringMap.has_the_ends_of(self, before: ExpiringMap<K, V>) -> Bool {
-  (every id: Id { @key_of(id) == before.key_of(id) })
-    and every id: Id, time: Moment { @has_ended(id, time) == before.has_ended(id, time) }
-}
-
-// Whether the map's time is that of `before`, moved on no further than the last of `lapsed`.
-spec fn ExpiringMap.has_the_time_of(
-  self,
-  before: ExpiringMap<K, V>,
-  lapsed: [Lapsed<K, V>],
-) -> Bool {
-  @latest == if lapsed.last() is some(last) { some(before.time(last.at)) } else { before.latest }
-}
-
-// Whether this is `before` without the entries that have been handed back since, and no lookup from
-// the map's time on could tell the difference.
-spec fn ExpiringMap.is_swept_from(self, before: ExpiringMap<K, V>) -> Bool {
-  before.handed_back.is_prefix_of(@handed_back)
-    and @entries.next_id == before.entries.next_id
-    and (every id: Id {
-      @handed_back.has(id) or identical(@entries.by_id.get(id), before.entries.by_id.get(id))
-    })
-    and (every key: K {
-      @ids.get(key)
-        == if before.ids.get(key) is some(id) and @entries.by_id.has(id) { some(id) } else { none }
-    })
-    and every id: Id, later: Moment {
-      @entries.lives(id, @time(later)) == before.entries.lives(id, @time(later))
-    }
-}
-
-// Whether this is `before` at the time `now`, without the live entry under `key` if it had one. All
-// of its other entries are kept as they were, lapsed or not.
-spec fn ExpiringMap.keeps_the_rest_of(
-  self,
-  before: ExpiringMap<K, V>,
-  key: K,
-  now: Moment,
-) -> Bool {
-  @latest == before.time(now)
-    and @handed_back == before.handed_back
-    and identical(@departures, match before.found(key, now) {
-      some(id) => before.departures.with_entry(id, Departure { key, at: before.time(now) })
-      none => before.departures
-    })
-    and (every other: K { other == key or @ids.get(other) == before.ids.get(other) })
-    and every id: Id {
-      if before.found(key, now) == id {
-        not @entries.by_id.has(id)
-      } else {
-        id == before.entries.next_id
-          or identical(@entries.by_id.get(id), before.entries.by_id.get(id))
-      }
-    }
-}
-
-// Whether this is `before` at the time `now`, without the live entries under `keys`, which all
-// ended then. All of its other entries are kept as they were, lapsed or not.
-spec fn ExpiringMap.has_removed(self, before: ExpiringMap<K, V>, keys: [K], now: Moment) -> Bool {
-  @latest == before.time(now)
-    and @handed_back == before.handed_back
-    and @entries.next_id == before.entries.next_id
-    and (every key: K {
-      @ids.get(key) == if keys.has(key) { none } else { before.ids.get(key) }
-    })
-    and every id: Id {
-      if before.entries.by_id.get(id) is some(entry)
-          and before.found(entry.key, now) == id
-          and keys.has(entry.key) {
-        not @entries.by_id.has(id)
-          and identical(
-            @departures.get(id),
-            some(Departure { key: entry.key, at: before.time(now) }),
-          )
-      } else {
-        identical(@entries.by_id.get(id), before.entries.by_id.get(id))
-          and identical(@departures.get(id), before.departures.get(id))
-      }
-    }
-}
-
-// Whether this is `before` with a new entry in place of any live one under `key`.
-spec fn ExpiringMap.has_stored(self, before: ExpiringMap<K, V>, key: K, now: Moment) -> Bool {
-  @keeps_the_rest_of(before, key, now)
-    and @ids.get(key) == before.entries.next_id
-    and @entries.next_id == before.entries.next_id + 1
 }
