@@ -3,6 +3,7 @@
 part proofs/entries
 
 import sorted { SortedMap }
+import ./oldest_first { OldestFirst }
 import ./timer { Timer }
 
 // Entries are numbered in the order that they're added, and a number is never used again.
@@ -32,15 +33,17 @@ pub type Entries<K: Copy + Owned, V: Owned> {
     @by_id.get(item.key.1) is some(entry) and entry.timer.end() == item.key.0
   }
 
-// What it means to be live: the entry is held, it has reached neither of its own limits, and all
-// that it depends on is live.
-pub spec fn Entries.lives(self, id: Id, time: Moment) -> Bool {
+// What it means to be live, in a map or a snapshot: the entry is held, it has reached neither of
+// its own limits, and all that it depends on is live.
+pub spec fn lives_in<K: Owned, V: Owned>(held: Map<Id, Entry<K, V>>, id: Id, time: Moment) -> Bool {
   decreases id
 
-  @by_id.get(id) is some(entry)
+  held.get(id) is some(entry)
     and entry.timer.allows(time)
-    and every parent in entry.parents { parent < id and @lives(parent, time) }
+    and every parent in entry.parents { parent < id and lives_in(held, parent, time) }
 }
+
+pub spec fn Entries.lives(self, id: Id, time: Moment) -> Bool { lives_in(@by_id, id, time) }
 
 // Whether the entry `id` is `other`, or depends on it, directly or not.
 pub spec fn Entries.rests_on(self, id: Id, other: Id) -> Bool {
@@ -176,32 +179,21 @@ pub fn Entries.is_running(self, id: Id, now: Moment) -> Bool {
 
 pub fn Entries.value(self, id: Id) -> edit V? { (try @by_id.get(id)).value }
 
-// Returns the keys of the live entries, oldest first. Parents come before their children in that
-// order, so one pass settles every entry.
+// Returns the keys of the live entries, oldest first.
 pub fn Entries.live_keys(self, now: Moment) -> List<K> {
   claim identical(result, @live_keys_below(@next_id, now))
 
-  ids = @by_id.keys().sorted()
-  prove ids.strictly_sorted((a, b) => a < b)
-  prove every id: Id { ids.has(id) == @by_id.has(id) }
-  var live = Set<Id>(), keys = List<K>()
+  var pass = OldestFirst.new(@by_id, now), keys = List<K>()
   spec var bound: Id = 0
-  for done, id in ids {
-    invariant bound == if done == 0 { 0 } else { ids[done - 1] + 1 }
+  while pass.next() is some(visit) {
+    invariant identical(pass.held, @by_id) and pass.time == now
+    invariant bound == pass.bound() and bound <= @next_id
     invariant identical(keys, @live_keys_below(bound, now))
-    invariant every other: Id { live.has(other) == (other < bound and @lives(other, now)) }
+    decreases pass.count_left()
 
-    prove every other in bound..id { not @by_id.has(other) }
-    proof gap_adds_no_keys(self, bound, id, now)
-    spec bound = id + 1
-
-    // The panic can't happen. It stands in for a guard that a user's release fails to prove.
-    prove @by_id.has(id)
-    entry = @by_id.get(id) else panic("only ids that are held are listed")
-    if entry.timer.is_running(now) and entry.parents.all(parent => live.has(parent)) {
-      live.add(id)
-      keys.push(entry.key)
-    }
+    proof gap_adds_no_keys(self, bound, visit.id, now)
+    spec bound = visit.id + 1
+    if visit.is_live { keys.push(visit.key) }
   }
 
   proof gap_adds_no_keys(self, bound, @next_id, now)

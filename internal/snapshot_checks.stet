@@ -101,33 +101,25 @@ fn Contents.check_live_ones_are_newest<K: Key + Copy + Owned, V: Owned>(self) ->
   claim if succeeds { @has_live_ids(result) }
 
   time = @latest else return Map()
-  oldest_first = @held.keys().sorted()
-  prove oldest_first.strictly_sorted((a, b) => a < b)
-  prove every id: Id { oldest_first.has(id) == @held.has(id) }
-  var live = Set<Id>(), ids = Map<K, Id>()
-  spec var bound: Int = 0
-  for done, id in oldest_first {
-    invariant bound == if done == 0 { 0 } else { oldest_first[done - 1] + 1 }
-    invariant every other: Id { live.has(other) == (other < bound and @lives(other, time)) }
-    invariant every key, other in ids { live.has(other) and @held[other].key == key }
-    invariant every other in live { ids.get(@held[other].key) == other }
-    invariant every older in live {
-      every newer, entry in @held {
-        if older < newer < bound { entry.key != @held[older].key }
-      }
+  var pass = OldestFirst.new(@held, time), ids = Map<K, Id>()
+  while pass.next() is some(visit) {
+    invariant identical(pass.held, @held) and pass.time == time
+    invariant every key, id in ids {
+      id < pass.bound() and lives_in(@held, id, time) and @held[id].key == key
     }
 
-    prove every other, _ in @held { other < bound or other >= id }
-    spec bound = id + 1
-
-    // The panic can't happen. It stands in for a guard that a user's release fails to prove.
-    prove @held.has(id)
-    entry = @held.get(id) else panic("only ids that are held are listed")
-    if ids.has(entry.key) { fail AtFault { id } }
-    if entry.timer.is_running(time) and entry.parents.all(parent => live.has(parent)) {
-      live.add(id)
-      ids[entry.key] = id
+    invariant every id, entry in @held {
+      if id < pass.bound() and lives_in(@held, id, time) { ids.get(entry.key) == id }
     }
+
+    invariant every newer, entry in @held {
+      if newer < pass.bound() and ids.get(entry.key) is some(id) { newer <= id }
+    }
+
+    decreases pass.count_left()
+
+    if ids.has(visit.key) { fail AtFault { id: visit.id } }
+    if visit.is_live { ids[visit.key] = visit.id }
   }
 
   ids

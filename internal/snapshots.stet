@@ -8,7 +8,8 @@
 part snapshot_checks, proofs/snapshots
 
 import bytes { Anywhere, Bytes }
-import ./entries { Departure, Entry, Id }
+import ./entries { Departure, Entry, Id, lives_in }
+import ./oldest_first { OldestFirst }
 
 const signature = "expiring map"
 const version = 1

@@ -27,6 +27,5 @@ fn ExpiringMap.rebuild(take checked: Checked<K, V>) -> ExpiringMap<K, V> {
   count = departed.size + held.size
   entries = Entries.of(held, count)
   dependents = Dependents.of(entries, departed)
-  proof all_live_as_saved(entries, saved, latest else Moment.epoch())
   ExpiringMap { entries, dependents, ids, latest, departures: proof_only(SpecMap.of(departed)) }
 }

@@ -186,38 +186,6 @@ proof fn keeps_end<K: Key + Copy + Owned, V: Owned>(
   }
 }
 
-proof fn all_live_as_saved<K: Key + Copy + Owned, V: Owned>(
-  entries: Entries<K, V>,
-  contents: Contents<K, V>,
-  time: Moment,
-) {
-  require every id: Id { identical(entries.by_id.get(id), contents.held.get(id)) }
-  claim every id: Id { entries.lives(id, time) == contents.lives(id, time) } by {
-    lives_as_saved(entries, contents, id, time)
-  }
-}
-
-proof fn lives_as_saved<K: Key + Copy + Owned, V: Owned>(
-  entries: Entries<K, V>,
-  contents: Contents<K, V>,
-  id: Id,
-  time: Moment,
-) {
-  require every other: Id {
-    identical(entries.by_id.get(other), contents.held.get(other))
-  }
-
-  claim entries.lives(id, time) == contents.lives(id, time)
-  decreases id
-
-  entry = entries.by_id.get(id) else return
-  prove every parent in entry.parents {
-    entries.lives(parent, time) == contents.lives(parent, time)
-  } by {
-    lives_as_saved(entries, contents, parent, time)
-  }
-}
-
 // However keys and values read back, only a clash of keys can make what a map saves contradict
 // itself.
 internal proof fn saves_sound_contents<K: Key + Copy + Owned, V: Owned>(

@@ -33,15 +33,6 @@ pub spec fn Contents.is_ordered(self) -> Bool {
   }
 }
 
-// Whether an entry is live, as `Entries.lives` has it.
-pub spec fn Contents.lives(self, id: Id, time: Moment) -> Bool {
-  decreases id
-
-  @held.get(id) is some(entry)
-    and entry.timer.allows(time)
-    and every parent in entry.parents { parent < id and @lives(parent, time) }
-}
-
 // Whether nothing here contradicts anything else.
 pub spec fn Contents.is_sound<K: Key + Owned, V: Owned>(self) -> Bool {
   time = @latest else return @held.is_empty() and @departed.is_empty()
@@ -65,7 +56,7 @@ pub spec fn Contents.has_nothing_after(self, time: Moment) -> Bool {
 pub spec fn Contents.live_ones_are_newest<K: Key + Owned, V: Owned>(self, time: Moment) -> Bool {
   every id, entry in @held {
     every newer, other in @held {
-      if id < newer and @lives(id, time) { other.key != entry.key }
+      if id < newer and lives_in(@held, id, time) { other.key != entry.key }
     }
   }
 }
@@ -73,9 +64,9 @@ pub spec fn Contents.live_ones_are_newest<K: Key + Owned, V: Owned>(self, time: 
 // Whether `ids` has just the entries that are live at the map's time, each under its own key.
 pub spec fn Contents.has_live_ids<K: Key + Owned, V: Owned>(self, ids: Map<K, Id>) -> Bool {
   time = @latest else return ids.is_empty()
-  (every key, id in ids { @lives(id, time) and @held[id].key == key })
+  (every key, id in ids { lives_in(@held, id, time) and @held[id].key == key })
     and every id, entry in @held {
-      if @lives(id, time) { ids.get(entry.key) == id }
+      if lives_in(@held, id, time) { ids.get(entry.key) == id }
     }
 }
 
@@ -132,7 +123,9 @@ proof fn renumbering_keeps_soundness<K: Key + Copy + Owned, V: Owned>(
   claim after.is_sound() == before.is_sound()
 
   time = before.latest else return
-  prove every n, id in old_ids { after.lives(n, time) == before.lives(id, time) } by {
+  prove every n, id in old_ids {
+    lives_in(after.held, n, time) == lives_in(before.held, id, time)
+  } by {
     renumbering_keeps_life(after, before, old_ids, n, time)
   }
 
@@ -185,7 +178,10 @@ proof fn renumbering_keeps_keys<K: Key + Copy + Owned, V: Owned>(
   time: Moment,
 ) {
   require after.is_renumbered(before, old_ids) and after.is_compact()
-  require every n, id in old_ids { after.lives(n, time) == before.lives(id, time) }
+  require every n, id in old_ids {
+    lives_in(after.held, n, time) == lives_in(before.held, id, time)
+  }
+
   claim after.live_ones_are_newest(time) == before.live_ones_are_newest(time)
 
   prove every n, entry in after.held {
@@ -204,12 +200,12 @@ proof fn renumbering_keeps_life<K: Copy + Owned, V: Owned>(
 ) {
   require after.is_renumbered(before, old_ids) and n < old_ids.size
   require after.is_ordered() and before.is_ordered()
-  claim after.lives(n, time) == before.lives(old_ids[n], time)
+  claim lives_in(after.held, n, time) == lives_in(before.held, old_ids[n], time)
   decreases n
 
   entry = after.held.get(n) else return
   prove every parent in entry.parents {
-    after.lives(parent, time) == before.lives(old_ids[parent], time)
+    lives_in(after.held, parent, time) == lives_in(before.held, old_ids[parent], time)
   } by {
     renumbering_keeps_life(after, before, old_ids, parent, time)
   }
@@ -227,7 +223,31 @@ proof fn copies_clash_alike<K: Key + Copy + Owned, V: Owned>(original: Contents<
     }
   } by {
     if copied.holds_the_same_as(original) {
-      prove every id: Id { copied.lives(id, time) == original.lives(id, time) }
+      prove every id: Id {
+        lives_in(copied.held, id, time) == lives_in(original.held, id, time)
+      } by {
+        copies_live_alike(copied, original, id, time)
+      }
     }
+  }
+}
+
+proof fn copies_live_alike<K: Owned, V: Owned>(
+  copied: Contents<K, V>,
+  original: Contents<K, V>,
+  id: Id,
+  time: Moment,
+) {
+  require copied.holds_the_same_as(original)
+  claim lives_in(copied.held, id, time) == lives_in(original.held, id, time)
+  decreases id
+
+  entry = copied.held.get(id) else return
+  prove every parent in entry.parents {
+    if parent < id {
+      lives_in(copied.held, parent, time) == lives_in(original.held, parent, time)
+    }
+  } by {
+    copies_live_alike(copied, original, parent, time)
   }
 }
