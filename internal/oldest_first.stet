@@ -34,7 +34,7 @@ pub fn OldestFirst.new(held: Map<Id, Entry<K, V>>, time: Moment) -> OldestFirst<
   OldestFirst { held, time, ids: held.keys().sorted(), done: 0, live: Set() }
 }
 
-pub fn OldestFirst.next(edit self) -> Visit<K>? {
+pub inline fn OldestFirst.next(edit self) -> Visit<K>? {
   claim identical(@held, old @held) and @time == old @time
   claim if result is some(visit) {
     old @bound() <= visit.id

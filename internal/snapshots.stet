@@ -281,6 +281,7 @@ fn translated(ids: [Id], new_ids: Map<Id, Id>) -> List<Id> {
   claim result.size == ids.size and every i, id in ids { new_ids.get(id) == result[i] }
 
   var new = List<Id>()
+  new.reserve(ids.size)
   for id in ids {
     new.push(new_ids.get(id) else panic("a parent is renumbered before its child"))
   }

@@ -58,7 +58,7 @@ type Walk = Set<Id>?
 
 // Until a parent ends, only an entry's own timer can end it. A call that replaces an entry also has
 // to rule out a circle, but only an entry with children can be an ancestor.
-fn ExpiringMap.walk_if_needed(self, now: Moment, replaced: Id? = none) -> Walk {
+inline fn ExpiringMap.walk_if_needed(self, now: Moment, replaced: Id? = none) -> Walk {
   claim match result {
     some(visited) => visited.is_empty()
     none =>
@@ -71,7 +71,7 @@ fn ExpiringMap.walk_if_needed(self, now: Moment, replaced: Id? = none) -> Walk {
 
 // An entry is live while its own timer and those of all its ancestors are running. That's worked
 // out on each call, so a touch or a removal has nothing to pass on to an entry's descendants.
-fn ExpiringMap.is_live(self, id: Id, now: Moment, edit walk: Walk) -> Bool {
+inline fn ExpiringMap.is_live(self, id: Id, now: Moment, edit walk: Walk) -> Bool {
   proved require @can_go_by(walk, now)
   claim result == @entries.lives(id, @time(now)) and (walk is none) == (old walk is none)
   claim if result { @can_go_by(walk, now) }
