@@ -1,13 +1,10 @@
 import bytes { Bytes }
 import json
 import random
-
-fn at(seconds: Int) -> Moment { Moment.from_seconds(seconds) }
-
-fn empty() -> ExpiringMap<Text, Int> { ExpiringMap.new() }
+import ./tests/helpers { Nest, Subject, Ticket, at }
 
 test "an entry is found until its deadline, and not at it" {
-  var map = empty()
+  var map = Subject.new()
   map.put("invitation", 1, at(0), deadline: at(10))
   expect map.get("invitation", at(10) - 1us) == 1 and map.has("invitation", at(10) - 1us)
   expect map.get("invitation", at(10)) is none and not map.has("invitation", at(10))
@@ -15,7 +12,7 @@ test "an entry is found until its deadline, and not at it" {
 }
 
 test "an entry with no limits stays until it's removed" {
-  var map = empty()
+  var map = Subject.new()
   map.put("user", 1, at(0))
   end_of_time = at(0) + Duration.from_seconds(Int.max_value())
   expect map.remove("user", end_of_time) == 1
@@ -23,7 +20,7 @@ test "an entry with no limits stays until it's removed" {
 }
 
 test "put and remove return a live value, but not a lapsed one" {
-  var map = empty()
+  var map = Subject.new()
   expect map.put("a", 1, at(0), deadline: at(10)) is none
   expect map.put("a", 2, at(5), deadline: at(20)) == 1
   expect map.put("a", 3, at(20), deadline: at(30)) is none
@@ -32,14 +29,14 @@ test "put and remove return a live value, but not a lapsed one" {
 }
 
 test "a value can be changed in place" {
-  var map = empty()
+  var map = Subject.new()
   map.put("a", 1, at(0), deadline: at(10))
   if edit map.get("a", at(5)) is some(value) { value += 1 }
   expect map.get("a", at(9)) == 2 and map.get("a", at(10)) is none
 }
 
 test "a time before the latest change counts as the time of that change" {
-  var map = empty()
+  var map = Subject.new()
   map.put("a", 1, at(-20), deadline: at(-10))
   expect map.has("a", at(-15))
   map.put("b", 2, at(-10))
@@ -47,24 +44,24 @@ test "a time before the latest change counts as the time of that change" {
 }
 
 test "after a put at a time in the future, the map's time stands still until the clock catches up" {
-  var map = empty()
+  var map = Subject.new()
   map.put("early", 1, at(3600))
   map.put("invitation", 2, at(0), deadline: at(600))
-  map.put("session", 3, at(0), idle: 60s)
+  map.put("session", 3, at(0), idle: 60m)
   expect not map.has("invitation", at(0))
   expect map.has("session", at(3659)) and not map.has("session", at(3660))
 }
 
 test "a lookup or a refused put doesn't keep an earlier time from finding an entry again" {
-  var map = empty()
-  map.put("session", 1, at(0), idle: 10s)
+  var map = Subject.new()
+  map.put("session", 1, at(0), idle: 10m)
   expect not map.has("session", at(10))
   expect map.put_dependent("upload", 2, at(10), ["session"]) fails :absent("session")
   expect map.touch("session", at(9)) and map.has("session", at(18))
 }
 
 test "a touch that finds nothing still moves the map's time" {
-  var map = empty()
+  var map = Subject.new()
   map.put("a", 1, at(0), deadline: at(10))
   expect not map.touch("nobody", at(10))
   expect not map.has("a", at(5)) and map.next_sweep(at(5)) == at(5)
@@ -75,9 +72,9 @@ test "a touch that finds nothing still moves the map's time" {
 fn keys_of(sweep: Sweep<Text, Int>) -> List<Text> { sweep.lapsed.map(lapsed => lapsed.key) }
 
 test "a sweep hands back the earliest entries, up to its limit, and says when to sweep next" {
-  var map = empty()
-  for (key, seconds) in [("c", 30), ("a", 10), ("d", 99), ("b", 20)] {
-    map.put(key, seconds, at(0), deadline: at(seconds))
+  var map = Subject.new()
+  for (key, minutes) in [("c", 30), ("a", 10), ("d", 99), ("b", 20)] {
+    map.put(key, minutes, at(0), deadline: at(minutes))
   }
 
   expect map.next_sweep(at(0)) == at(10)
@@ -92,7 +89,7 @@ test "a sweep hands back the earliest entries, up to its limit, and says when to
 }
 
 test "a lapsed entry is handed back though its key was reused, and the new entry stays" {
-  var map = empty()
+  var map = Subject.new()
   map.put("a", 1, at(0), deadline: at(10))
   map.put("a", 2, at(10), deadline: at(20))
   map.put("a", 3, at(20))
@@ -101,7 +98,7 @@ test "a lapsed entry is handed back though its key was reused, and the new entry
 }
 
 test "an entry whose deadline has already passed is stored, and handed back" {
-  var map = empty()
+  var map = Subject.new()
   map.put("late", 1, at(10), deadline: at(5))
   expect not map.has("late", at(10))
   expect map.sweep(at(10), 9).lapsed
@@ -109,23 +106,21 @@ test "an entry whose deadline has already passed is stored, and handed back" {
 }
 
 test "a sweep that hands nothing back changes no lookup, even if the clock then steps back" {
-  var map = empty()
+  var map = Subject.new()
   if each(false, true) { expect keys_of(map.sweep(at(3600), 9)) == [] }
   map.put("invitation", 1, at(0), deadline: at(600))
-  map.put("session", 2, at(0), idle: 60s)
+  map.put("session", 2, at(0), idle: 60m)
   expect map.has("invitation", at(1))
   expect not map.has("session", at(60))
 }
 
 test "a sweep changes no lookup from the moment that its last entry lapsed" {
-  var map = empty()
+  var map = Subject.new()
   map.put("a", 1, at(0), deadline: at(10))
-  map.put("b", 2, at(0), idle: 20s)
+  map.put("b", 2, at(0), idle: 20m)
   if each(false, true) { expect keys_of(map.sweep(at(30), 1)) == ["a"] }
   expect map.touch("b", at(10)) and map.has("b", at(29)) and not map.has("b", at(30))
 }
-
-unique type Ticket { number: Int }
 
 test "a value doesn't have to be one that can be copied" {
   var map = ExpiringMap<Int, Ticket>.new()
@@ -134,8 +129,8 @@ test "a value doesn't have to be one that can be copied" {
 }
 
 test "a touch starts the idle allowance again, and a lookup doesn't" {
-  var map = empty()
-  map.put("session", 1, at(0), idle: 10s)
+  var map = Subject.new()
+  map.put("session", 1, at(0), idle: 10m)
   expect map.touch("session", at(9)) and map.next_sweep(at(9)) == at(19)
   expect map.get("session", at(18)) == 1 and map.get("session", at(19)) is none
   expect not map.touch("session", at(19)) and not map.has("session", at(19))
@@ -144,29 +139,29 @@ test "a touch starts the idle allowance again, and a lookup doesn't" {
 }
 
 test "touching never carries an entry past its deadline" {
-  var map = empty()
+  var map = Subject.new()
   map.put(
     "session",
     1,
     at(0),
     deadline: at(20),
-    idle: each(2s, 10s, Duration.from_ms(Int.max_value())),
+    idle: each(2m, 10m, Duration.from_ms(Int.max_value())),
   )
-  for second in 0..20 { expect map.touch("session", at(second)) }
+  for minute in 0..20 { expect map.touch("session", at(minute)) }
   expect not map.touch("session", at(20))
   expect map.sweep(at(99), 9).lapsed
     == [Lapsed { key: "session", value: 1, reason: :deadline, at: at(20) }]
 }
 
 test "a touch with a stale time doesn't shorten an entry's life" {
-  var map = empty()
-  map.put("session", 1, at(10), idle: 10s)
+  var map = Subject.new()
+  map.put("session", 1, at(10), idle: 10m)
   expect map.touch("session", at(3)) and map.has("session", at(19))
 }
 
 test "an idle allowance of zero or less lapses at once" {
-  var map = empty()
-  map.put("a", 1, at(10), idle: each(0s, -5s))
+  var map = Subject.new()
+  map.put("a", 1, at(10), idle: each(0m, -5m))
   expect not map.touch("a", at(10)) and keys_of(map.sweep(at(10), 9)) == ["a"]
 }
 
@@ -174,12 +169,12 @@ fn reasons_of(sweep: Sweep<Text, Int>) -> List<(Text, Reason<Text>, Moment)> {
   sweep.lapsed.map(lapsed => (lapsed.key, lapsed.reason, lapsed.at))
 }
 
-// A session that lapses after 10 idle seconds, an upload that depends on it, and a part of that
+// A session that lapses after 10 idle minutes, an upload that depends on it, and a part of that
 // upload.
 fn family() -> ExpiringMap<Text, Int> {
-  var map = empty()
-  map.put("session", 1, at(0), idle: 10s)
-  map.put_dependent("upload", 2, at(0), depends_on: ["session"], idle: 60s)
+  var map = Subject.new()
+  map.put("session", 1, at(0), idle: 10m)
+  map.put_dependent("upload", 2, at(0), depends_on: ["session"], idle: 60m)
   map.put_dependent("part", 3, at(0), depends_on: ["upload"])
   map
 }
@@ -233,7 +228,7 @@ test "a put with a bad dependency changes nothing" {
 }
 
 test "a dependent put with no dependencies replaces an entry, as a plain put does" {
-  var map = empty()
+  var map = Subject.new()
   map.put("a", 1, at(0))
   expect map.put_dependent("a", 2, at(1), depends_on: [], deadline: at(5)) == 1
   expect map.get("a", at(4)) == 2 and not map.has("a", at(5))
@@ -242,7 +237,7 @@ test "a dependent put with no dependencies replaces an entry, as a plain put doe
 }
 
 test "of a circular key and an absent one, a refusal names whichever is listed first" {
-  var map = empty()
+  var map = Subject.new()
   map.put("a", 1, at(0))
   map.put_dependent("c", 2, at(0), ["a"])
   expect map.put_dependent("a", 3, at(1), ["c", "nobody"]) fails :circular("c")
@@ -256,9 +251,9 @@ test "the message of a circular dependency doesn't give away the key" {
 }
 
 test "an entry that idles out just as its dependency ends is handed back as idle" {
-  var map = empty()
+  var map = Subject.new()
   map.put("p", 1, at(0), deadline: at(10))
-  map.put_dependent("c", 2, at(0), ["p"], idle: 6s)
+  map.put_dependent("c", 2, at(0), ["p"], idle: 6m)
   expect map.touch("c", at(4))
   expect reasons_of(map.sweep(at(20), 10)).sorted_by(lapsed => lapsed.0)
     == [("c", :idle, at(10)), ("p", :deadline, at(10))]
@@ -268,7 +263,7 @@ test "an entry with several reasons is handed back once, with the earliest" {
   var map = family()
   map.put("early", 4, at(0), deadline: at(7))
   map.put_dependent("both", 5, at(0), depends_on: ["part", "early", "early"], deadline: at(8))
-  map.put_dependent("tied", 6, at(0), depends_on: ["early"], deadline: at(7), idle: 7s)
+  map.put_dependent("tied", 6, at(0), depends_on: ["early"], deadline: at(7), idle: 7m)
   expect reasons_of(map.sweep(at(99), 9)).filter(lapsed => lapsed.2 < at(10)) == [
     ("early", :deadline, at(7)),
     ("tied", :deadline, at(7)),
@@ -302,7 +297,7 @@ test "keys lists the live entries in the order that they were put, whatever has 
 }
 
 test "a refusal's message doesn't give away the key" {
-  var map = empty()
+  var map = Subject.new()
   message = {
     map.put_dependent("upload", 1, at(0), ["secret token"])
     "stored"
@@ -325,7 +320,6 @@ type Flaw = too_deep_to_write | too_deep_to_read | refused_by_its_reader
 // `tab` isn't written, so different keys may read back as one.
 type Item { name: Int, tab: Int, flaw: Flaw? }
 
-type Nest = core | around(Nest)
 data WrittenItem is Bytes { name: Int, nest: Nest, tree: json.Tree, is_refused: Bool }
 
 Item is StandIn {
@@ -356,12 +350,12 @@ fn random_item(edit rng: random.Rng) -> Item {
 // Returns a map that may have live, lapsed and removed entries, and keys that were reused.
 fn random_items(edit rng: random.Rng) -> Items {
   var map = Items.new()
-  for second in 0..rng.below(12) {
-    now = at(second)
+  for minute in 0..rng.below(12) {
+    now = at(minute)
     keys = map.keys(now)
     depends_on = keys.filter(_ => rng.below(3) == 0)
     key = random_item(edit rng)
-    deadline: Moment? = if rng.below(3) == 0 { now + rng.below(4) * 1s } else { none }
+    deadline: Moment? = if rng.below(3) == 0 { now + rng.below(4) * 1m } else { none }
     match rng.below(6) {
       0 => if rng.choice(keys) is some(live) { map.remove(live, now) }
       1 => _ = map.sweep(now, 1)

@@ -1,7 +1,7 @@
-fn at(seconds: Int) -> Moment { Moment.from_seconds(seconds) }
+import ./tests/helpers { at }
 
-fn lasting(key: Text, value: Int, seconds: Int) -> Put {
-  Put { key, value, deadline: at(seconds), idle: none }
+fn lasting(key: Text, value: Int, minutes: Int) -> Put {
+  Put { key, value, deadline: at(minutes), idle: none }
 }
 
 // A ledger that recorded nothing would balance too.

@@ -3,24 +3,23 @@
 
 import expiring { ExpiringMap }
 
+const start = Moment.epoch()
 const count = 1_000_000
 const sweep_limit = 100
 
-fn at(seconds: Int) -> Moment { Moment.from_seconds(seconds) }
-
 fn timed<E>(label: Str, work: fn() fails E) fails E {
-  start = Clock.monotonic()
+  began = Clock.monotonic()
   work()
-  Console.print("{label}: {(Clock.monotonic() - start).ms()} ms")
+  Console.print("{label}: {(Clock.monotonic() - began).ms()} ms")
 }
 
 // Sweeps until nothing is due, and checks that each key below `size` came back once.
 fn drain(edit map: ExpiringMap<Int, Int>, now: Moment, size: Size) {
   var seen = List.filled(size, false), slowest = 0s
   while map.next_sweep(now) == now {
-    start = Clock.monotonic()
+    began = Clock.monotonic()
     sweep = map.sweep(now, sweep_limit)
-    slowest = max(slowest, Clock.monotonic() - start)
+    slowest = max(slowest, Clock.monotonic() - began)
     if sweep.lapsed.size > sweep_limit { panic("a sweep went over its limit") }
     for lapsed in sweep.lapsed {
       if seen[lapsed.key] { panic("{lapsed.key} was handed back twice") }
@@ -56,105 +55,111 @@ fn independent_entries() {
   timed(
     "independent, put",
     () => for key in 0..count {
-      map.put(key, key, at(0), idle: (10 + key * 7919 % 1000) * 1s)
+      map.put(key, key, start, idle: (10 + key * 7919 % 1000) * 1s)
     },
   )
-  timed("independent, look up", () => for key in 0..count { expect_live(map, key, at(1), true) })
-  timed("independent, touch", () => for key in 0..count { _ = map.touch(key, at(5)) })
-  clear_a_copy("independent", map, at(5), count)
+  timed(
+    "independent, look up",
+    () => for key in 0..count { expect_live(map, key, start + 1s, true) },
+  )
+  timed("independent, touch", () => for key in 0..count { _ = map.touch(key, start + 5s) })
+  clear_a_copy("independent", map, start + 5s, count)
   restart("independent", edit map)
-  timed("independent, sweep", () => drain(edit map, at(2000), count))
+  timed("independent, sweep", () => drain(edit map, start + 2000s, count))
 }
 
 // Builds a map whose entries all rest on entry 0, and then lets that one lapse.
 fn family(label: Str, parents_of: fn(Int) -> List<Int>) {
   var map = ExpiringMap<Int, Int>.new()
-  map.put(0, 0, at(0), idle: 10s)
+  map.put(0, 0, start, idle: 10s)
   timed(
     "{label}, put",
-    () => for key in 1..count { map.put_dependent(key, key, at(0), parents_of(key)) },
+    () => for key in 1..count { map.put_dependent(key, key, start, parents_of(key)) },
   )
-  timed("{label}, touch the root", () => for _ in 0..count { _ = map.touch(0, at(5)) })
-  timed("{label}, look up", () => for key in 0..count { expect_live(map, key, at(14), true) })
-  expect_live(map, count - 1, at(15), false)
-  clear_a_copy(label, map, at(14), count)
+  timed("{label}, touch the root", () => for _ in 0..count { _ = map.touch(0, start + 5s) })
+  timed("{label}, look up", () => for key in 0..count { expect_live(map, key, start + 14s, true) })
+  expect_live(map, count - 1, start + 15s, false)
+  clear_a_copy(label, map, start + 14s, count)
 
   // This moves the map's time, so that the whole family is waiting for a sweep when it's saved.
-  map.remove(count, at(15))
+  map.remove(count, start + 15s)
   restart(label, edit map)
-  timed("{label}, sweep", () => drain(edit map, at(15), count))
+  timed("{label}, sweep", () => drain(edit map, start + 15s, count))
 }
 
 // With a lapsed parent waiting, each lookup has to visit the entry's ancestors.
 fn overdue_lookups() {
   var map = ExpiringMap<Int, Int>.new()
-  map.put(0, 0, at(0), deadline: at(1))
-  map.put_dependent(-1, 0, at(0), [0])
-  map.put(1, 1, at(0))
-  for key in 2..count { map.put_dependent(key, key, at(0), [1]) }
+  map.put(0, 0, start, deadline: start + 1s)
+  map.put_dependent(-1, 0, start, [0])
+  map.put(1, 1, start)
+  for key in 2..count { map.put_dependent(key, key, start, [1]) }
   timed(
     "overdue, look up with no parent",
-    () => for _ in 2..count { expect_live(map, 1, at(1), true) },
+    () => for _ in 2..count { expect_live(map, 1, start + 1s, true) },
   )
   timed(
     "overdue, look up with one parent",
-    () => for key in 2..count { expect_live(map, key, at(1), true) },
+    () => for key in 2..count { expect_live(map, key, start + 1s, true) },
   )
 }
 
 // A lapsed entry that nothing depends on makes no call walk.
 fn chain_beside_a_lapsed_entry() {
   var map = ExpiringMap<Int, Int>.new()
-  map.put(-1, 0, at(0), deadline: at(1))
-  map.put(0, 0, at(2))
+  map.put(-1, 0, start, deadline: start + 1s)
+  map.put(0, 0, start + 2s)
   timed(
     "beside a lapsed entry, put",
-    () => for key in 1..count { map.put_dependent(key, key, at(2), [key - 1], idle: 1h) },
+    () => for key in 1..count { map.put_dependent(key, key, start + 2s, [key - 1], idle: 1h) },
   )
-  timed("beside a lapsed entry, touch", () => for key in 0..count { _ = map.touch(key, at(3)) })
+  timed(
+    "beside a lapsed entry, touch",
+    () => for key in 0..count { _ = map.touch(key, start + 3s) },
+  )
   timed(
     "beside a lapsed entry, look up",
-    () => for key in 0..count { expect_live(map, key, at(3), true) },
+    () => for key in 0..count { expect_live(map, key, start + 3s, true) },
   )
 }
 
 fn many_parents() {
   var map = ExpiringMap<Int, Int>.new()
-  for key in 0..count { map.put(key, key, at(0), deadline: at(10 + key)) }
-  parents = map.keys(at(0))
-  timed("many parents, put", () => { map.put_dependent(count, count, at(0), parents) })
+  for key in 0..count { map.put(key, key, start, deadline: start + (10 + key) * 1s) }
+  parents = map.keys(start)
+  timed("many parents, put", () => { map.put_dependent(count, count, start, parents) })
   restart("many parents", edit map)
-  expect_live(map, count, at(9), true)
-  clear_a_copy("many parents", map, at(9), count + 1)
-  timed("many parents, look up once", () => expect_live(map, count, at(10), false))
-  timed("many parents, sweep", () => drain(edit map, at(10 + count), count + 1))
+  expect_live(map, count, start + 9s, true)
+  clear_a_copy("many parents", map, start + 9s, count + 1)
+  timed("many parents, look up once", () => expect_live(map, count, start + 10s, false))
+  timed("many parents, sweep", () => drain(edit map, start + (10 + count) * 1s, count + 1))
 }
 
 // Each entry depends on one of its own that has been removed.
 fn orphans() {
   var map = ExpiringMap<Int, Int>.new()
   for key in 0..count {
-    map.put(-1, 0, at(0))
-    map.put_dependent(key, key, at(0), [-1])
+    map.put(-1, 0, start)
+    map.put_dependent(key, key, start, [-1])
   }
 
-  map.remove(-1, at(0))
+  map.remove(-1, start)
   restart("orphans", edit map)
-  timed("orphans, sweep", () => drain(edit map, at(0), count))
+  timed("orphans, sweep", () => drain(edit map, start, count))
 }
 
 // Replacing an entry that has a dependent has to rule out a circle through each key that's listed.
 fn listed_chain() {
   var map = ExpiringMap<Int, Int>.new()
-  map.put(0, 0, at(0))
-  for key in 1..count { map.put_dependent(key, key, at(0), [key - 1]) }
-  chain = map.keys(at(0))
-  map.put(count, 0, at(0))
-  map.put_dependent(count + 1, 0, at(0), [count])
-  timed("listed chain, replace", () => { map.put_dependent(count, 1, at(0), chain) })
-  expect_live(map, count + 1, at(0), false)
-  timed("listed chain, put with a sweep due", () => { map.put_dependent(-1, 0, at(0), chain) })
-  expect_live(map, -1, at(0), true)
+  map.put(0, 0, start)
+  for key in 1..count { map.put_dependent(key, key, start, [key - 1]) }
+  chain = map.keys(start)
+  map.put(count, 0, start)
+  map.put_dependent(count + 1, 0, start, [count])
+  timed("listed chain, replace", () => { map.put_dependent(count, 1, start, chain) })
+  expect_live(map, count + 1, start, false)
+  timed("listed chain, put with a sweep due", () => { map.put_dependent(-1, 0, start, chain) })
+  expect_live(map, -1, start, true)
 }
 
 fn main() {

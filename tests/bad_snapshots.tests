@@ -4,10 +4,7 @@ import codec
 import expiring { BadSnapshot, ExpiringMap }
 import ../internal/entries { Departure }
 import ../internal/snapshots { Contents }
-
-type Subject = ExpiringMap<Text, Int>
-
-fn at(minutes: Int) -> Moment { Moment.epoch() + minutes * 1m }
+import ./helpers { Subject, at }
 
 // The ids of the entries in `sample`.
 const session = 0

@@ -1,10 +1,7 @@
-// Clears maps, as a user would. Times are in minutes.
+// Clears maps, as a user would.
 
 import expiring { ExpiringMap, Lapsed, Sweep }
-
-type Subject = ExpiringMap<Text, Int>
-
-fn at(minutes: Int) -> Moment { Moment.epoch() + minutes * 1m }
+import ./helpers { Subject, Ticket, at }
 
 test "a clear returns an entry along with what it depends on, and leaves nothing to sweep" {
   var map = Subject.new()
@@ -96,8 +93,6 @@ test "a clear with a stale time goes by the map's time, and tells a reused key's
   expect map.clear(at(5)) == [("k", 3)]
   expect map.sweep(at(5), 10).lapsed.map(lapsed => lapsed.value) == [1, 2]
 }
-
-unique type Ticket { number: Int }
 
 test "values that can't be copied or saved can be cleared" {
   var map = ExpiringMap<Int, Ticket>.new()

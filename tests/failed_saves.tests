@@ -1,10 +1,9 @@
-// Saves maps that couldn't be restored, and ones that only just can. Times are in minutes.
+// Saves maps that couldn't be restored, and ones that only just can.
 
 import bytes { Bytes }
 import expiring { ExpiringMap, Lapsed, Unsavable }
 import json
-
-fn at(minutes: Int) -> Moment { Moment.epoch() + minutes * 1m }
+import ./helpers { at }
 
 data Session is Bytes { name: Text, preferences: json.Tree }
 

@@ -1,11 +1,8 @@
-// Saves maps and restores them, as a user would. Times are in minutes.
+// Saves maps and restores them, as a user would.
 
 import bytes { Anywhere, Bytes }
 import expiring { ExpiringMap, Lapsed, Sweep }
-
-type Subject = ExpiringMap<Text, Int>
-
-fn at(minutes: Int) -> Moment { Moment.epoch() + minutes * 1m }
+import ./helpers { Nest, Subject, at }
 
 fn restart<K: Key + Copy + Owned + Bytes<Anywhere>, V: Owned + Bytes<Anywhere>>(
   edit map: ExpiringMap<K, V>,
@@ -158,16 +155,16 @@ test "a restart keeps the furthest times and the longest allowances" {
   expect restored.sweep(at(0) + forever, 9) == map.sweep(at(0) + forever, 9)
 }
 
-unique type Ticket { number: Int }
+unique type Voucher { number: Int }
 
-Ticket is StandIn {
+Voucher is StandIn {
   fn stand_in(self) -> Int { @number }
-  fn from_stand_in(take number: Int) -> Ticket? { Ticket { number } }
+  fn from_stand_in(take number: Int) -> Voucher? { Voucher { number } }
 }
 
 test "a value that can't be copied can be saved, if it can be written" {
-  var map = ExpiringMap<(Int, Text?), Ticket>.new()
-  expect map.put((1, none), Ticket { number: 7 }, at(0)) is none
+  var map = ExpiringMap<(Int, Text?), Voucher>.new()
+  expect map.put((1, none), Voucher { number: 7 }, at(0)) is none
   restart(edit map)
   expect map.get((1, none), at(0))?.number == 7
 }
@@ -199,9 +196,6 @@ test "keys and values that an earlier release of the user's saved are upgraded, 
     },
   ]
 }
-
-type Nest = core | around(Nest)
-Nest is Bytes
 
 test "a value that's nested too deeply to read back fails the save, and not the restore" {
   var map = ExpiringMap<Int, Nest>.new(), nest = Nest.core

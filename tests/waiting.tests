@@ -1,11 +1,8 @@
 // Uses maps in which a lapsed entry is waiting for a sweep. The large ones would run out of time if
-// each call walked over its key's ancestors. Times are in minutes.
+// each call walked over its key's ancestors.
 
-import expiring { ExpiringMap, Lapsed }
-
-type Subject = ExpiringMap<Text, Int>
-
-fn at(minutes: Int) -> Moment { Moment.epoch() + minutes * 1m }
+import expiring { Lapsed }
+import ./helpers { Subject, at }
 
 test "an unrelated lapsed entry doesn't slow lookups under a wide group" {
   count = 20_000
