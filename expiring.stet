@@ -62,7 +62,7 @@ pub data Sweep<K: Owned, V: Owned> { lapsed: List<Lapsed<K, V>>, next: Moment? }
 
 pub type ExpiringMap<K: Key + Copy + Owned, V: Owned> {
   internal readonly entries: Entries<K, V>,
-  dependents: Dependents<K>,
+  internal readonly dependents: Dependents<K>,
   // The newest entry under each key, which may be left out if it has lapsed. A lapsed one stays in
   // `entries` even if its key is reused.
   internal readonly ids: Map<K, Id>,

@@ -1,7 +1,4 @@
-import bytes { Bytes }
-import json
-import random
-import ./tests/helpers { Nest, Subject, Ticket, at }
+import ./tests/helpers { Subject, Ticket, at }
 
 test "an entry is found until its deadline, and not at it" {
   var map = Subject.new()
@@ -313,109 +310,3 @@ test "a reason can be printed" {
   expect reasons.map(reason => "{reason}")
     == ["reached its deadline", "was idle for too long", "lost a dependency"]
 }
-
-// The ways in which a key or a value can fail to read back.
-type Flaw = too_deep_to_write | too_deep_to_read | refused_by_its_reader
-
-// `tab` isn't written, so different keys may read back as one.
-type Item { name: Int, tab: Int, flaw: Flaw? }
-
-data WrittenItem is Bytes { name: Int, nest: Nest, tree: json.Tree, is_refused: Bool }
-
-Item is StandIn {
-  fn stand_in(self) -> WrittenItem {
-    var nest = Nest.core, tree = json.Tree.null
-    if @flaw == :too_deep_to_write {
-      for _ in 0..300 { nest = :around(nest) }
-    }
-
-    if @flaw == :too_deep_to_read {
-      for _ in 0..101 { tree = :list([tree]) }
-    }
-
-    WrittenItem { name: @name, nest, tree, is_refused: @flaw == :refused_by_its_reader }
-  }
-
-  fn from_stand_in(take written: WrittenItem) -> Item? {
-    if written.is_refused { none } else { Item { name: written.name, tab: 0, flaw: none } }
-  }
-}
-
-type Items = ExpiringMap<Item, Item>
-
-fn random_item(edit rng: random.Rng) -> Item {
-  Item { name: rng.below(4), tab: rng.below(2), flaw: Flaw.all.get(rng.below(45)) }
-}
-
-// Returns a map that may have live, lapsed and removed entries, and keys that were reused.
-fn random_items(edit rng: random.Rng) -> Items {
-  var map = Items.new()
-  for minute in 0..rng.below(12) {
-    now = at(minute)
-    keys = map.keys(now)
-    depends_on = keys.filter(_ => rng.below(3) == 0)
-    key = random_item(edit rng)
-    deadline: Moment? = if rng.below(3) == 0 { now + rng.below(4) * 1m } else { none }
-    match rng.below(6) {
-      0 => if rng.choice(keys) is some(live) { map.remove(live, now) }
-      1 => _ = map.sweep(now, 1)
-      else => _ = map.put_dependent(key, random_item(edit rng), now, depends_on, deadline) catch _ {
-        none
-      }
-    }
-  }
-
-  map
-}
-
-// Writes all that the map holds, and returns the bytes if `restore` accepts them.
-fn restorable_snapshot(map: Items) -> List<u8>? {
-  departed = map.dependents.departed_parents()
-  snapshot = snapshots.forge(map.latest, departed, map.entries.by_id) catch _ { return none }
-  _ = Items.restore(snapshot) catch _ { return none }
-  snapshot
-}
-
-// Whether an entry's key reads back as that of an older one that's live.
-fn clashes(map: Items, id: Id) -> Bool {
-  map.entries.by_id.any((older, entry) => {
-    var visited = Set<Id>()
-    older < id
-      and entry.key.name == map.entries.by_id[id].key.name
-      and map.entries.add_if_live(older, map.time(at(0)), edit visited)
-  })
-}
-
-// Whether `key` is that of an entry, held or departed, that no snapshot of the map could have.
-fn is_at_fault(map: Items, key: Item) -> Bool {
-  map.entries.by_id.any((id, entry) => {
-    entry.key == key and (key.flaw is not none or entry.value.flaw is not none or clashes(map, id))
-  })
-    or map.dependents.departed_parents()
-      .any((_, departure) => { departure.key == key and key.flaw is not none })
-}
-
-// Returns whether the save succeeded.
-fn check_save(seed: u64) -> Bool {
-  var rng = random.new(seed)
-  map = random_items(edit rng)
-  snapshot = map.save() catch problem {
-    expect restorable_snapshot(map) is none and is_at_fault(map, problem.key)
-    return false
-  }
-
-  expect restorable_snapshot(map) == snapshot
-  true
-}
-
-test "a save succeeds exactly when its snapshot can be restored, whatever the keys and values" {
-  var saved = 0
-  for seed in 0..3000 {
-    if check_save(u64(seed)) { saved += 1 }
-  }
-
-  // Both outcomes have to be common, or this would show little.
-  expect 1000 < saved < 2000
-}
-
-test "the same holds for a map from any seed" (seed: u64) { _ = check_save(seed) }

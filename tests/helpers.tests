@@ -1,6 +1,5 @@
 // What more than one file of tests uses.
 
-import bytes { Bytes }
 import expiring { ExpiringMap }
 
 pub type Subject = ExpiringMap<Text, Int>
@@ -9,7 +8,3 @@ pub fn at(minutes: Int) -> Moment { Moment.epoch() + minutes * 1m }
 
 // A value that can't be copied or saved.
 pub unique type Ticket { pub number: Int }
-
-// A value that can be nested too deeply to write.
-pub type Nest = core | around(Nest)
-pub Nest is Bytes

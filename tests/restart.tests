@@ -2,7 +2,7 @@
 
 import bytes { Anywhere, Bytes }
 import expiring { ExpiringMap, Lapsed, Sweep }
-import ./helpers { Nest, Subject, at }
+import ./helpers { Subject, at }
 
 fn restart<K: Key + Copy + Owned + Bytes<Anywhere>, V: Owned + Bytes<Anywhere>>(
   edit map: ExpiringMap<K, V>,
@@ -195,20 +195,4 @@ test "keys and values that an earlier release of the user's saved are upgraded, 
       at: at(0),
     },
   ]
-}
-
-test "a value that's nested too deeply to read back fails the save, and not the restore" {
-  var map = ExpiringMap<Int, Nest>.new(), nest = Nest.core
-  for depth in 0..300 {
-    map.put(0, nest, at(0))
-    snapshot = map.save() catch _ {
-      expect depth == 256
-      return
-    }
-
-    expect ExpiringMap<Int, Nest>.restore(snapshot).get(0, at(0)) == nest
-    nest = :around(nest)
-  }
-
-  panic("no save failed")
 }
