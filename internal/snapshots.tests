@@ -38,7 +38,7 @@ test "another version is reported as that, whatever follows it" {
   expect read_contents<Text, Int>(snapshot) fails :unknown_version(other)
 }
 
-test "keys or values of other types are refused" {
+test "keys or values that can't be read as the types asked for are refused" {
   expect read_contents<Int, Int>(sample().written()) fails :damaged
   expect read_contents<Text, Text>(sample().written()) fails :damaged
   expect read_contents<Text, u8>(sample().written()) fails :damaged

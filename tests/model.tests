@@ -243,7 +243,7 @@ fn check_busy_run(seed: u64) {
   // A restart builds the indexes afresh, which could hide one that had gone wrong.
   check_steps(steps.filter(step => step is not :restart))
 
-  // So could a clear, by departure entries before their limits come.
+  // So could a clear, by ending entries before their limits come.
   check_steps(steps.filter(step => step is not :restart | :clear))
 }
 
@@ -334,4 +334,6 @@ test "a forged snapshot is refused if it contradicts itself, and otherwise agree
   expect 1000 < accepted < 2000
 }
 
-test "the same holds for a forged snapshot from any seed" (seed: u64) { _ = check_forgery(seed) }
+test "a snapshot forged from any seed is refused, or else agrees with the model" (seed: u64) {
+  _ = check_forgery(seed)
+}
