@@ -16,10 +16,10 @@ pub type Job =
   | touch
   | put
   | replace_listing_every_key
-  | list_every_key_with_a_sweep_due
-  | restart_with_a_sweep_due
+  | list_every_key_beside_an_orphan
+  | restart_beside_an_orphan
   | restart_when_all_have_lapsed
-  | clear_with_a_sweep_due
+  | clear_beside_an_orphan
   | clear_when_all_have_lapsed
   // In these, a lapsed entry is waiting, but nothing depends on it.
   | calls_beside_a_lone_entry
@@ -28,107 +28,166 @@ pub type Job =
   | calls_beside_a_restored_entry
 
 const start = Moment.epoch()
-const rounds = 50
 const sweep_limit = 5
 
-// A job that lists, saves or clears every key is repeated until it has done this many, whatever the
-// map's size.
-const listed_keys = 64_000
-
-// Builds a map of `size` entries, and then does the job if `is_run`. So the job's own work is the
-// difference between two calls.
+// Builds a map of `size` entries and sets the job up, and then does the job if `is_run`. So the
+// job's own work is the difference between two calls.
 pub fn run(job: Job, shape: Shape, size: Size, is_run: Bool) {
   var map = filled(shape, size)
-  leave_one_waiting(edit map, job)
-  if not is_run { return }
-  if job is :sweep_after_a_removal { map.remove(0, start) }
-  has_every_key = job is :replace_listing_every_key | :list_every_key_with_a_sweep_due
-    | :restart_with_a_sweep_due | :restart_when_all_have_lapsed | :clear_with_a_sweep_due
-    | :clear_when_all_have_lapsed
-  for round in 0..(if has_every_key { listed_keys / size } else { rounds }) {
-    match job {
-      :sweep_when_all_have_lapsed => expect_swept(edit map, start + 24h, sweep_limit)
-      :sweep_when_few_have_lapsed => {
-        map.put(size, 0, start, deadline: start)
-        expect_swept(edit map, start, 1)
-      }
-      :sweep_when_none_has_lapsed => expect_swept(edit map, start, 0)
-      :sweep_after_a_removal =>
-        expect_swept(edit map, start, if shape is :independent { 0 } else { sweep_limit })
-      :look_up => if not map.has(size - 1, start) { panic("the last entry is live") }
-      :touch => if not map.touch(0, start + round * 1s) { panic("the first entry is live") }
-      :put => map.put_dependent(size + round, 0, start, [size - 1], idle: 1h)
-      :replace_listing_every_key => {
-        map.put(size, 0, start)
-        map.put_dependent(size + 1, 0, start, [size])
-        map.put_dependent(size, 0, start, List.filled_by(size, key => key))
-        expect_swept(edit map, start, 1)
-      }
-      :list_every_key_with_a_sweep_due => {
-        map.put(size + 1, 0, start, deadline: start)
-        leave_an_orphan(edit map)
-        map.put_dependent(size, 0, start, List.filled_by(size, key => key))
-      }
-      :restart_with_a_sweep_due => {
-        if round == 0 {
-          map.put(size, 0, start, deadline: start)
-          leave_an_orphan(edit map)
-        }
-
-        map = Subject.restore(map.save())
-      }
-      :restart_when_all_have_lapsed => {
-        map.remove(size, start + 24h)
-        map = Subject.restore(map.save())
-      }
-      :clear_with_a_sweep_due => {
-        if round == 0 {
-          map.put(size, 0, start, deadline: start)
-          leave_an_orphan(edit map)
-        }
-
-        var full = copy map
-        if full.clear(start).size != size { panic("all but one entry were live") }
-      }
-      :clear_when_all_have_lapsed => if not map.clear(start + 24h).is_empty() {
-        panic("no entry was live")
-      }
-      :calls_beside_a_lone_entry | :calls_beside_a_dependent | :calls_beside_a_former_parent
-        | :calls_beside_a_restored_entry => make_each_call(edit map, size, start + 1s)
-    }
+  trial = Trial { shape, size, is_run }
+  match job {
+    :sweep_when_all_have_lapsed => sweep_when_all_have_lapsed(edit map, trial)
+    :sweep_when_few_have_lapsed => sweep_when_few_have_lapsed(edit map, trial)
+    :sweep_when_none_has_lapsed => sweep_when_none_has_lapsed(edit map, trial)
+    :sweep_after_a_removal => sweep_after_a_removal(edit map, trial)
+    :look_up => look_up(map, trial)
+    :touch => touch(edit map, trial)
+    :put => put(edit map, trial)
+    :replace_listing_every_key => replace_listing_every_key(edit map, trial)
+    :list_every_key_beside_an_orphan => list_every_key_beside_an_orphan(edit map, trial)
+    :restart_beside_an_orphan => restart_beside_an_orphan(edit map, trial)
+    :restart_when_all_have_lapsed => restart_when_all_have_lapsed(edit map, trial)
+    :clear_beside_an_orphan => clear_beside_an_orphan(edit map, trial)
+    :clear_when_all_have_lapsed => clear_when_all_have_lapsed(edit map, trial)
+    :calls_beside_a_lone_entry => calls_beside_a_lone_entry(edit map, trial)
+    :calls_beside_a_dependent => calls_beside_a_dependent(edit map, trial)
+    :calls_beside_a_former_parent => calls_beside_a_former_parent(edit map, trial)
+    :calls_beside_a_restored_entry => calls_beside_a_restored_entry(edit map, trial)
   }
 }
 
-// Leaves an entry that depends on one that has ended, so that a lookup would walk.
-fn leave_an_orphan(edit map: Subject) {
+// Each job sets its map up, and then passes the calls that are to be counted to a Trial.
+type Trial { shape: Shape, size: Size, is_run: Bool }
+
+fn Trial.count_once(self, calls: fn()) {
+  if @is_run { calls() }
+}
+
+fn Trial.count_rounds<E>(self, calls: fn(Int) fails E) fails E {
+  if not @is_run { return }
+  for round in 0..50 { calls(round) }
+}
+
+// Calls that list, save or clear every key are repeated until they have done the same number of
+// keys, whatever the map's size.
+fn Trial.count_per_key<E>(self, calls: fn() fails E) fails E {
+  if not @is_run { return }
+  for _ in 0..64_000 / @size { calls() }
+}
+
+fn sweep_when_all_have_lapsed(edit map: Subject, trial: Trial) {
+  trial.count_rounds(_ => expect_swept(edit map, start + 24h, sweep_limit))
+}
+
+fn sweep_when_few_have_lapsed(edit map: Subject, trial: Trial) {
+  trial.count_rounds(_ => {
+    map.put(trial.size, 0, start, deadline: start)
+    expect_swept(edit map, start, 1)
+  })
+}
+
+fn sweep_when_none_has_lapsed(edit map: Subject, trial: Trial) {
+  trial.count_rounds(_ => expect_swept(edit map, start, 0))
+}
+
+// The removal is counted too, since it shouldn't visit the entry's dependents.
+fn sweep_after_a_removal(edit map: Subject, trial: Trial) {
+  trial.count_once(() => { map.remove(0, start) })
+  expected: Size = if trial.shape is :independent { 0 } else { sweep_limit }
+  trial.count_rounds(_ => expect_swept(edit map, start, expected))
+}
+
+fn look_up(map: Subject, trial: Trial) {
+  trial.count_rounds(_ => if not map.has(trial.size - 1, start) { panic("the last entry is live") })
+}
+
+fn touch(edit map: Subject, trial: Trial) {
+  trial.count_rounds(round => {
+    if not map.touch(0, start + round * 1s) { panic("the first entry is live") }
+  })
+}
+
+fn put(edit map: Subject, trial: Trial) {
+  trial.count_rounds(round => {
+    map.put_dependent(trial.size + round, 0, start, [trial.size - 1], idle: 1h)
+  })
+}
+
+fn replace_listing_every_key(edit map: Subject, trial: Trial) {
+  size = trial.size
+  trial.count_per_key(() => {
+    map.put(size, 0, start)
+    map.put_dependent(size + 1, 0, start, [size])
+    map.put_dependent(size, 0, start, List.filled_by(size, key => key))
+    expect_swept(edit map, start, 1)
+  })
+}
+
+fn list_every_key_beside_an_orphan(edit map: Subject, trial: Trial) {
+  leave_an_orphan_and_a_lapsed_entry(edit map)
+  trial.count_per_key(() => {
+    map.put_dependent(trial.size, 0, start, List.filled_by(trial.size, key => key))
+  })
+}
+
+fn restart_beside_an_orphan(edit map: Subject, trial: Trial) {
+  leave_an_orphan_and_a_lapsed_entry(edit map)
+  trial.count_per_key(() => { map = Subject.restore(map.save()) })
+}
+
+fn restart_when_all_have_lapsed(edit map: Subject, trial: Trial) {
+  // This finds nothing, and only moves the map's time.
+  map.remove(trial.size, start + 24h)
+  trial.count_per_key(() => { map = Subject.restore(map.save()) })
+}
+
+fn clear_beside_an_orphan(edit map: Subject, trial: Trial) {
+  leave_an_orphan_and_a_lapsed_entry(edit map)
+  trial.count_per_key(() => {
+    var full = copy map
+    if full.clear(start).size != trial.size { panic("all but two entries were live") }
+  })
+}
+
+fn clear_when_all_have_lapsed(edit map: Subject, trial: Trial) {
+  trial.count_per_key(() => if not map.clear(start + 24h).is_empty() { panic("no entry was live") })
+}
+
+fn calls_beside_a_lone_entry(edit map: Subject, trial: Trial) {
+  map.put(-1, 0, start, deadline: start + 1s)
+  trial.count_rounds(_ => make_each_call(edit map, trial.size, start + 1s))
+}
+
+fn calls_beside_a_dependent(edit map: Subject, trial: Trial) {
+  map.put_dependent(-1, 0, start, [0], deadline: start + 1s)
+  trial.count_rounds(_ => make_each_call(edit map, trial.size, start + 1s))
+}
+
+// The entry's dependents leave in each of the ways that one can, after it has been touched.
+fn calls_beside_a_former_parent(edit map: Subject, trial: Trial) {
+  map.put(-1, 0, start, deadline: start + 1s, idle: 1h)
+  map.put_dependent(-2, 0, start, [-1, -1])
+  map.put_dependent(-3, 0, start, [-1])
+  map.put_dependent(-4, 0, start, [-1], deadline: start)
+  _ = map.touch(-1, start)
+  map.remove(-2, start)
+  map.put(-3, 0, start)
+  expect_swept(edit map, start, 1)
+  trial.count_rounds(_ => make_each_call(edit map, trial.size, start + 1s))
+}
+
+fn calls_beside_a_restored_entry(edit map: Subject, trial: Trial) {
+  map.put(-1, 0, start, deadline: start + 1s)
+  map = Subject.restore(map.save())
+  trial.count_rounds(_ => make_each_call(edit map, trial.size, start + 1s))
+}
+
+// An orphan depends on an entry that has been removed, so a lookup would walk.
+fn leave_an_orphan_and_a_lapsed_entry(edit map: Subject) {
   map.put(-1, 0, start)
   map.put_dependent(-2, 0, start, [-1])
   map.remove(-1, start)
-}
-
-// Puts the entry that a job's calls are made beside, which lapses a second after the start.
-fn leave_one_waiting(edit map: Subject, job: Job) {
-  deadline = start + 1s
-  match job {
-    :calls_beside_a_lone_entry => map.put(-1, 0, start, deadline)
-    :calls_beside_a_dependent => map.put_dependent(-1, 0, start, [0], deadline)
-    // Its dependents leave in each of the ways that one can, after it has been touched.
-    :calls_beside_a_former_parent => {
-      map.put(-1, 0, start, deadline, idle: 1h)
-      map.put_dependent(-2, 0, start, [-1, -1])
-      map.put_dependent(-3, 0, start, [-1])
-      map.put_dependent(-4, 0, start, [-1], deadline: start)
-      _ = map.touch(-1, start)
-      map.remove(-2, start)
-      map.put(-3, 0, start)
-      expect_swept(edit map, start, 1)
-    }
-    :calls_beside_a_restored_entry => {
-      map.put(-1, 0, start, deadline)
-      map = Subject.restore(map.save())
-    }
-    else => {}
-  }
+  map.put(-3, 0, start, deadline: start)
 }
 
 // Makes each call that takes a key, on the entry that has the most ancestors and on one below it.
