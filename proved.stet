@@ -1,7 +1,8 @@
-// Laws about whole histories of calls. This file is only here for its proofs, and the package's
-// users can't import it.
+// Laws about whole histories of calls: what no history can do, where each value goes, that sweeps
+// change no result, and what a restart keeps. The functions and lemmas that they use are in
+// proofs/. This file is only here for its proofs, and the package's users can't import it.
 
-part proofs/ledger, proofs/restart
+part proofs/histories, proofs/ledger, proofs/restored_and_original, proofs/swept_and_unswept
 
 import bytes { Anywhere, Bytes }
 import sorted
@@ -148,106 +149,6 @@ pub fn a_sweep_on_time_is_never_empty(edit map: Subject, now: Moment, limit: Siz
   not map.sweep(next, limit).lapsed.is_empty()
 }
 
-// Whether `after` kept the limits of each entry in `before`, and revived none.
-spec fn is_later_state(after: Subject, before: Subject) -> Bool {
-  after.entries.next_id >= before.entries.next_id
-    and before.latest is some(then)
-    and after.latest is some(now)
-    and now >= then
-    and every id, entry in after.entries.by_id {
-      id >= before.entries.next_id
-        or (before.entries.by_id.get(id) is some(earlier)
-          and entry.key == earlier.key
-          and entry.parents == earlier.parents
-          and entry.timer.deadline == earlier.timer.deadline
-          and (entry.timer == earlier.timer or before.entries.lives(id, then)))
-    }
-}
-
-// Whether a key leads to the same entry as before, or to none if that one has been taken out.
-spec fn keeps_key(after: Subject, before: Subject, key: Text) -> Bool {
-  after.ids.get(key)
-    == if before.ids.get(key) is some(id) and after.entries.by_id.has(id) { some(id) } else { none }
-}
-
-fn make_calls(edit map: Subject, steps: [Step]) {
-  proved require map.latest is not none
-  claim is_later_state(map, old map)
-  claim every key: Text {
-    keeps_key(map, old map, key) or any step in steps { step.call.puts(key) }
-  }
-
-  for done, step in steps {
-    // This is what the laws on deadlines, dependencies and revival rest on.
-    invariant is_later_state(map, old map)
-    invariant every key: Text {
-      keeps_key(map, old map, key) or any earlier in steps[..done] { earlier.call.puts(key) }
-    }
-
-    proof revives_nothing(map, old map)
-    make_call(edit map, step.call, step.now)
-  }
-}
-
-proof fn revives_nothing(after: Subject, before: Subject) {
-  require is_later_state(after, before)
-  claim every id: Id, time: Moment {
-    if id < before.entries.next_id and after.entries.lives(id, after.time(time)) {
-      before.latest is some(then) and before.entries.lives(id, then)
-    }
-  } by {
-    if id < before.entries.next_id and before.latest is some(then) {
-      entries.stays_lapsed(before.entries, after.entries, id, then, after.time(time))
-    }
-  }
-}
-
-// The parents of a live entry are found under their own keys.
-proof fn finds_parents(map: Subject, id: Id) {
-  claim every later: Moment {
-    if map.entries.lives(id, map.time(later)) {
-      every parent in map.entries.by_id[id].parents {
-        map.entries.by_id.get(parent) is some(entry) and map.found(entry.key, later) == parent
-      }
-    }
-  } by {
-    entries.all_stay_lapsed(map.entries, map.entries, map.latest else later, map.time(later))
-  }
-}
-
-fn make_call(edit map: Subject, call: Call, now: Moment) {
-  claim map.entries.follows((old map).entries, (old map).time(now))
-    and map.entries.next_id >= old map.entries.next_id
-  claim if old map.latest is some(then) { map.latest is some(latest) and latest >= then }
-  claim every id, entry in map.entries.by_id {
-    if (old map).entries.by_id.get(id) is some(earlier) {
-      entry.key == earlier.key and entry.timer.deadline == earlier.timer.deadline
-    }
-  }
-
-  claim every key: Text { keeps_key(map, old map, key) or call.puts(key) }
-
-  match call {
-    :put(put) => map.put(put.key, put.value, now, put.deadline, put.idle)
-    :put_dependent(put, depends_on) => _ = map.put_dependent(
-      put.key, put.value, now, depends_on, put.deadline, put.idle,
-    ) catch _ {
-      none
-    }
-    :set_value(key, value) => _ = set_value(edit map, key, value, now)
-    :touch(key) => _ = map.touch(key, now)
-    :remove(key) => map.remove(key, now)
-    :clear => map.clear(now)
-    :sweep(limit) => _ = map.sweep(now, limit)
-  }
-}
-
-// Edits a live entry's value through `get`, and returns what it was.
-fn set_value(edit map: Subject, key: Text, value: Int, now: Moment) -> Int? {
-  edit held = map.get(key, now) else return none
-  replace(edit held, value)
-}
-
 // The values that a caller has stored, or that the map began with, and those that have come back.
 pub data Ledger {
   stored: List<Int> = [],
@@ -352,221 +253,86 @@ pub fn sweeps_change_no_result_if_time_goes_back(
   true
 }
 
-// Whether, to a call at `since` or later, `swept` is `full` without some of its lapsed entries.
-spec fn agree(swept: Subject, full: Subject, since: Moment) -> Bool {
-  swept.time(since) == full.time(since)
-    and swept.entries.next_id == full.entries.next_id
-    and swept.entries.lacks_only_lapsed(full.entries, full.time(since))
-    and every key: Text { keeps_key(swept, full, key) }
+// Restoring ends without a panic, whatever it's given. A map that it returns has every claim of its
+// type, which is all that the other laws and claims ask of a map.
+pub fn restoring_never_crashes(snapshot: [u8]) -> Subject fails BadSnapshot {
+  // The exception is for a table of 2^48 entries, which no memory holds.
+  claim never panics except [sorted.SortedMap.count_one_more]
+  claim terminates
+
+  Subject.restore(snapshot)
 }
 
-proof fn still_agree(swept: Subject, full: Subject, since: Moment, now: Moment) {
-  require agree(swept, full, since) and since <= now
-  claim agree(swept, full, now)
-
-  prove every id, _ in full.entries.by_id {
-    if full.entries.lives(id, full.time(now)) { full.entries.lives(id, full.time(since)) }
-  } by {
-    entries.stays_lapsed(full.entries, full.entries, id, full.time(since), full.time(now))
-  }
-}
-
-proof fn look_alike(swept: Subject, full: Subject, now: Moment) {
-  spec time = full.time(now)
-
-  require agree(swept, full, now)
-
-  claim every id: Id {
-    swept.entries.lives(id, time) == full.entries.lives(id, time)
-  }
-
-  claim every key: Text { swept.found(key, now) == full.found(key, now) }
-  claim every key: Text, parent: Text {
-    swept.refuses(key, parent, now) == full.refuses(key, parent, now)
-  }
-
-  prove every id: Id {
-    swept.entries.lives(id, time) == full.entries.lives(id, time) and every other: Id {
-      if full.entries.lives(id, time) {
-        swept.entries.rests_on(id, other) == full.entries.rests_on(id, other)
-      }
-    }
-  } by {
-    entries.dropping_lapsed_changes_nothing(full.entries, swept.entries, id, time)
-  }
-}
-
-proof fn list_alike(swept: Subject, full: Subject, bound: Id, now: Moment) {
-  require agree(swept, full, now)
-  claim swept.entries.live_keys_below(bound, swept.time(now))
-    == full.entries.live_keys_below(bound, full.time(now))
-  decreases bound
-
-  look_alike(swept, full, now)
-  if bound > 0 { list_alike(swept, full, bound - 1, now) }
-}
-
-// Returns true if each kind of lookup has the same result in both maps.
-fn look_up_both(swept: Subject, full: Subject, key: Text, now: Moment) -> Bool {
-  proved require agree(swept, full, now)
+// If a save succeeds, its snapshot is restored, whatever the keys and values read back as.
+pub fn what_is_saved_restores<K: Key + Copy + Owned + Bytes<Anywhere>, V: Owned + Bytes<Anywhere>>(
+  map: ExpiringMap<K, V>,
+) -> Bool {
   claim result
 
-  proof look_alike(swept, full, now)
-  proof list_alike(swept, full, full.entries.next_id, now)
-  swept.get(key, now) == full.get(key, now)
-    and swept.has(key, now) == full.has(key, now)
-    and swept.keys(now) == full.keys(now)
+  snapshot = map.save() catch _ { return true }
+  saved = snapshots.read_contents<K, V>(snapshot) catch _ { return false }
+  prove if saved.latest is some(time) { saved.live_ones_are_newest(time) }
+  proof expiring.saves_sound_contents(map, saved)
+  _ = ExpiringMap<K, V>.restore(snapshot) catch _ { return false }
+  true
 }
 
-// Returns true if the call has the same result in both maps. A sweep moves `since` up to the lapse
-// of the last entry that it hands back.
-fn call_both(
-  edit swept: Subject,
-  edit full: Subject,
-  edit since: Moment,
-  call: Call,
-  now: Moment,
-) -> Bool {
-  proved require agree(swept, full, since) and since <= now
-  claim result and agree(swept, full, since)
-  claim old since <= since <= (old swept).time(now) and swept.time(now) == (old swept).time(now)
+// Whatever a map saves is restored, as a map that differs only in its ids. This also returns the id
+// that each entry used to have.
+pub fn restart(map: Subject) -> (Subject, List<Id>)? fails Unsavable<Text> {
+  claim if succeeds {
+    result is some((restored, old_ids)) and restored.mirrors(map, old_ids)
+  }
 
-  match call {
-    :put(put) => put_both(edit swept, edit full, since, put, now)
-    :put_dependent(put, depends_on) =>
-      put_dependent_both(edit swept, edit full, since, put, depends_on, now)
-    :set_value(key, value) => set_value_both(edit swept, edit full, since, key, value, now)
-    :touch(key) => touch_both(edit swept, edit full, since, key, now)
-    :remove(key) => remove_both(edit swept, edit full, since, key, now)
-    :clear => clear_both(edit swept, edit full, since, now)
-    :sweep(limit) => {
-      sweep_one(edit swept, full, edit since, limit, now)
-      true
+  snapshot = map.save()
+  saved = snapshots.read_contents<Text, Int>(snapshot) catch _ { return none }
+  prove map.holds(saved)
+  proof expiring.saves_sound_contents(map, saved)
+  restored = Subject.restore(snapshot) catch _ { return none }
+  (restored, saved.ids())
+}
+
+// A restart changes no answer. One map is restarted and the other isn't, and then each call and
+// lookup of any history has the same result in both. Sweeps are left out, since they may choose
+// differently among ties. They change no result, and the entries end alike (`mirrors_end_alike`).
+pub fn a_restart_changes_no_answer(take original: Subject, steps: [Step], lookup: Text) -> Bool
+    fails Unsavable<Text> {
+  claim if succeeds { result }
+
+  restarted = restart(original) else return false
+  var restored = restarted.0, old_ids = restarted.1
+  for step in steps {
+    // The two maps go on differing only in their ids.
+    invariant restored.mirrors(original, old_ids)
+
+    if not look_up_twins(restored, original, old_ids, lookup, step.now) { return false }
+    if not call_twins(edit restored, edit original, edit old_ids, step.call, step.now) {
+      return false
     }
   }
+
+  true
 }
 
-fn sweep_one(edit swept: Subject, full: Subject, edit since: Moment, limit: Size, now: Moment) {
-  proved require agree(swept, full, since) and since <= now
-  claim agree(swept, full, since)
-  claim old since <= since <= (old swept).time(now) and swept.time(now) == (old swept).time(now)
+// A map that's saved after a clear, however long after, and then restored, has only keys that were
+// put since.
+pub fn a_restart_undoes_no_clear(take map: Subject, now: Moment, steps: [Step]) -> Subject?
+    fails Unsavable<Text> {
+  claim if succeeds {
+    result is some(restored) and every key: Text, later: Moment {
+      if restored.has(key, later) {
+        any step in steps { step.call.puts(key) }
+      }
+    }
+  }
 
-  if swept.sweep(now, limit).lapsed.last() is some(last) { since = max(since, last.at) }
-  proof still_agree(old swept, full, old since, since)
-  proof look_alike(old swept, full, since)
-}
-
-proof fn none_revived(before: Subject, after: Subject, now: Moment) {
-  require after.entries.follows(before.entries, now)
-  claim every id, _ in before.entries.by_id {
-    if after.entries.lives(id, now) { before.entries.lives(id, now) }
+  nothing_outlives_a_clear(edit map, now, steps)
+  (restored, old_ids) = try restart(map)
+  prove every key: Text, later: Moment {
+    if restored.found(key, later) is not none { map.found(key, later) is not none }
   } by {
-    entries.stays_lapsed(before.entries, after.entries, id, now, now)
-  }
-}
-
-fn put_both(edit swept: Subject, edit full: Subject, since: Moment, put: Put, now: Moment) -> Bool {
-  proved require agree(swept, full, since) and since <= now
-  claim result and agree(swept, full, since) and swept.time(now) == (old swept).time(now)
-
-  proof still_agree(swept, full, since, now)
-  proof look_alike(swept, full, now)
-  is_same = swept.put(put.key, put.value, now, put.deadline, put.idle)
-    == full.put(put.key, put.value, now, put.deadline, put.idle)
-  proof none_revived(old full, full, full.time(since))
-  is_same
-}
-
-fn put_dependent_both(
-  edit swept: Subject,
-  edit full: Subject,
-  since: Moment,
-  put: Put,
-  depends_on: [Text],
-  now: Moment,
-) -> Bool {
-  proved require agree(swept, full, since) and since <= now
-  claim result and agree(swept, full, since) and swept.time(now) == (old swept).time(now)
-
-  proof still_agree(swept, full, since, now)
-  proof look_alike(swept, full, now)
-  is_same = try_put(edit swept, put, depends_on, now) == try_put(edit full, put, depends_on, now)
-  proof none_revived(old full, full, full.time(since))
-  is_same
-}
-
-fn set_value_both(
-  edit swept: Subject,
-  edit full: Subject,
-  since: Moment,
-  key: Text,
-  value: Int,
-  now: Moment,
-) -> Bool {
-  proved require agree(swept, full, since) and since <= now
-  claim result and agree(swept, full, since) and swept.time(now) == (old swept).time(now)
-
-  proof still_agree(swept, full, since, now)
-  proof look_alike(swept, full, now)
-  is_same = set_value(edit swept, key, value, now) == set_value(edit full, key, value, now)
-  proof none_revived(old full, full, full.time(since))
-  is_same
-}
-
-fn touch_both(
-  edit swept: Subject,
-  edit full: Subject,
-  since: Moment,
-  key: Text,
-  now: Moment,
-) -> Bool {
-  proved require agree(swept, full, since) and since <= now
-  claim result and agree(swept, full, since) and swept.time(now) == (old swept).time(now)
-
-  proof still_agree(swept, full, since, now)
-  proof look_alike(swept, full, now)
-  is_same = swept.touch(key, now) == full.touch(key, now)
-  proof none_revived(old full, full, full.time(since))
-  is_same
-}
-
-fn remove_both(
-  edit swept: Subject,
-  edit full: Subject,
-  since: Moment,
-  key: Text,
-  now: Moment,
-) -> Bool {
-  proved require agree(swept, full, since) and since <= now
-  claim result and agree(swept, full, since) and swept.time(now) == (old swept).time(now)
-
-  proof still_agree(swept, full, since, now)
-  proof look_alike(swept, full, now)
-  is_same = swept.remove(key, now) == full.remove(key, now)
-  proof none_revived(old full, full, full.time(since))
-  is_same
-}
-
-fn clear_both(edit swept: Subject, edit full: Subject, since: Moment, now: Moment) -> Bool {
-  proved require agree(swept, full, since) and since <= now
-  claim result and agree(swept, full, since) and swept.time(now) == (old swept).time(now)
-
-  proof still_agree(swept, full, since, now)
-  proof look_alike(swept, full, now)
-  proof list_alike(swept, full, full.entries.next_id, now)
-  is_same = swept.clear(now) == full.clear(now)
-  proof none_revived(old full, full, full.time(since))
-  is_same
-}
-
-type Outcome = stored(Int?) | refused(BadDependency<Text>)
-
-fn try_put(edit map: Subject, put: Put, depends_on: [Text], now: Moment) -> Outcome {
-  replaced = map.put_dependent(
-    put.key, put.value, now, depends_on, put.deadline, put.idle,
-  ) catch problem {
-    return :refused(problem)
+    expiring.mirrors_look_alike(restored, map, old_ids, later)
   }
 
-  :stored(replaced)
+  restored
 }

@@ -212,7 +212,7 @@ fn decode_all<K: Bytes<Anywhere> + Owned, V: Bytes<Anywhere> + Owned>(
 }
 
 // Returns none for a value that's nested too deeply to write. This has no claim that it reads
-// back, since `stet add` would try that for any type, and fail. proofs/restart.stet shows it
+// back, since `stet add` would try that for any type, and fail. `restart` in proved.stet shows it
 // instead.
 fn encode<T: Bytes<Anywhere>>(value: T) -> List<u8>? {
   var encoded = List<u8>()
