@@ -112,8 +112,8 @@ pub fn never_comes_back(edit map: Subject, key: Text, now: Moment, steps: [Step]
   _ = map.touch(key, now)
   spec lapsed = map
   make_calls(edit map, steps)
-  proof revives_nothing(map, lapsed)
-  proof none_revived(old map, lapsed, (old map).time(now))
+  proof history_keeps_entries_lapsed(map, lapsed)
+  proof live_after_a_call_was_live_before(old map, lapsed, (old map).time(now))
 }
 
 // After a clear, a lookup only ever finds an entry that was put since, whatever the times are.
@@ -138,7 +138,7 @@ pub fn nothing_outlives_a_clear(edit map: Subject, now: Moment, steps: [Step]) {
   }
 
   make_calls(edit map, steps)
-  proof revives_nothing(map, cleared)
+  proof history_keeps_entries_lapsed(map, cleared)
 }
 
 // A sweep at the time that the map asks for hands something back, so a loop of sweeps can't spin.
@@ -213,16 +213,19 @@ pub fn sweeps_change_no_result(
 ) -> Bool {
   claim result
 
-  var swept = map, full = map, now = map.time(start)
+  var swept = map, unswept = map, now = map.time(start)
   for timed in calls {
     // The two maps differ only in entries that have lapsed.
-    invariant agree(swept, full, now) and swept.time(now) == now
+    invariant agree(swept, unswept, now) and swept.time(now) == now
 
-    proof still_agree(swept, full, now, now + timed.wait)
+    proof still_agree(swept, unswept, now, now + timed.wait)
     now += timed.wait
     var since = now
-    if not call_both(edit swept, edit full, edit since, timed.call, now) { return false }
-    if not look_up_both(swept, full, lookup, now) { return false }
+    if not call_swept_and_unswept(edit swept, edit unswept, edit since, timed.call, now) {
+      return false
+    }
+
+    if not look_up_swept_and_unswept(swept, unswept, lookup, now) { return false }
   }
 
   true
@@ -238,16 +241,19 @@ pub fn sweeps_change_no_result_if_time_goes_back(
 ) -> Bool {
   claim result
 
-  var swept = map, full = map, since = earliest
+  var swept = map, unswept = map, since = earliest
   for step in steps {
     // They differ only in entries that had lapsed by `since`.
-    invariant agree(swept, full, since)
+    invariant agree(swept, unswept, since)
 
     if step.now < since { continue }
-    if not call_both(edit swept, edit full, edit since, step.call, step.now) { return false }
+    if not call_swept_and_unswept(edit swept, edit unswept, edit since, step.call, step.now) {
+      return false
+    }
+
     if step.now < since { continue }
-    proof still_agree(swept, full, since, step.now)
-    if not look_up_both(swept, full, lookup, step.now) { return false }
+    proof still_agree(swept, unswept, since, step.now)
+    if not look_up_swept_and_unswept(swept, unswept, lookup, step.now) { return false }
   }
 
   true
@@ -305,8 +311,17 @@ pub fn a_restart_changes_no_answer(take original: Subject, steps: [Step], lookup
     // The two maps go on differing only in their ids.
     invariant restored.mirrors(original, old_ids)
 
-    if not look_up_twins(restored, original, old_ids, lookup, step.now) { return false }
-    if not call_twins(edit restored, edit original, edit old_ids, step.call, step.now) {
+    if not look_up_restored_and_original(restored, original, old_ids, lookup, step.now) {
+      return false
+    }
+
+    if not call_restored_and_original(
+      edit restored,
+      edit original,
+      edit old_ids,
+      step.call,
+      step.now,
+    ) {
       return false
     }
   }

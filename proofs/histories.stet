@@ -38,7 +38,7 @@ fn make_calls(edit map: Subject, steps: [Step]) {
       keeps_key(map, old map, key) or any earlier in steps[..done] { earlier.call.puts(key) }
     }
 
-    proof revives_nothing(map, old map)
+    proof history_keeps_entries_lapsed(map, old map)
     make_call(edit map, step.call, step.now)
   }
 }
@@ -70,7 +70,7 @@ fn make_call(edit map: Subject, call: Call, now: Moment) {
   }
 }
 
-proof fn revives_nothing(after: Subject, before: Subject) {
+proof fn history_keeps_entries_lapsed(after: Subject, before: Subject) {
   require is_later_state(after, before)
   claim every id: Id, time: Moment {
     if id < before.entries.next_id and after.entries.lives(id, after.time(time)) {
@@ -83,7 +83,7 @@ proof fn revives_nothing(after: Subject, before: Subject) {
   }
 }
 
-proof fn none_revived(before: Subject, after: Subject, now: Moment) {
+proof fn live_after_a_call_was_live_before(before: Subject, after: Subject, now: Moment) {
   require after.entries.follows(before.entries, now)
   claim every id, _ in before.entries.by_id {
     if after.entries.lives(id, now) { before.entries.lives(id, now) }

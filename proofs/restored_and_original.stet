@@ -2,7 +2,7 @@
 
 part of proved
 
-fn look_up_twins(
+fn look_up_restored_and_original(
   restored: Subject,
   original: Subject,
   old_ids: [Id],
@@ -24,7 +24,7 @@ fn look_up_twins(
     and restored.keys(now) == original.keys(now)
 }
 
-fn call_twins(
+fn call_restored_and_original(
   edit restored: Subject,
   edit original: Subject,
   edit old_ids: List<Id>,
@@ -35,19 +35,25 @@ fn call_twins(
   claim result and restored.mirrors(original, old_ids)
 
   match call {
-    :put(put) => put_twins(edit restored, edit original, edit old_ids, put, now)
-    :put_dependent(put, depends_on) =>
-      put_dependent_twins(edit restored, edit original, edit old_ids, put, depends_on, now)
+    :put(put) => put_restored_and_original(edit restored, edit original, edit old_ids, put, now)
+    :put_dependent(put, depends_on) => put_dependent_restored_and_original(
+      edit restored,
+      edit original,
+      edit old_ids,
+      put,
+      depends_on,
+      now,
+    )
     :set_value(key, value) =>
-      set_value_twins(edit restored, edit original, old_ids, key, value, now)
-    :touch(key) => touch_twins(edit restored, edit original, old_ids, key, now)
-    :remove(key) => remove_twins(edit restored, edit original, old_ids, key, now)
-    :clear => clear_twins(edit restored, edit original, old_ids, now)
+      set_value_restored_and_original(edit restored, edit original, old_ids, key, value, now)
+    :touch(key) => touch_restored_and_original(edit restored, edit original, old_ids, key, now)
+    :remove(key) => remove_restored_and_original(edit restored, edit original, old_ids, key, now)
+    :clear => clear_restored_and_original(edit restored, edit original, old_ids, now)
     :sweep(_) => true
   }
 }
 
-fn put_twins(
+fn put_restored_and_original(
   edit restored: Subject,
   edit original: Subject,
   edit old_ids: List<Id>,
@@ -75,7 +81,7 @@ fn put_twins(
   is_same
 }
 
-fn put_dependent_twins(
+fn put_dependent_restored_and_original(
   edit restored: Subject,
   edit original: Subject,
   edit old_ids: List<Id>,
@@ -106,7 +112,7 @@ fn put_dependent_twins(
   is_same
 }
 
-fn set_value_twins(
+fn set_value_restored_and_original(
   edit restored: Subject,
   edit original: Subject,
   old_ids: [Id],
@@ -121,7 +127,7 @@ fn set_value_twins(
   set_value(edit restored, key, value, now) == set_value(edit original, key, value, now)
 }
 
-fn touch_twins(
+fn touch_restored_and_original(
   edit restored: Subject,
   edit original: Subject,
   old_ids: [Id],
@@ -135,7 +141,7 @@ fn touch_twins(
   restored.touch(key, now) == original.touch(key, now)
 }
 
-fn remove_twins(
+fn remove_restored_and_original(
   edit restored: Subject,
   edit original: Subject,
   old_ids: [Id],
@@ -149,7 +155,12 @@ fn remove_twins(
   restored.remove(key, now) == original.remove(key, now)
 }
 
-fn clear_twins(edit restored: Subject, edit original: Subject, old_ids: [Id], now: Moment) -> Bool {
+fn clear_restored_and_original(
+  edit restored: Subject,
+  edit original: Subject,
+  old_ids: [Id],
+  now: Moment,
+) -> Bool {
   proved require restored.mirrors(original, old_ids)
   claim result and restored.mirrors(original, old_ids)
 
