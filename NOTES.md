@@ -32,12 +32,15 @@ the lapse of an entry that has been handed back.
   once, and a sweep hands it back.
 - A key may be listed more than once in `depends_on`, and the list may be empty.
 - Touching an entry doesn't touch what it depends on. It does keep alive what depends on it.
+- An entry that's cleared along with its dependency is returned by the clear, and doesn't lapse.
+- No message of a reason, a refusal or a failure shows a key or a value, which may be secret.
 - Two kinds of tie are free. Entries that lapse at the same moment are handed back in any order. If
   several of an entry's dependencies end at the same moment, its reason may name any of them, even
   one that a later call at that moment removed or cleared.
-- A failed save gives the key of any one entry at fault. That may be an entry that has already been
-  removed or swept, whose key a snapshot holds until its dependents are swept too. Of two keys that
-  read back as one, it's the one that was put later.
+- A failed save gives the key of any one entry at fault. That may be a lapsed entry whose key has
+  been reused, or one that was removed or swept and whose dependents haven't been swept yet.
+- Two keys that read back as one fail a save only if the earlier entry is live. The failure gives
+  the key that was put later.
 - A snapshot of any other version is refused as an unknown version, whatever follows the version.
 
 ### Contradictions

@@ -1,61 +1,81 @@
 # expiring
-A Stet package: a map whose entries lapse at a fixed deadline, after idleness, or along with the entries they depend on. Lookups treat a lapsed entry as absent straight away, and sweeps hand lapsed entries back, a limited number at a time. It never reads a clock, so you pass the time to each call.
+Sessions, invitations and sightings of nearby devices all stop being true after a while. This Stet package is a map that holds such things. An entry lapses at a fixed deadline, after it has been idle for too long, or when an entry that it depends on ends.
 
-Add it to your program with `stet add PATH_TO_THIS_FOLDER local/expiring`.
+A lookup treats a lapsed entry as absent straight away. A sweep later hands it back to you, once, so that you can clean up after it. The map never reads a clock, so you pass the time to each call.
+
+## Getting started
+Add the package to your program with `stet add PATH_TO_THIS_FOLDER local/expiring`. Then put this in src/main.stet, and run it with `stet run`.
 
 ```stet
 import local/expiring { ExpiringMap }
 
 fn main() {
-  var grants = ExpiringMap<Text, Text>.new()
+  var map = ExpiringMap<Text, Text>.new()
   start = Clock.now()
-  grants.put("session", "Ann", start, deadline: start + 8h, idle: 30m)
-  grants.put_dependent("invitation", "Cy", start, depends_on: ["session"])
+  map.put("session", "Ann", start, deadline: start + 8h, idle: 30m)
+  map.put_dependent("invitation", "Cy", start, depends_on: ["session"])
+  map.put("sighting", "Bo's phone", start, deadline: start + 5m)
 
-  if grants.touch("session", start + 20m) { Console.print("Ann is still here") }
-  Console.print(grants.get("invitation", start + 49m) else "gone")  // Cy
-  Console.print(grants.get("invitation", start + 50m) else "gone")  // gone
+  // A touch gives the session another 30 minutes, and the invitation lasts as long as it does.
+  if map.touch("session", start + 20m) { Console.print("Ann is still here") }
+  Console.print(map.get("invitation", start + 49m) else "gone")
+  Console.print(map.get("invitation", start + 50m) else "gone")
 
-  // Sweep again at `sweep.next`. It's the time that you passed if there's more to hand back.
-  sweep = grants.sweep(start + 1h, limit: 100)
+  // A real program would sweep again at `sweep.next`.
+  sweep = map.sweep(start + 1h, limit: 100)
   for lapsed in sweep.lapsed {
-    Console.print("{lapsed.key}: {lapsed.reason}")
+    Console.print("The {lapsed.key} {lapsed.reason}")
   }
 }
 ```
+```text
+Ann is still here
+Cy
+gone
+The sighting reached its deadline
+The session was idle for too long
+The invitation lost a dependency
+```
 
-demo/main.stet is a longer example, with a loop that sweeps. Build it with `stet build demo/main.stet -o tmp/demo`, and run `tmp/demo`.
+demo/main.stet is a longer example, with a loop that sweeps. Run it from this folder with `stet run demo/main.stet`.
 
+## Four warnings
+**Always pass the real time.** The map's time never goes backward, so one call with a time in the future can hold it there until your clock catches up, even over a restart. Meanwhile nothing idles out, and an entry with an earlier deadline lapses at once.
+
+**Keep sweeping, even after a clear.** A lapsed entry takes memory until it's swept, and can slow other calls (see "Costs"). A put or a removal can bring the next sweep forward, so ask `next_sweep` again after one.
+
+**Guard a snapshot as you would the secrets in it.** It holds keys and values with no encryption, checksum or signature, so anyone who can write it can forge a session. It also holds the lapsed entries that you haven't swept, and the keys of any removed entries that those depended on.
+
+**Restoring a snapshot undoes all that came after it.** A session that was signed out or cleared comes back, so save again after either. An entry may be handed back a second time, so make your cleanup safe to repeat.
+
+## The calls
 | Call | What it does |
 |-|-|
-| `put(key, value, now, deadline:, idle:)` | Stores a value, which lapses at whichever limit comes first. Both are optional. If the key had a live entry, that one is removed and its value returned. |
-| `put_dependent(key, value, now, depends_on, deadline:, idle:)` | The same, for a value that also lapses when any entry in `depends_on` ends. Fails with `:absent(key)` if one isn't live, or `:circular(key)` if this very call would end it, for the first key that's at fault. |
-| `get(key, now)`, `has(key, now)` | Look up a live entry. You can edit the value in place. Neither counts as a touch. |
+| `put(key, value, now, deadline:, idle:)` | Stores a value, which lapses on reaching either limit. Both are optional. If the key had a live entry, this removes it and returns its value. |
+| `put_dependent(key, value, now, depends_on, deadline:, idle:)` | Does the same for a value that also lapses when any entry in `depends_on` ends. It fails with `:absent(key)` if one isn't live, or `:circular(key)` if this very call would end it, and then drops the value. |
+| `get(key, now)`, `has(key, now)` | Look up a live entry, without touching it. You can edit the value in place. |
 | `keys(now)` | Lists the live keys, in the order that they were put. |
-| `touch(key, now)` | Starts the idle allowance again. Returns false if there's no live entry. |
+| `touch(key, now)` | Starts the idle allowance again, or returns false if there's no live entry. |
 | `remove(key, now)` | Takes out a live entry and returns its value. |
-| `clear(now)` | Removes all of the live entries at the same moment, and returns a `(key, value)` for each, in the order that they were put. One that depends on another is returned with the rest, and doesn't lapse. |
-| `sweep(now, limit)` | Returns `lapsed`, which is up to `limit` entries, earliest first, and `next`, which is as for `next_sweep`. Each entry has its `key`, its `value`, the time `at` which it lapsed, and a `reason`: `:deadline`, `:idle` or `:dependency(key)`. |
-| `next_sweep(now)` | Says when a sweep will next have something to hand back, or none if nothing is set to lapse. |
-| `save()`, `ExpiringMap<K, V>.restore(snapshot)` | Turn a map into bytes, and back. `save` fails, with an entry's key, if the bytes couldn't be restored. See "Saving and restoring". |
+| `clear(now)` | Removes all of the live entries at once, and returns each `(key, value)` in the order of `keys`. |
+| `sweep(now, limit)` | Returns up to `limit` entries in `lapsed`, earliest first, and the time of the `next` sweep. Each has its `key`, its `value`, the time `at` which it lapsed, and a `reason`, which is `:deadline`, `:idle` or `:dependency(key)`. |
+| `next_sweep(now)` | Says when a sweep will next have something to hand back. That's `now` if it already has, and none if nothing is set to lapse. |
 
-- An entry has lapsed at its deadline, and not just after it.
-- Removing or replacing an entry makes its dependents lapse. To change only a value, edit it through `get`.
-- A put or a removal can bring the next sweep forward, so ask `next_sweep` again after one.
-- A refused `put_dependent` drops its value.
-- A lapsed entry takes memory until it's swept. A clear doesn't return or drop one, so keep sweeping after a clear.
-- The map's time never goes backward. It moves with each put that isn't refused, each touch, removal and clear, and to the lapse of each entry that's handed back. An earlier time counts as the map's. A lookup doesn't move it, so if your clock steps back, an entry that a lookup took for lapsed can be found again.
-- **One call with a time in the future can hold the map's time there** until your clock catches up, even over a restart, since a snapshot keeps that time. Meanwhile nothing idles out, and an entry whose deadline is before that time lapses at once. So always pass the real time.
+Removing or replacing an entry makes its dependents lapse. To change only a value, edit it through `get`.
+
+The map keeps the latest time of any put, touch, removal or clear, or of a lapse that it has handed back. An earlier time counts as that one. A lookup or a refused put doesn't move the map's time, so if your clock steps back, an entry that they took for lapsed can be found again.
 
 ## Saving and restoring
-`save` returns a snapshot as bytes, which you store where you like. It leaves the map as it was, and needs no sweep first.
+`save` returns a snapshot as bytes. It needs no sweep first, and leaves the map as it was. Keys and values are written with Stet's `bytes`, so a record of your own needs a line for `Bytes`. A map of other values, such as connections, works but can't be saved.
+
+This program keeps its sessions in a file, which a new program isn't allowed to edit. So run `stet needs --fix` first, which adds `may edit sessions.bin` to your package.stet. Ann then signs in on the first run, and is remembered on the second.
 
 ```stet
 import bytes { Bytes }
 import io
 import local/expiring { ExpiringMap }
 
-// `is_saved` lets you give this record a new version later.
+// `is_saved` lets you give this record a new version later. Run `stet accept` before a release.
 data Session { user: Text }
 Session is Bytes { is_saved = true }
 
@@ -67,7 +87,7 @@ fn load_sessions() -> Sessions {
     fail e
   }
 
-  Sessions.restore(snapshot)  // This fails with :damaged or :unknown_version(n).
+  Sessions.restore(snapshot)
 }
 
 fn main() {
@@ -81,60 +101,55 @@ fn main() {
 }
 ```
 
-- **A snapshot holds the keys, which may be secret,** and the values, with no encryption. That includes lapsed entries, and the key of a removed entry whose dependents haven't been swept. Store it as you would the secrets themselves.
-- **A snapshot knows nothing of what came after it.** An entry that was removed later comes back, such as a session that was signed out. One that was handed back later is handed back again, so make your cleanup safe to repeat.
-- **Save again after a clear,** since a snapshot from before it brings the entries back.
-- Restoring isn't a touch, so the time that the program was down counts as idleness. It hands nothing back. What has lapsed is absent at once, and your usual sweeps hand it back with its true time and reason.
-- Keys and values are written with Stet's `bytes`, so a record of your own needs a line for `Bytes`, and a field that it skips isn't saved. A map of other values, such as connections, works as usual, but a call of `save` on it doesn't compile.
-- **`save` fails if your program couldn't restore the snapshot,** so you never replace a good one with it. That happens if a key or a value can't be read back, such as a `json.Tree` that's over 100 levels deep, or if a live entry's key and a later one's read back as one, as through a skipped field. An entry that's waiting for a sweep counts too. The failure is an `Unsavable`, whose `key` is that of one entry at fault, and whose message shows no key or value. Sweep all that's due and save again, and if you get the same key, remove it. The sweep comes first, since the fault may be in a lapsed entry whose key you've reused.
-- **A save can't know how a later release of your program will read its keys** and values. If an `upgrade` or a newly skipped field makes two keys read back as one, that release may refuse the whole snapshot as `:damaged`.
-- `restore` fails with a `BadSnapshot`. `:unknown_version(n)` is for a version of the format that this release can't read. `:damaged` is for a snapshot that's cut short, isn't a snapshot, has keys or values that can't be read as your types, or contradicts itself, as NOTES.md lists. Neither message shows a key or a value.
-- **A snapshot doesn't record the types of its keys and values.** `restore` accepts whatever can be read as the types that you ask for, with no warning. A snapshot that's saved with the Int 3 restores, in a map of Durations, as 3 µs.
-- There's no checksum or signature, so a change that leaves a sound snapshot isn't noticed. Anyone who can write your snapshot can forge an entry.
+The time that the program was down counts as idleness. Your usual sweeps hand back whatever lapsed meanwhile.
+
+`save` fails if your program couldn't restore the snapshot. That happens when a key or a value can't be read back, such as JSON that's over 100 levels deep, or when two keys read back as one because of a skipped field. The failure is an `Unsavable` with the `key` of an entry at fault. Sweep all that's due and save again, and only remove that key if you get it a second time.
+
+`restore` fails with a `BadSnapshot`. That's `:unknown_version(n)` for a format that this release can't read. It's `:damaged` if the bytes can't be read as a snapshot of your types, or have one of the contradictions that NOTES.md lists.
+
+Take care when you change your types, since a snapshot doesn't record them. A saved Int of 3 restores as a Duration of 3 µs, with no warning. If a later release reads two saved keys as one, it may refuse the whole snapshot.
 
 ## Costs
-A lookup takes constant time. A put, a touch or a removal takes O(log n), however many entries depend on the one it's given. A sweep takes O(log n) for each entry that it hands back. Storing or taking out an entry adds a step for each key in its own `depends_on`, which takes O(log n) at worst. `keys` sorts all that's held, and a clear does that and then removes each live entry, however long the chains are and whether or not a sweep is due. Saving and restoring each take a step for each entry and dependency that's held, and a sort of the entries, however long the chains are and whether or not a sweep is due. A save reads back every key and value, so for a moment it holds a second copy of them.
+| Call | How its time grows | With a million Int keys |
+|-|-|-|
+| A lookup | It's constant. | 0.03 µs |
+| A put, a touch or a removal | It's O(log n), however many entries depend on this one. | 0.5 to 1 µs |
+| A sweep | It's O(log n) for each entry handed back. | 0.6 µs for each |
+| `keys`, a clear, a save or a restore | Each sorts the entries, and visits each entry and dependency. | Up to about 1 s |
 
-In two cases a call also walks over all that some entries depend on, directly or not. A walk visits each entry and each dependency once, however many of the keys lead to it.
-- While the map holds any entry that depends on one that has ended, by lapsing or being removed or replaced, a call walks from the key that it's given, and `put_dependent` also walks from the keys in `depends_on`. That cost goes with the number of ancestors, in a wide group as in a long chain, so keep up with sweeps if an entry has thousands. It applies when you put a chain again with no sweep, since replacing the first entry ends the rest, and the time then grows with the square of the chain's length. A lapsed entry that nothing depends on causes no walk.
-- If `put_dependent` replaces an entry that has dependents, it walks from the keys in `depends_on`, to rule out a circle.
+Those are averages. At that size, a put that makes the tables grow takes about 15 ms, and a snapshot has about 40 bytes for each entry. A save briefly holds a second copy of every key and value. Storing or taking out an entry also takes a step for each key in its own `depends_on`, which a sweep's limit doesn't count.
 
-With a million Int keys, we measured about 0.03 µs for a lookup (0.2 µs if it walks over one dependency), 0.6 µs for a put, 1 µs for a touch, and 0.6 µs for each entry swept. Those are averages, like the costs above. At that size, a put that makes the tables grow takes about 15 ms, and a sweep in which the runtime gives memory back takes about 3 ms. Clearing that map takes about 0.8 s, saving it about 0.7 s and restoring it about 1 s, and its snapshot has about 40 bytes for each entry.
+**Calls slow down while any entry that has lost a dependency is waiting for a sweep.** A call that's given keys then walks over all that they depend on, directly or not, which matters if that's thousands of entries. For example, putting a long chain again with no sweep takes time that grows with the square of its length. `put_dependent` also walks when it replaces an entry that has dependents, to rule out a circle.
+
+A large map is still slow to copy after a clear, until it's saved and restored. Once it has held a million entries, a copy takes 1 to 2 ms. That matters in `shared_state`, which copies on each change.
 
 ## What's proved
-A history is any sequence of puts, edits through `get`, touches, removals, clears and sweeps, at any times. It may start from any map, including a restored one. Each rule goes by the map's time if that's later than the time you pass.
+These rules hold after any sequence of calls, on a new map or a restored one. Each goes by the map's time, if that's later than the time you pass.
 
-- `get` and `has` find the entry under a key exactly when it has reached neither its deadline nor its idle limit, and everything that it depends on is live. `keys` lists exactly the keys that they find, once each, in the order that they were put.
-- Sweeps change no result. Each lookup, put, edit, touch, removal and clear gives the same answer, or the same refusal, as in a map that's never swept. That holds as long as no call's time goes back to before the lapse of an entry that has been handed back.
-- No history carries an entry past its deadline or past anything it depends on, or revives one that had lapsed by the map's time. That holds even if its key, or a dependency's, is put again.
-- If you keep sweeping at one time, with a limit above zero, `next_sweep` stops saying `now`.
-- No stored value is lost or comes back twice. After any history and those sweeps, just one of these is true of it: `get` still finds it, a sweep handed it back, or a removal, a clear or a replacement returned it. An edit counts as one value replacing another.
-- No live entry is handed back, and nothing but a sweep takes out a lapsed entry, even if its key is reused.
-- A clear returns exactly the keys that `keys` would list, in that order, with the values that `get` would find. It takes out just those entries, as removed at the same moment, and moves the map's time as a removal does.
-- After a clear and any history, a lookup at any time finds only entries that were put since the clear. If you then save and restore the map, lookups still find only keys that were put since. That's about lookups alone: until you've swept what had lapsed before the clear, the map and its snapshots still hold those entries, and the keys of cleared ones that they depended on.
-- A sweep goes earliest first. Each entry comes with its own key and value, the first moment at which it had lapsed, and the reason that came then, however late the sweep is. On a tie that's the deadline, then idleness. `:dependency(key)` has the key of an entry in its own `depends_on` that ended at that moment.
-- A sweep hands back no more entries than its limit, and stops short of that only if all that's left is live.
-- `next_sweep` is exact, until the map is changed. It's never before `now`, a sweep at that time has something to hand back, and unless it's `now`, nothing lapses sooner. If it's none, nothing will lapse.
-- `put_dependent` is refused exactly when a key in `depends_on` isn't live, or this very call would end it. It names the first such key, and changes nothing.
-- If `save` succeeds, `restore` accepts its snapshot, whatever the types of the keys and values. `save` checks on every call that they read back and that no two keys clash, and the proof is that nothing else can go wrong.
-- The restored map has the same time, and the same entries in the same order, live or lapsed, with the same keys, values, limits, last touches and dependencies. Each of them lapses at the same moment as it would have.
-- After a restart, any history without sweeps gets the same answers and refusals as the saved map would have given, from `next_sweep` too.
-- Whatever bytes it's given, `restore` ends without a panic, with an error or a map for which all of the above holds. If it can read the entries, it refuses them exactly when they have one of the contradictions in NOTES.md.
+- A lookup finds an entry exactly when it has reached neither of its limits, and all that it depends on is live. `keys` lists just those entries, in order.
+- No call carries an entry past its deadline or past anything it depends on, or revives one that had lapsed by the map's time.
+- Sweeping changes no answer of a lookup, put, touch, removal or clear. That leaves out a call whose time is before the lapse of an entry that has already been handed back.
+- No value is lost or comes back twice. Once you've swept all that's due, each one is still live, or was handed back, or was returned by a call that removed or replaced it.
+- A sweep hands back only lapsed entries, earliest first. It never passes its limit, and stops short of it only when none is left. Each entry comes with its key, its value, its true time and its earliest reason. On a tie, the deadline comes first, and then idleness.
+- `next_sweep` is exact until you change the map, and repeated sweeps with a limit above zero always catch up.
+- `put_dependent` is refused exactly when the table of calls says so. It then names the first key at fault, and changes nothing.
+- A clear returns exactly the live entries, and leaves the lapsed ones for a sweep. No lookup finds an earlier entry again, even if you then save and restore the map.
+- If `save` succeeds, `restore` accepts its snapshot. `save` checks on every call that the keys and values read back and that no keys clash, and the proof shows that nothing else can go wrong.
+- A restored map has the same time and entries as the saved one, and each entry lapses at the same moment. Until the next sweep, both maps give the same answer to every call but `save`.
+- Whatever bytes it's given, `restore` ends without a panic, with an error or a map that keeps these rules. It refuses entries that it can read exactly when they contradict each other.
 
-The proofs have these limits:
-- They cover calls that return, so they leave out running out of memory or of ids. Only `restore` is proved not to panic otherwise. Other calls have internal checks that would panic if an index were wrong.
-- They're for the Text and Int keys and values that this folder uses. The rules about histories and restarts are proved for Text keys with Int values, except that a snapshot is accepted, which is proved for any types.
-- **With types of your own, a restored map is only the same as the saved one if each key and value reads back as it was written.** `save` and `restore` also run your code that reads them, such as a `where`, and can't stop that from panicking.
+The proofs have three limits.
+- Only `restore` is proved not to panic, and no proof covers running out of memory. For the other calls, the proofs say what happens if the call returns.
+- The rules are proved for Text keys with Int values. One is proved for any types, which is that `restore` accepts what was saved.
+- With your own types, a restored map matches the saved one only if each key and value reads back as it was written. Your own code that reads them could also panic.
 
 ## What's only tested
-None of the costs is proved. The map's test for whether it holds an entry that depends on one that has ended is proved exact, but that calls walk only then is tested.
-- test/work.py counts the work of sweeps, lookups, touches, puts, one removal, clears, restarts, and a `put_dependent` that lists every key, in maps of 1,000 and 32,000 entries in five shapes. It also counts each call that takes a key while a lapsed entry with no dependents is waiting. It fails if the larger map takes over twice the work for each call, or for each key that's listed, cleared or saved.
-- test/scale.stet runs maps of a million entries, checks their answers, and only prints their times.
+- The costs are only tested. test/work.py counts the work of calls on maps of 1,000 and 32,000 entries, and fails if the larger takes over twice as much for each call or key. test/scale.stet checks the answers of maps of a million entries, and prints their times.
+- tests/model.tests compares every call with a slow model that's written from the spec. Only that shows that a restored map sweeps as the saved one would, apart from ties, and what a sweep changes when the time then goes back past a lapse.
+- Tests on random maps show that `save` fails only when `restore` would, and gives a key that's at fault.
+- Examples cover other types of keys and values, the messages, which error unreadable bytes get, and a snapshot's size and exact bytes.
 
-tests/model.tests compares every call with a slow model that's written from the spec, which checks the claims' own definitions. Where the time goes back to before the lapse of an entry that has been handed back, only that test shows that moving the map's time is a sweep's one effect on later results. Values that can't be copied, and the messages of reasons and refusals, have example tests.
+## Working on the package
+expiring.stet has the public calls, parts/ has the rest of the map, and internal/ has its indexes and snapshots. proved.stet states the laws about sequences of calls, and proofs/ has their lemmas. NOTES.md has the finer rules.
 
-That a restored map's sweeps match the saved map's one for one, apart from ties, is only tested. The model test restarts the map at random points, and also starts from forged snapshots. Example tests cover a snapshot's size, other types of keys and values, which error bytes that can't be read get, and that the bytes of version 1 don't change.
-
-That `save` fails only when `restore` would, and that the key it gives is at fault, is only tested, on drawn maps whose keys and values may not read back, or may clash.
-
-slow/install.py adds the package to a new program, and releases and runs that. It takes a minute or two, so `stet test --scripts` leaves it out.
+`stet test` runs the .tests files, most of which are in tests/, by subject. The folder test/ is separate because Stet looks there for the scripts that `stet test --scripts` runs. The scripts in slow/ try the package and this page's examples in new programs. They can take minutes, so run them by hand from this folder.
