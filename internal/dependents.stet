@@ -136,7 +136,6 @@ pub fn Dependents.departed_parents(self) -> Map<Id, Departure<K>> {
     invariant every parent, departure in departures { @records(parent, departure) }
     invariant every earlier in @departed.entries()[..done] { departures.has(earlier.key.1) }
 
-    prove identical(item, @departed.entries()[done])
     spec done += 1
     (at, parent) = item.key
     departures[parent] = Departure { key: item.value, at }

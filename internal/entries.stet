@@ -186,7 +186,6 @@ pub fn Entries.live_keys(self, now: Moment) -> List<K> {
   var pass = OldestFirst.new(@by_id, now), keys = List<K>()
   spec var bound: Id = 0
   while pass.next() is some(visit) {
-    invariant identical(pass.held, @by_id) and pass.time == now
     invariant bound == pass.bound() and bound <= @next_id
     invariant identical(keys, @live_keys_below(bound, now))
     decreases pass.count_left()

@@ -53,7 +53,6 @@ pub inline fn OldestFirst.next(edit self) -> Visit<K>? {
   }
 
   id = try @ids.get(@done)
-  prove every other, _ in @held { other < @bound() or other >= id }
 
   // The panic can't happen. It stands in for a guard that a user's release fails to prove.
   prove @held.has(id)

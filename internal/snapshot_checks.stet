@@ -103,7 +103,6 @@ fn Contents.check_live_ones_are_newest<K: Key + Copy + Owned, V: Owned>(self) ->
   time = @latest else return Map()
   var pass = OldestFirst.new(@held, time), ids = Map<K, Id>()
   while pass.next() is some(visit) {
-    invariant identical(pass.held, @held) and pass.time == time
     invariant every key, id in ids {
       id < pass.bound() and lives_in(@held, id, time) and @held[id].key == key
     }

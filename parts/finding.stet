@@ -6,7 +6,6 @@ fn ExpiringMap.live_id(self, key: K, now: Moment) -> Id? {
   claim result == @found(key, now)
 
   id = try @ids.get(key)
-  prove @entries.by_id.has(id)
 
   // While no sweep is due, every entry is live.
   proof lives_until_due(self, id, now)
@@ -31,6 +30,8 @@ fn ExpiringMap.parents_for(self, key: K, depends_on: [K], now: Moment) -> List<I
   var parents = List<Id>(), walk = @walk_if_needed(now, replaced)
   for done, parent_key in depends_on {
     invariant every earlier in depends_on[..done] { not @refuses(key, earlier, now) }
+
+    // So far the walk has met only live entries, and not the one that's being replaced.
     invariant @can_go_by(walk, now)
     invariant if replaced is some(id) {
       if walk is some(visited) { not visited.has(id) } else { not @dependents.has_children(id) }
@@ -40,12 +41,10 @@ fn ExpiringMap.parents_for(self, key: K, depends_on: [K], now: Moment) -> List<I
     if not @is_live(parent, now, edit walk) { fail :absent(parent_key) }
 
     if replaced is some(id) {
-      proof entries.ancestors_live(@entries, parent, id, @time(now))
       proof ancestors_have_children(self, parent, id)
       if parent == id or (walk is some(visited) and visited.has(id)) { fail :circular(parent_key) }
     }
 
-    prove not @refuses(key, parent_key, now)
     parents.push(parent)
   }
 

@@ -29,6 +29,8 @@ fn ExpiringMap.take_first(edit self, now: Moment) -> Lapsed<K, V> {
   // The map's time moves only as far as this lapse. If it moved to `now`, a sweep would change what
   // a call with an earlier time finds among the entries that are left.
   @advance(at)
+
+  // The entry isn't live by then, so taking it out changes no lookup.
   proof is_live_until_it_ends(self, id, at)
   Entry { key, value, .. } = @take_out(id, at)
   @handed_back = proof_only(@handed_back + [id])
