@@ -64,7 +64,10 @@ fn Contents.check_departed_have_children(self) fails AtFault {
   }
 
   for id, _ in @departed {
-    if not has_children[id] { fail AtFault { id } }
+    // The panic can't happen. It stands in for a guard that a user's release fails to prove.
+    prove id < has_children.size
+    is_needed = has_children.get(id) else panic("the ids have no gaps")
+    if not is_needed { fail AtFault { id } }
   }
 }
 

@@ -258,7 +258,9 @@ fn Contents.renumbered<K: Copy + Owned, V: Owned>(take self) -> Contents<K, V> {
       parents = translated(entry.parents, new_ids)
       held[new_id] = Entry { ..entry, parents }
     } else {
-      departed[new_id] = @departed[id]
+      // The panic can't happen. It stands in for a guard that a user's release fails to prove.
+      prove @departed.has(id)
+      departed[new_id] = @departed.get(id) else panic("each id is of a held or a departed entry")
     }
 
     new_ids[id] = new_id
